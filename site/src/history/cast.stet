@@ -20,13 +20,13 @@ pub table Person | title: Str      | born: Year | since: Year | died: Year? | co
   zofia          | "Zofia"         | 1920       | 1957        | 2003        | "#a865d9"
   abena          | "Doctor Abena"  | 1938       | 1967        | none        | "#19c08a"
   kofi           | "Kofi"          | 1967       | 1967        | none        | "#f56a3c"
-  esi            | "Esi"           | 2016       | 2016        | none        | "#4fd0f0"
+  esi            | "Esi"           | 2006       | 2006        | none        | "#4fd0f0"
   captain        | "Captain Ferro" | 1930       | 1967        | 2014        | "#4a72e0"
   grimsby        | "Mr Grimsby"    | 1935       | 1977        | none        | "#8d93ad"
   lola           | "Lola"          | 1955       | 1977        | none        | "#ee2f5b"
   mateo          | "Mateo"         | 1953       | 1977        | none        | "#fff0c9"
   bea            | "Bea"           | 1996       | 1996        | none        | "#ff8fc7"
-  priya          | "Priya"         | 1960       | 1987        | none        | "#c84bc0"
+  priya          | "Priya"         | 1966       | 1987        | none        | "#c84bc0"
   ravi           | "Ravi"          | 1987       | 1987        | none        | "#2fb2e8"
 }
 
