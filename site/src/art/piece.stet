@@ -1,0 +1,61 @@
+// A piece is a flat cut-out that stands somewhere on a lap's stage, as in a toy theater.
+import ../history/cast { Subject }
+import ../telescope/optics { Point }
+import ./sketch { Shape, Sketch }
+
+pub const world_center = Point(0, 770)
+pub const world_radius = 590.0
+
+// The world's edge is a little nearer than the place from which the next lap is seen at rest, so
+// the eye has cleared this lap by the time it gets there.
+pub const rim_nearness = 0.33
+
+// The world bulges toward the eye.
+pub fn ground_nearness(point: Point) -> F64 {
+  share = (point - world_center).length() / world_radius
+  rim_nearness + 0.11 * max(1 - share * share, 0.0)
+}
+
+// The point that's `inset` from the world's edge, and so many degrees clockwise from its top.
+pub fn on_rim(degrees: F64, inset: F64) -> Point {
+  world_center + Point(0, inset - world_radius).turned(degrees.to_radians())
+}
+
+pub table Facing | sign: F64 {
+  right          | 1.0
+  left           | -1.0
+}
+
+// How a drawing is set down: mirrored if it faces left, then leaned, scaled and moved to `at`.
+pub data Stance { at: Point, scale: F64 = 1, lean: F64 = 0, facing: Facing = :right }
+
+pub fn Stance.place(self, point: Point) -> Point {
+  @at + Point(point.x * @facing.sign, point.y).turned(@lean) * @scale
+}
+
+// Things at the front of the street are drawn larger.
+pub fn in_street(x: F64, y: F64, facing: Facing = :right) -> Stance {
+  Stance { at: Point(x, y), scale: 0.5 + y / 900, lean: x / 2600, facing }
+}
+
+// `knot` is the point of the drawing where a streamer is tied. Only the sky has no subject.
+pub data Piece {
+  subject: Subject?,
+  shapes: Frozen<List<Shape>>,
+  reach: F64,
+  stance: Stance,
+  nearness: F64,
+  knot: Point,
+}
+
+pub fn Piece.new(
+  subject: Subject?,
+  take sketch: Sketch,
+  stance: Stance,
+  knot: Point = Point(0, 0),
+) -> Piece {
+  var reach = 0.0
+  for shape in sketch.shapes { reach = max(reach, shape.reach()) }
+  nearness = ground_nearness(stance.at)
+  Piece { subject, shapes: Frozen.of(take sketch.shapes), reach, stance, nearness, knot }
+}

@@ -1,0 +1,20 @@
+// The state of a visit, and all the ways in which it can change.
+import ../telescope/zoom { FrameTime, Zoom, nearest_lap, one_lap, widest }
+
+var zoom = opening()
+
+pub live depth = @zoom.depth
+pub live lap = nearest_lap(@zoom.depth)
+
+// The page opens on the whole world, and drifts in to tonight's party.
+fn opening() -> Zoom {
+  var drift = Zoom(widest)
+  drift.aim(0, pace: :stroll)
+  drift
+}
+
+pub fn tick(ms: FrameTime) { @zoom.advance(ms) }
+
+pub fn push(laps: F64) {
+  @zoom.push((laps * F64(one_lap)).to_int_clamped(low: -one_lap, high: one_lap))
+}

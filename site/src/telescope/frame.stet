@@ -1,0 +1,83 @@
+// Works out one frame of the picture, as plain values in the window's pixels.
+import ../art/piece { Piece, Stance, ground_nearness, rim_nearness, world_center, world_radius }
+import ../art/sketch { Shape }
+import ../art/sky
+import ../art/stage { Scenery }
+import ../history/cast { Subject }
+import ../history/laps { Lap, last_lap }
+import ./optics { Eye, Point, Screen }
+import ./zoom { Depth, one_lap }
+
+pub data Circle { center: Point, radius: F64 }
+pub data Figure { subject: Subject?, shapes: Frozen<List<Shape>>, stance: Stance }
+
+// What shows of one lap. Its figures are in order from the back to the front.
+pub data Layer { lap: Lap, lens: Circle, world: Circle, figures: List<Figure> }
+
+// All that a frame depends on. `seconds` says where the dancers are in their steps.
+pub data Shot { screen: Screen, depth: Depth, seconds: F64 = 0 }
+
+pub fn Shot.progress(self, lap: Lap) -> F64 { F64(@depth - lap * one_lap) / F64(one_lap) }
+pub fn Shot.eye(self, lap: Lap) -> Eye { Eye(@screen, @progress(lap)) }
+
+// Returns the laps that show, from the outermost to the innermost.
+pub fn compose(scenery: [Scenery], shot: Shot) -> List<Layer> {
+  var layers = List<Layer>()
+  for lap in 0..=last_lap {
+    // A sky is never passed. It stops growing once it's far larger than the window.
+    sky_eye = Eye(shot.screen, min(shot.progress(lap), 0.8))
+    lens = circle(sky_eye, sky.lens_center, sky.lens_radius)
+    if lens.radius < 1 { break }
+    if lens.covers(shot.screen) { layers.clear() }
+    world = circle(sky_eye, world_center, world_radius)
+    layers.push(Layer { lap, lens, world, figures: figures(scenery[lap], lap, shot) })
+  }
+
+  layers
+}
+
+fn circle(eye: Eye, center: Point, radius: F64) -> Circle {
+  Circle { center: eye.project(center, rim_nearness), radius: radius * eye.scale(rim_nearness) }
+}
+
+fn Circle.covers(self, screen: Screen) -> Bool {
+  to_corner =
+    Point(max(@center.x, screen.width - @center.x), max(@center.y, screen.height - @center.y))
+  to_corner.length() < @radius
+}
+
+fn figures(scenery: Scenery, lap: Lap, shot: Shot) -> List<Figure> {
+  eye = shot.eye(lap)
+  if eye.has_passed(rim_nearness) { return [] }
+  world = circle(eye, world_center, world_radius)
+  var found = List<Figure>()
+  if eye.screen.shows(world.center, world.radius) {
+    found = scenery.ground.map(piece => draped(piece, eye))
+  }
+
+  pieces = scenery.standing
+  found + pieces.sorted_by(piece => piece.stance.at.y).filter_map(piece => upright(piece, eye))
+}
+
+fn draped(piece: Piece, eye: Eye) -> Figure {
+  scale = eye.scale(rim_nearness)
+  shapes = piece.shapes.value.filter_map(shape => {
+    if is_too_small(shape, scale) { return none }
+    shape.moved(scale, 0, point => eye.project(point, ground_nearness(point)))
+  })
+
+  Figure { subject: piece.subject, shapes: Frozen.of(shapes), stance: piece.stance }
+}
+
+fn upright(piece: Piece, eye: Eye) -> Figure? {
+  at = eye.project(piece.stance.at, piece.nearness)
+  scale = piece.stance.scale * eye.scale(piece.nearness)
+  if eye.has_passed(piece.nearness) or not eye.screen.shows(at, piece.reach * scale) { return none }
+  Figure {
+    subject: piece.subject,
+    shapes: piece.shapes,
+    stance: Stance { ..piece.stance, at, scale },
+  }
+}
+
+pub fn is_too_small(shape: Shape, scale: F64) -> Bool { shape.size * scale < 1 }
