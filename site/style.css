@@ -42,6 +42,8 @@ canvas {
   text-shadow: 0 1px 2px rgb(20 10 50 / 0.7), 0 0 14px rgb(20 10 50 / 0.7);
 }
 
+.words :is(h1, h2, h3, p) { margin: 0 }
+
 h1 {
   color: var(--brass);
   font: 600 0.72rem var(--font-sans);
@@ -51,4 +53,4 @@ h1 {
 
 .year { font-size: 3.75rem; font-variant-numeric: lining-nums; line-height: 1.05 }
 .words h2 { font-size: 1.25rem; font-style: italic; font-weight: 400 }
-.caption { margin-top: 0.4rem; font-size: 1.05rem; line-height: 1.35 }
+.words .caption { margin-top: 0.4rem; font-size: 1.05rem; line-height: 1.35 }

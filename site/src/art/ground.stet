@@ -77,9 +77,10 @@ pub fn street(lap: Lap) -> Piece {
 // `across` runs from -1 at the left curb to 1 at the right. The street swells into a square.
 fn street_point(row: Int, across: F64) -> Point {
   y = world_center.y - (world_radius - 4) * (F64(row) / F64(rows) * tau / 2).cos()
-  swell = (-((y - 455) / 185).powi(2)).exp()
+  swell = (-((y - 450) / 200).powi(2)).exp()
   winding = max(y - 620, 0.0) / 740
-  Point((winding * tau).sin() * 90 * winding + across * (42 + 365 * swell), y)
+  x = (winding * tau).sin() * 90 * winding + across * (36 + 358 * swell)
+  Point(x, y + x * x * (1 - winding) / 2300)
 }
 
 fn roadway(width: F64, color: Str) -> Sketch {

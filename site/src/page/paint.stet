@@ -20,8 +20,10 @@ fn sky(pen: CanvasRenderingContext2D, screen: Screen, layer: Layer, fills_screen
   (center, radius, dusk) = (layer.world.center, layer.world.radius, colors.dusk(layer.lap))
   light = pen.create_radial_gradient(center.x, center.y, radius, center.x, center.y, radius * 2)
   light.add_color_stop(0, dusk.horizon)
-  light.add_color_stop(0.33, dusk.middle)
-  light.add_color_stop(0.9, dusk.overhead)
+  light.add_color_stop(0.17, colors.mix(dusk.horizon, dusk.middle, 0.66))
+  light.add_color_stop(0.35, dusk.middle)
+  light.add_color_stop(0.65, colors.mix(dusk.middle, dusk.overhead, 0.7))
+  light.add_color_stop(1, dusk.overhead)
   pen.fill_style = light
   if fills_screen {
     pen.fill_rect(0, 0, screen.width, screen.height)

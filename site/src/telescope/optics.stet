@@ -27,8 +27,8 @@ pub const lap_ratio = 3.5
 // Anything that's closer to the eye than this has been passed.
 const closest = 0.012
 
-// How far the eye leans over in the middle of each lap, to brush past your ear.
-const swerve = Point(-70, -30)
+// How far the eye leans over late in each lap, to brush past your ear.
+const swerve = Point(-135, -40)
 
 // Where the resting stage's origin is in the window, and how many pixels there are to a unit.
 pub data Screen { width: F64, height: F64, origin: Point, unit: F64 }
@@ -50,7 +50,8 @@ pub type Eye { pub readonly screen: Screen, pub readonly nearness: F64, offset: 
 // `progress` is how many laps past this one the zoom is, so it's negative for a lap that's ahead.
 pub fn Eye.new(screen: Screen, progress: F64) -> Eye {
   nearness = lap_ratio.pow(-progress)
-  Eye { screen, nearness, offset: swerve * (nearness * (pi * progress).sin().powi(2)) }
+  leaning = (pi * progress.floor_mod(1).powi(2)).sin().powi(2)
+  Eye { screen, nearness, offset: swerve * (nearness * leaning) }
 }
 
 pub fn Eye.has_passed(self, nearness: F64) -> Bool { @nearness - nearness < closest }

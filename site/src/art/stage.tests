@@ -1,0 +1,13 @@
+test "no building or tree is drawn smaller than it was ten years before" (subject: Subject) {
+  if subject is not (:building(_) | :thing(:tree | :orchard)) { return }
+
+  // A timber frame has a flagpole that the finished building doesn't, so that lap is left out.
+  for lap in 1..subject.beginning() {
+    expect drawn_size(subject, lap - 1) >= drawn_size(subject, lap)
+  }
+}
+
+fn drawn_size(subject: Subject, lap: Lap) -> F64 {
+  piece = fixture(subject, lap) else panic("it isn't drawn")
+  piece.reach * piece.stance.scale
+}
