@@ -3,6 +3,7 @@
 import ../history/cast { Building }
 import ../history/growth { Age }
 import ../telescope/optics { Point }
+import ./balcony
 import ./colors { cream, dark_timber, ink, lamplight, shaded, timber }
 import ./piece { Facing, Piece, Stance, on_rim }
 import ./sketch { Sketch, scatter }
@@ -33,7 +34,7 @@ pub fn stance(building: Building) -> Stance {
 
 pub fn house(building: Building, age: Age) -> Piece {
   (plan, floors) = (plan_of(building), growth.floors(building, age))
-  sketch = if age < 10 {
+  var sketch = if age < 10 {
     timber_frame(plan, floors)
   } else if building == :lighthouse {
     lighthouse(plan, floors)
@@ -41,6 +42,7 @@ pub fn house(building: Building, age: Age) -> Piece {
     finished(building, plan, floors, age)
   }
 
+  if building == :home { sketch.add(balcony.deck(), at: balcony.spot) }
   Piece(:building(building), sketch, stance(building), knot: Point(0, -plan.storey * F64(floors)))
 }
 

@@ -38,13 +38,15 @@ pub fn in_street(x: F64, y: F64, facing: Facing = :right) -> Stance {
   Stance { at: Point(x, y), scale: 0.5 + y / 900, lean: x / 2600, facing }
 }
 
-// `knot` is the point of the drawing where a streamer is tied. Only the sky has no subject.
+// `knot` is the point of the drawing where a streamer is tied. Pieces are painted in order of
+// `row`, which is usually where their feet are. Only the stars and the confetti have no subject.
 pub data Piece {
   subject: Subject?,
   shapes: Frozen<List<Shape>>,
   reach: F64,
   stance: Stance,
   nearness: F64,
+  row: F64,
   knot: Point,
 }
 
@@ -57,5 +59,13 @@ pub fn Piece.new(
   var reach = 0.0
   for shape in sketch.shapes { reach = max(reach, shape.reach()) }
   nearness = ground_nearness(stance.at)
-  Piece { subject, shapes: Frozen.of(take sketch.shapes), reach, stance, nearness, knot }
+  Piece {
+    subject,
+    shapes: Frozen.of(take sketch.shapes),
+    reach,
+    stance,
+    nearness,
+    row: stance.at.y,
+    knot,
+  }
 }

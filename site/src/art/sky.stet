@@ -1,5 +1,5 @@
 // What hangs in the sky over each party.
-import ../telescope/optics { Point }
+import ../telescope/optics { Point, lap_ratio }
 import ./colors
 import ./piece { Piece, Stance, on_rim }
 import ./sketch { Sketch, scatter }
@@ -12,7 +12,8 @@ pub fn stars() -> Piece {
   var sketch = Sketch {}
   for i in 0..420 {
     at = on_rim(scatter(i, salt: 3) * 360, -190 - scatter(i, salt: 4) * 620)
-    if (at - lens_center).length() > lens_radius - 20 { continue }
+    is_over_next_lap = (at * lap_ratio - lens_center).length() < lens_radius * 1.1
+    if is_over_next_lap or (at - lens_center).length() > lens_radius - 20 { continue }
     if i % 7 == 0 {
       sketch.add(sparkle(colors.lamplight), at: at, scale: 0.5 + scatter(i) * 0.5)
     } else {

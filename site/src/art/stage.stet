@@ -2,6 +2,7 @@
 // same whenever you return to it.
 import ../history/cast { Subject, present_at }
 import ../history/laps { Lap, last_lap }
+import ./balcony
 import ./ground
 import ./houses
 import ./piece { Piece }
@@ -29,6 +30,8 @@ fn fixture(subject: Subject, lap: Lap) -> Piece? {
     :thing(:tree) => trees.great_tree(age)
     :thing(:kite) => trees.kite(Subject.thing(:tree).age(lap))
     :thing(:orchard) => trees.orchard(age)
+    :thing(:telescope) if age > 0 => balcony.telescope(age)
+    :person(:you) => balcony.you(age)
     else => none
   }
 }

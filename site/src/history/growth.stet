@@ -4,6 +4,8 @@ import ./cast { Building }
 pub type Age = Int where 0 <= it < 100
 pub type Percent = Int where 0 <= it <= 100
 
+pub fn is_baby(age: Int) -> Bool { age < 3 }
+
 // A person's height, as a share of what it will be.
 pub fn height(age: Age) -> Percent { min(36 + age * 7 / 2, 100) }
 

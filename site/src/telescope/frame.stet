@@ -56,7 +56,7 @@ fn figures(scenery: Scenery, lap: Lap, shot: Shot) -> List<Figure> {
   }
 
   pieces = scenery.standing
-  found + pieces.sorted_by(piece => piece.stance.at.y).filter_map(piece => upright(piece, eye))
+  found + pieces.sorted_by(piece => piece.row).filter_map(piece => upright(piece, eye))
 }
 
 fn draped(piece: Piece, eye: Eye) -> Figure {
