@@ -67,8 +67,8 @@ table casting(year: Int, person: Person) -> Part? {
   1967 | :ida     => :at(108, 372, :left, :clap)
   1967 | :wilf    => :at(48, 345, :left, :gasp)
   1967 | :bruno   => :at(-222, 372, :right, :gasp)
-  1967 | :mabel   => :at(-128, 478, :right, :tumble)
-  1967 | :otto    => :at(-2, 478, :left, :tumble)
+  1967 | :mabel   => :at(-98, 478, :right, :tumble)
+  1967 | :otto    => :at(-32, 478, :left, :tumble)
   1967 | :abena   => :at(165, 500, :left, :cradle)
   1967 | :kofi    => :in_arms_of(:abena)
   1967 | :captain => :at(-305, 478, :right, :wave)

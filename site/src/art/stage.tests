@@ -11,3 +11,7 @@ fn drawn_size(subject: Subject, lap: Lap) -> F64 {
   piece = fixture(subject, lap) else panic("it isn't drawn")
   piece.reach * piece.stance.scale
 }
+
+test "a child is drawn smaller than the grown-up that they become" {
+  expect people.person(:bea, 2, 0).reach < people.person(:bea, 1, 0).reach * 0.85
+}

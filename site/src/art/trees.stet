@@ -21,12 +21,7 @@ pub fn great_tree(age: Age) -> Piece {
     return Piece(:thing(:tree), apple_core(), tree_stance, knot: Point(0, -24))
   }
 
-  var sketch = apple_tree(age)
-  if age >= 30 {
-    sketch.line(cream, 2, [(-82, -205), (-70, -52), (-42, -56), (-54, -200)])
-    sketch.line(red, 6, [(-74, -51), (-38, -56)])
-  }
-
+  sketch = apple_tree(age)
   Piece(:thing(:tree), sketch, Stance { ..tree_stance, scale: size_at(age) }, knot: Point(0, -300))
 }
 

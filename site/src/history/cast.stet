@@ -24,7 +24,7 @@ pub table Person | title: Str      | born: Year | since: Year | died: Year? | co
   captain        | "Captain Ferro" | 1930       | 1967        | 2014        | "#4a72e0"
   grimsby        | "Mr Grimsby"    | 1935       | 1977        | none        | "#8d93ad"
   lola           | "Lola"          | 1955       | 1977        | none        | "#ee2f5b"
-  mateo          | "Mateo"         | 1953       | 1977        | none        | "#fff0c9"
+  mateo          | "Mateo"         | 1953       | 1977        | none        | "#5fc4e8"
   bea            | "Bea"           | 1996       | 1996        | none        | "#ff8fc7"
   priya          | "Priya"         | 1966       | 1987        | none        | "#c84bc0"
   ravi           | "Ravi"          | 1987       | 1987        | none        | "#2fb2e8"

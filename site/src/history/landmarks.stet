@@ -54,7 +54,7 @@ pub table thing_line(thing: Thing, year: Int) -> Str? {
   :tree      | 1947 => "An apple core, thrown over a shoulder."
   :tree      | 1957 => "A sapling. Wilf has bent the street to miss it."
   :tree      | 1967 => "Its first apples, which are terrible."
-  :tree      | 1977 => "Strong enough to hold up one end of the bunting."
+  :tree      | 1977 => "You have climbed it, to see if there's anywhere else."
   :tree      | 1987 => "Somebody has carved M + O in it, and then tripped over a root."
   :tree      | 1997 => "It has caught a kite, and means to keep it."
   :tree      | 2007 => "Wilf is under it now, in the spot that he picked."

@@ -64,7 +64,7 @@ pub table line(person: Person, year: Int) -> Str? {
   :yuki    | 2027 => "He has plotted his son's course, and Noor's, and is getting a cloth."
   :pip     | 2007 => "Clementine's baby. He has already dropped a bun."
   :pip     | 2017 => "He has his grandmother's speed, and his grandfather's steering."
-  :pip     | 2027 => "Trusted with a sponge for the first time. He is looking over his shoulder."
+  :pip     | 2027 => "Trusted with a sponge for the first time. He's sure that he has right of way."
   :noor    | 2027 => "Four minutes off the ferry, with a large jelly to deliver. She's in a hurry."
   :zofia   | 1957 => "She heard there was a party with no band, and brought a ladder and a fiddle."
   :zofia   | 1967 => "She doesn't miss a note, and later calls the tune “Mind the Cake”."

@@ -31,7 +31,11 @@ fn animate(canvas: HTMLCanvasElement) {
     last_frame = now
     screen = Screen(F64(canvas.client_width), F64(canvas.client_height))
     fit(canvas, pen, screen)
-    paint.layers(pen, screen, frame.compose(@scenery, Shot { screen, depth: visit.depth }))
+    paint.layers(pen, screen, frame.compose(@scenery, Shot {
+      screen,
+      depth: visit.depth,
+      beat_ms: visit.beat_ms,
+    }))
   }
 }
 

@@ -1,7 +1,9 @@
 // The state of a visit, and all the ways in which it can change.
+import ../art/postures { bar_ms }
 import ../telescope/zoom { FrameTime, Zoom, nearest_lap, one_lap, widest }
 
 var zoom = opening()
+pub var beat_ms = 0
 
 pub live depth = @zoom.depth
 pub live lap = nearest_lap(@zoom.depth)
@@ -13,7 +15,10 @@ fn opening() -> Zoom {
   drift
 }
 
-pub fn tick(ms: FrameTime) { @zoom.advance(ms) }
+pub fn tick(ms: FrameTime) {
+  @zoom.advance(ms)
+  @beat_ms = (@beat_ms + ms) % bar_ms
+}
 
 pub fn push(laps: F64) {
   @zoom.push((laps * F64(one_lap)).to_int_clamped(low: -one_lap, high: one_lap))

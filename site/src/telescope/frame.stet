@@ -1,5 +1,6 @@
 // Works out one frame of the picture, as plain values in the window's pixels.
 import ../art/piece { Piece, Stance, ground_nearness, rim_nearness, world_center, world_radius }
+import ../art/postures { bar_ms }
 import ../art/sketch { Shape }
 import ../art/sky
 import ../art/stage { Scenery }
@@ -14,9 +15,10 @@ pub data Figure { subject: Subject?, shapes: Frozen<List<Shape>>, stance: Stance
 // What shows of one lap. Its figures are in order from the back to the front.
 pub data Layer { lap: Lap, lens: Circle, world: Circle, figures: List<Figure> }
 
-// All that a frame depends on. `seconds` says where the dancers are in their steps.
-pub data Shot { screen: Screen, depth: Depth, seconds: F64 = 0 }
+// All that a frame depends on. `beat_ms` is how far the dancers are through a bar.
+pub data Shot { screen: Screen, depth: Depth, beat_ms: Int = 0 }
 
+pub fn Shot.bars(self) -> F64 { F64(@beat_ms) / F64(bar_ms) }
 pub fn Shot.progress(self, lap: Lap) -> F64 { F64(@depth - lap * one_lap) / F64(one_lap) }
 pub fn Shot.eye(self, lap: Lap) -> Eye { Eye(@screen, @progress(lap)) }
 
@@ -55,7 +57,9 @@ fn figures(scenery: Scenery, lap: Lap, shot: Shot) -> List<Figure> {
     found = scenery.ground.map(piece => draped(piece, eye))
   }
 
-  pieces = scenery.standing
+  is_far_off = shot.progress(lap) < -1.7
+  pieces =
+    scenery.standing + (if is_far_off { scenery.posed } else { stage.movers(lap, shot.bars()) })
   found + pieces.sorted_by(piece => piece.row).filter_map(piece => upright(piece, eye))
 }
 
