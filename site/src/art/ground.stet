@@ -1,8 +1,7 @@
 // The round world, and the street that runs over it. These are drawn in the stage's own units, and
 // each point of them follows the world's bulge.
 import math { tau }
-import ../history/cast { Subject }
-import ../history/laps { Lap }
+import ../history/growth { Age }
 import ../telescope/optics { Point }
 import ./colors
 import ./piece { Piece, Stance, on_rim, world_center, world_radius }
@@ -12,7 +11,7 @@ const whole_stage = Stance { at: Point(0, 0) }
 const sides = 30
 const ring_insets = [0.0, 45.0, 130.0, 250.0, 400.0, 590.0]
 
-pub fn meadow() -> Piece {
+pub fn meadow(age: Age) -> Piece {
   var sketch = Sketch {}
   sketch.polygon_through("#35a377", List.filled_by(sides, side => corner(0, side)))
   for ring in 0..ring_insets.size - 1 {
@@ -33,7 +32,26 @@ pub fn meadow() -> Piece {
     sketch.polygon_through(colors.patch(1 + i * 2), petals)
   }
 
-  Piece(:thing(:meadow), sketch, whole_stage, knot: Point(440, 510))
+  // The tall daisies thin out as the street fills up.
+  for i in 0..1100 / (10 + age) {
+    degrees = scatter(i, salt: 7) * 150 - 75
+    at = on_rim(degrees, 6 + scatter(i, salt: 8).powi(2) * 330)
+    sketch.add(daisy(i), at: at, scale: 0.55 + at.y / 1100, angle: degrees.to_radians() * 0.6)
+  }
+
+  Piece(:thing(:meadow), sketch, whole_stage, knot: Point(410, 490))
+}
+
+fn daisy(index: Int) -> Sketch {
+  var sketch = Sketch {}
+  sketch.polygon("#2a9463", [(0, 0), (-10, -15), (-1, -7), (0, -28), (2, -8), (11, -18)])
+  petals = List.filled_by(
+    14,
+    i => Point(0, -28) + Point(0, 5.5 + F64(i % 2) * 3.5).turned(F64(i) * tau / 14),
+  )
+  sketch.polygon_through(if index % 4 == 0 { "#ff8fc7" } else { colors.cream }, petals)
+  sketch.disc("#ffc233", 0, -28, 3)
+  sketch
 }
 
 fn corner(ring: Int, side: Int) -> Point {
@@ -62,16 +80,15 @@ fn add_facet(edit sketch: Sketch, a: Point, b: Point, c: Point) {
 const rows = 44
 const stones_in_a_row = 12
 
-pub fn street(lap: Lap) -> Piece {
-  subject = Subject.thing(:street)
-  sketch = match subject.age(lap) {
+pub fn street(age: Age) -> Piece {
+  sketch = match age {
     0 => footprints()
     10 => roadway(0.5, "#e2bd84")
     20 => paved(0.8)
     else => paved(1)
   }
 
-  Piece(subject, sketch, whole_stage, knot: street_point(6, 0))
+  Piece(:thing(:street), sketch, whole_stage, knot: Point(-10, 215))
 }
 
 // `across` runs from -1 at the left curb to 1 at the right. The street swells into a square.
@@ -111,7 +128,7 @@ fn paved(width: F64) -> Sketch {
 
 fn footprints() -> Sketch {
   var sketch = Sketch {}
-  for step in 0..15 {
+  for step in 0..11 {
     y = 186 + F64(step) * 5 + F64(step * step) * 0.55
     for side in [-1.0, 1.0] {
       x = (y / 45).sin() * 14 + 12 + (side * 15 + F64(step % 2) * 9) * y / 300

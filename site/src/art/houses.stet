@@ -43,7 +43,11 @@ pub fn house(building: Building, age: Age) -> Piece {
   }
 
   if building == :home { sketch.add(balcony.deck(), at: balcony.spot) }
-  Piece(:building(building), sketch, stance(building), knot: Point(0, -plan.storey * F64(floors)))
+  placed =
+    Piece(:building(building), sketch, stance(building), knot: Point(0, -plan.storey * F64(floors)))
+
+  // The houses stand round the edge, so even the nearest is behind everything in the square.
+  Piece { ..placed, row: placed.row / 3 }
 }
 
 fn timber_frame(plan: Plan, floors: Int) -> Sketch {
@@ -164,7 +168,7 @@ fn shop_front() -> Sketch {
 
 // The ivy gains a leaf a year, and each leaf stays where it grew.
 fn add_ivy(edit sketch: Sketch, plan: Plan, age: Age) {
-  for leaf in 0..max(age - 38, 0) {
+  for leaf in 0..max(age - 40, 0) {
     (x, y) = (-plan.half + scatter(leaf) * 16 - 5, -6 - F64(leaf) * plan.storey / 13)
     color = if leaf % 2 == 0 { colors.leaf } else { "#24855f" }
     sketch.polygon(color, [(x - 9, y), (x, y - 9), (x + 9, y - 1), (x + 1, y + 8)])

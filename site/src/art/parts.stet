@@ -54,8 +54,8 @@ pub proof fn babies_are_held_by_grown_ups_who_are_there(person: Person, lap: Lap
 }
 
 table casting(year: Int, person: Person) -> Part? {
-  1947 | :ida     => :at(-52, 400, :right, :sit_and_wave)
-  1947 | :wilf    => :at(62, 398, :left, :sit_and_throw)
+  1947 | :ida     => :at(-82, 358, :right, :sit_and_wave)
+  1947 | :wilf    => :at(88, 355, :left, :sit_and_throw)
   1957 | :you     => :in_arms_of(:ida)
   1957 | :ida     => :on_balcony
   1957 | :wilf    => :at(-105, 318, :left, :wave)
@@ -147,7 +147,7 @@ table casting(year: Int, person: Person) -> Part? {
   2017 | :priya   => :at(-42, 268, :right, :clap)
   2017 | :sam     => :at(-135, 318, :right, :dance)
   2017 | :wren    => :at(-78, 325, :left, :dance)
-  2017 | :ravi    => :at(176, 305, :right, :climb)
+  2017 | :ravi    => :at(192, 305, :right, :climb)
   2017 | :mabel   => :at(-88, 441, :right, :sit)
   2017 | :otto    => :at(-42, 441, :left, :sit)
   2017 | :clem    => :at(-250, 400, :right, :waltz)
@@ -166,7 +166,7 @@ table casting(year: Int, person: Person) -> Part? {
   2027 | :wren    => :at(-160, 338, :right, :cradle)
   2027 | :dot     => :in_arms_of(:wren)
   2027 | :bea     => :at(-52, 330, :left, :dance)
-  2027 | :ravi    => :at(176, 305, :right, :climb)
+  2027 | :ravi    => :at(192, 305, :right, :climb)
   2027 | :mabel   => :at(-88, 441, :right, :sit)
   2027 | :otto    => :at(-42, 441, :left, :sit)
   2027 | :clem    => :at(-198, 420, :right, :clap)

@@ -1,14 +1,14 @@
 // Draws a person from their age and their part in that night's party.
 import ../history/cast { Person, Subject }
 import ../history/growth { Age }
-import ../history/laps { Lap }
+import ../history/laps { Lap, last_lap }
 import ../telescope/optics { Point }
 import ./balcony
 import ./cakes
 import ./colors { cream, dark_timber, ink, shaded, timber }
 import ./looks { look_of }
 import ./parts { Pose, has_luggage, part_of }
-import ./piece { Piece, Stance, in_street }
+import ./piece { Piece, Stance, at_picnic, in_street }
 import ./postures { Posture }
 import ./sketch { Sketch }
 
@@ -26,13 +26,14 @@ pub data Place { stance: Stance, pose: Pose, posture: Posture }
 
 pub fn place_of(who: Person, lap: Lap, bars: F64) -> Place {
   some(:at(x, y, facing, pose)) = part_of(who, lap) else panic("they aren't in the street")
+  stance = if lap == last_lap {
+    at_picnic(x, y, facing: facing)
+  } else {
+    in_street(x, y, facing: facing)
+  }
 
   // Only those who stand side by side are in step with each other.
-  Place {
-    stance: in_street(x, y, facing: facing),
-    pose,
-    posture: postures.posture(pose, bars + y * 0.137),
-  }
+  Place { stance, pose, posture: postures.posture(pose, bars + y * 0.137) }
 }
 
 fn reveler(who: Person, lap: Lap, place: Place) -> Piece {

@@ -38,8 +38,13 @@ pub fn in_street(x: F64, y: F64, facing: Facing = :right) -> Stance {
   Stance { at: Point(x, y), scale: 0.5 + y / 900, lean: x / 2600, facing }
 }
 
+// The picnic has the stage to itself, so it can be drawn larger than a party.
+pub fn at_picnic(x: F64, y: F64, facing: Facing = :right) -> Stance {
+  Stance { at: Point(x, y), scale: 1.5, facing }
+}
+
 // `knot` is the point of the drawing where a streamer is tied. Pieces are painted in order of
-// `row`, which is usually where their feet are. Only the stars and the confetti have no subject.
+// `row`, which is usually where their feet are. Only stars and fireflies have no subject.
 pub data Piece {
   subject: Subject?,
   shapes: Frozen<List<Shape>>,

@@ -1,11 +1,13 @@
-// Puts together all the pieces of one lap. They depend on nothing but the lap, so a year is the
-// same whenever you return to it.
-import ../history/cast { Subject, present_at }
+// Puts together all the pieces of one lap. They depend on nothing but the lap and the beat of the
+// music, so a year is the same whenever you return to it.
+import ../history/cast { Subject, Thing, present_at }
 import ../history/laps { Lap, last_lap }
 import ./balcony
+import ./furniture
 import ./ground
 import ./houses
 import ./people
+import ./picnic
 import ./piece { Piece }
 import ./sky
 import ./trees
@@ -14,38 +16,70 @@ import ./trees
 // the parts that do move, while they're too far off for that to show.
 pub data Scenery { ground: List<Piece>, standing: List<Piece>, posed: List<Piece> }
 
+type Role = ground | standing | moving
+
+table role_of(subject: Subject) -> Role {
+  :thing(:meadow) or :thing(:street) => :ground
+  :person(:you)                      => :standing
+  :person(_) or :thing(:fiddle) or :thing(:cake) or :thing(:bunting) => :moving
+  :thing(:moon) or :thing(:ferry) or :thing(:fireworks) => :moving
+  _                                  => :standing
+}
+
 pub fn all_scenery() -> List<Scenery> {
   var all = List<Scenery>()
-  (meadow, stars) = (ground.meadow(), sky.stars())
+  stars = sky.stars()
   for lap in 0..=last_lap {
-    standing = [stars] + present_at(lap).filter_map(subject => fixture(subject, lap))
-    all.push(Scenery { ground: [meadow, ground.street(lap)], standing, posed: movers(lap, 0) })
+    all.push(Scenery {
+      ground: pieces(:ground, lap, 0),
+      standing: [stars] + pieces(:standing, lap, 0),
+      posed: movers(lap, 0),
+    })
   }
 
   all
 }
 
-fn fixture(subject: Subject, lap: Lap) -> Piece? {
-  age = subject.age(lap)
+// The pieces that move with the music. `bars` is how far through the bar it is.
+pub fn movers(lap: Lap, bars: F64) -> List<Piece> {
+  pieces(:moving, lap, bars) + sky.fireflies(bars)
+}
+
+fn pieces(role: Role, lap: Lap, bars: F64) -> List<Piece> {
+  present_at(lap)
+    .filter(subject => role_of(subject) == role)
+    .map(subject => piece_of(subject, lap, bars))
+}
+
+pub fn piece_of(subject: Subject, lap: Lap, bars: F64) -> Piece {
+  require subject.is_at(lap)
+
   match subject {
-    :building(building) => houses.house(building, age)
-    :thing(:tree) => trees.great_tree(age)
-    :thing(:kite) => trees.kite(Subject.thing(:tree).age(lap))
-    :thing(:orchard) => trees.orchard(age)
-    :thing(:telescope) if age > 0 => balcony.telescope(age)
-    else => none
+    :person(person) => people.person(person, lap, bars)
+    :building(building) => houses.house(building, subject.age(lap))
+    :thing(thing) => piece_of_thing(thing, lap, bars)
   }
 }
 
-// The pieces that move with the music. `bars` is how far through the bar it is.
-pub fn movers(lap: Lap, bars: F64) -> List<Piece> {
-  present_at(lap).filter_map(subject => mover(subject, lap, bars))
-}
-
-fn mover(subject: Subject, lap: Lap, bars: F64) -> Piece? {
-  match subject {
-    :person(person) => people.person(person, lap, bars)
-    :thing(:fiddle) => people.fiddle(lap, bars)
-    else => none
+fn piece_of_thing(thing: Thing, lap: Lap, bars: F64) -> Piece {
+  (age, is_picnic) = (Subject.thing(thing).age(lap), lap == last_lap)
+  match thing {
+    :telescope => if is_picnic { picnic.spyglass() } else { balcony.telescope(age) }
+    :bunting => if is_picnic { picnic.blanket() } else { furniture.bunting(age, bars) }
+    :teapot => if is_picnic { picnic.teapot() } else { furniture.teapot_on_table() }
+    :moon => if is_picnic { picnic.lantern(bars) } else { sky.moon(age) }
+    :meadow => ground.meadow(age)
+    :street => ground.street(age)
+    :tree => trees.great_tree(age)
+    :kite => trees.kite(Subject.thing(:tree).age(lap))
+    :orchard => trees.orchard(age)
+    :tortoise => furniture.tortoise(age)
+    :trestle => furniture.trestle(age)
+    :cake => furniture.cake(age, bars)
+    :bench => furniture.bench()
+    :pond => furniture.pond(age)
+    :fiddle => people.fiddle(lap, bars)
+    :ferry => sky.ferry(bars)
+    :fireworks => sky.fireworks(age, bars)
   }
 }

@@ -8,10 +8,19 @@ test "no building or tree is drawn smaller than it was ten years before" (subjec
 }
 
 fn drawn_size(subject: Subject, lap: Lap) -> F64 {
-  piece = fixture(subject, lap) else panic("it isn't drawn")
+  piece = piece_of(subject, lap, 0)
   piece.reach * piece.stance.scale
 }
 
 test "a child is drawn smaller than the grown-up that they become" {
   expect people.person(:bea, 2, 0).reach < people.person(:bea, 1, 0).reach * 0.85
+}
+
+test "each lap draws everything that was there once, and nothing else" {
+  for lap, scenery in all_scenery() {
+    drawn = (scenery.ground + scenery.standing + scenery.posed).filter_map(piece => piece.subject)
+    for subject in cast.subjects {
+      expect drawn.count(other => other == subject) == (if subject.is_at(lap) { 1 } else { 0 })
+    }
+  }
 }

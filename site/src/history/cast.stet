@@ -47,8 +47,8 @@ pub table Thing | title: Str             | since: Year | color: Literal {
   teapot        | "The teapot"           | 1947        | "#4aa8ff"
   tortoise      | "Express the tortoise" | 1947        | "#c2d94c"
   moon          | "The moon"             | 1947        | "#ffe9a8"
-  street        | "The street"           | 1947        | "#ff9d6b"
   meadow        | "The meadow"           | 1947        | "#5fe0a0"
+  street        | "The street"           | 1947        | "#ff9d6b"
   trestle       | "The long table"       | 1957        | "#7fd6ff"
   fiddle        | "The fiddle"           | 1957        | "#ee8a3a"
   cake          | "The Collision Cake"   | 1967        | "#ff9ecb"
