@@ -83,7 +83,7 @@ const stones_in_a_row = 12
 pub fn street(age: Age) -> Piece {
   sketch = match age {
     0 => footprints()
-    10 => roadway(0.5, "#e2bd84")
+    10 => track()
     20 => paved(0.8)
     else => paved(1)
   }
@@ -105,6 +105,16 @@ fn roadway(width: F64, color: Str) -> Sketch {
   left = List.filled_by(rows + 1, row => street_point(row, -width))
   right = List.filled_by(rows + 1, row => street_point(rows - row, width))
   sketch.polygon_through(color, left + right)
+  sketch
+}
+
+fn track() -> Sketch {
+  var sketch = roadway(0.5, "#e2bd84")
+  for i in 0..90 {
+    pebble = street_point(2 + i % 24, scatter(i) * 0.9 - 0.45)
+    sketch.oval("#cfa370", pebble.x, pebble.y + scatter(i, salt: 1) * 14, 5, 2.5)
+  }
+
   sketch
 }
 

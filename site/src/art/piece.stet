@@ -33,6 +33,11 @@ pub fn Stance.place(self, point: Point) -> Point {
   @at + Point(point.x * @facing.sign, point.y).turned(@lean) * @scale
 }
 
+pub fn Stance.unplace(self, point: Point) -> Point {
+  upright = ((point - @at) / @scale).turned(-@lean)
+  Point(upright.x * @facing.sign, upright.y)
+}
+
 // Things at the front of the street are drawn larger.
 pub fn in_street(x: F64, y: F64, facing: Facing = :right) -> Stance {
   Stance { at: Point(x, y), scale: 0.5 + y / 900, lean: x / 2600, facing }

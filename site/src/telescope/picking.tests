@@ -1,0 +1,47 @@
+import ../art/stage
+import ../history/cast { present_at }
+import ../history/laps { last_lap }
+import ./frame { Shot }
+import ./optics { Screen }
+import ./zoom { one_lap }
+
+// On this screen a unit is a pixel, and the stage's origin is at (660, 205).
+fn resting_at(lap: Lap) -> List<Layer> {
+  frame.compose(stage.all_scenery(), Shot { screen: Screen(1320, 820), depth: lap * one_lap })
+}
+
+test "a click finds what's in front, and nothing in the empty sky" {
+  layers = resting_at(0)
+  expect pick(layers, Point(572, 605)) == Hit { subject: :person(:mabel), lap: 0 }
+  expect pick(layers, Point(646, 620)) == Hit { subject: :thing(:bench), lap: 0 }
+  expect pick(layers, Point(640, 790)) == Hit { subject: :thing(:street), lap: 0 }
+  expect pick(layers, Point(20, 20)) is none
+}
+
+test "a click through the lens finds an earlier lap" {
+  expect pick(resting_at(0), Point(718, 205)) == Hit { subject: :thing(:tree), lap: 1 }
+}
+
+test "everyone and everything at each party can be clicked" {
+  set_time_limit(120s)
+  for lap in 0..=last_lap {
+    layers = resting_at(lap).filter(layer => layer.lap == lap)
+    hidden = present_at(lap).filter(subject => not can_click(layers, subject))
+    expect (lap, hidden) == (lap, [])
+  }
+}
+
+fn can_click(layers: [Layer], subject: Subject) -> Bool {
+  figure = layers[0].figures.first_where(other => other.subject == subject) else return false
+  figure.shapes.value.any(shape => {
+    point = figure.stance.place(middle(shape))
+    Screen(1320, 820).shows(point, 0) and pick(layers, point)?.subject == subject
+  })
+}
+
+fn middle(shape: Shape) -> Point {
+  match shape.form {
+    :polygon(points) | :line(points, _) => points[0].toward(points[points.size / 2], 0.5)
+    :oval(center, _, _) => center
+  }
+}
