@@ -54,3 +54,18 @@ h1 {
 .year { font-size: 3.75rem; font-variant-numeric: lining-nums; line-height: 1.05 }
 .words h2 { font-size: 1.25rem; font-style: italic; font-weight: 400 }
 .words .caption { margin-top: 0.4rem; font-size: 1.05rem; line-height: 1.35 }
+
+canvas.pointing { cursor: pointer }
+
+.name-tag {
+  position: absolute;
+  z-index: 1;
+  margin: 0;
+  padding: 0.1rem 0.6rem;
+  border-radius: 1rem;
+  background: var(--glass);
+  font-size: 0.85rem;
+  white-space: nowrap;
+  translate: -50% 1.6rem;
+  pointer-events: none;
+}

@@ -1,13 +1,41 @@
-import test_tabs { css, open_tab, wait }
+import test_tabs { TestColor, css, wait }
+import ./helpers { click_at, open_party, year }
 
 with test_tabs
 
 test "the wheel zooms to the party ten years earlier" {
-  tab = open_tab("/")
-  tab.set_frame_rate(10)
-  wait(4s)
-  expect tab.texts(css(".year")) == ["2027"]
+  tab = open_party()
+  expect year(tab) == "2027"
   tab.scroll_by(css("canvas"), 0, 900)
   wait(3s)
-  expect tab.texts(css(".year")) == ["2017"]
+  expect year(tab) == "2017"
+}
+
+test "pointing at someone names them, in whichever lap they are" {
+  tab = open_party()
+  tab.point_at(css("canvas"), 572, 605)
+  wait(200ms)
+  expect tab.texts(css(".name-tag")) == ["Mabel, 2027"]
+  tab.point_at(css("canvas"), 718, 205)
+  wait(200ms)
+  expect tab.texts(css(".name-tag")) == ["The great tree, 2017"]
+}
+
+test "clicking the tree ties a knot of its color in its crown" {
+  tab = open_party()
+  lime = TestColor { r: 0x8f, g: 0xe0, b: 0x5a, a: 255 }
+  expect tab.color_at(css("canvas"), 935, 191) != lime
+  click_at(tab, 1000, 230)
+  wait(200ms)
+  expect tab.color_at(css("canvas"), 935, 191) == lime
+}
+
+test "spreading two fingers zooms in" {
+  tab = open_party()
+  tab.finger_down(css("canvas"), 600, 400)
+  tab.finger_down(css("canvas"), 700, 400, finger: 2)
+  tab.finger_move(css("canvas"), 950, 400, finger: 2)
+  tab.cancel_touch()
+  wait(3s)
+  expect year(tab) == "2017"
 }

@@ -8,6 +8,9 @@ import ./colors { cream, dark_timber, ink, lamplight, patch, shaded, timber }
 import ./piece { Piece, Stance, in_street }
 import ./sketch { Sketch }
 
+// The bench is where the cakes collided.
+pub const bench_x = -65.0
+
 const table_stance = in_street(242, 402)
 
 pub fn trestle(age: Age) -> Piece {
@@ -56,7 +59,7 @@ pub fn cake(age: Age, bars: F64) -> Piece {
 
   var sketch = Sketch {}
   sketch.add(cakes.collision(bars), at: Point(0, -112))
-  Piece(:thing(:cake), sketch, in_street(-65, 474), knot: Point(0, -112))
+  Piece(:thing(:cake), sketch, in_street(bench_x, 474), knot: Point(0, -112))
 }
 
 pub fn bench() -> Piece {
@@ -66,7 +69,7 @@ pub fn bench() -> Piece {
   for x in [-48.0, 48.0] { sketch.line(ink, 4, [(x, 0), (x, -54)]) }
   for y in [-55.0, -42.0] { sketch.box(shaded(paint, share: 0.15), -55, y, 110, 9) }
   sketch.polygon(paint, [(-54, -29), (54, -29), (59, -17), (-59, -17)])
-  Piece(:thing(:bench), sketch, in_street(-65, 438), knot: Point(50, -24))
+  Piece(:thing(:bench), sketch, in_street(bench_x, 438), knot: Point(50, -24))
 }
 
 pub fn tortoise(age: Age) -> Piece {

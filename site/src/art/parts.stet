@@ -155,7 +155,7 @@ table casting(year: Int, person: Person) -> Part? {
   2017 | :pip     => :at(-235, 500, :right, :run)
   2017 | :lola    => :at(22, 362, :right, :waltz)
   2017 | :mateo   => :at(67, 362, :left, :waltz)
-  2017 | :bea     => :at(255, 502, :left, :dance)
+  2017 | :bea     => :at(305, 490, :left, :dance)
   2017 | :abena   => :at(62, 492, :right, :waltz)
   2017 | :grimsby => :at(115, 492, :left, :waltz)
   2027 | :you     => :on_balcony

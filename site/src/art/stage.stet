@@ -26,6 +26,8 @@ table role_of(subject: Subject) -> Role {
   _                                  => :standing
 }
 
+pub fn is_ground(subject: Subject) -> Bool { role_of(subject) == :ground }
+
 pub fn all_scenery() -> List<Scenery> {
   var all = List<Scenery>()
   stars = sky.stars()
@@ -43,6 +45,11 @@ pub fn all_scenery() -> List<Scenery> {
 // The pieces that move with the music. `bars` is how far through the bar it is.
 pub fn movers(lap: Lap, bars: F64) -> List<Piece> {
   pieces(:moving, lap, bars) + sky.fireflies(bars)
+}
+
+pub fn Scenery.find(self, subject: Subject, lap: Lap, bars: F64) -> Piece {
+  built = if is_ground(subject) { @ground } else { @standing }
+  built.first_where(piece => piece.subject == subject) else piece_of(subject, lap, bars)
 }
 
 fn pieces(role: Role, lap: Lap, bars: F64) -> List<Piece> {

@@ -1,25 +1,73 @@
-// The canvas that fills the window.
+// The canvas that fills the window, and what the pointer does on it.
 import browser
+import extra/gestures
 import ../art/stage
 import ../history/laps { year_of }
-import ../telescope/frame { Shot }
-import ../telescope/optics { Screen }
+import ../telescope/frame { Layer, Shot }
+import ../telescope/optics { Point, Screen, lap_ratio }
+import ../telescope/picking { Hit, pick }
+import ../telescope/ribbons
 import ../telescope/zoom { longest_frame_ms }
 import ./paint
 import ./visit
 
 const wheel_pixels_per_lap = 900.0
+const dragged_pixels_per_lap = 400.0
 
 // This is a var so that it's worked out in the browser. A constant would have to be downloaded.
 var scenery = stage.all_scenery()
+var pointers = gestures.Pointers.new()
+var mouse: Point? = none
+var hovered: Hit? = none
 
 pub view Eyepiece() {
   <canvas
     role="img"
     aria-label="The party of {year_of(visit.lap)}, on top of a tiny round world"
+    class.pointing={@hovered is not none}
     on.mount={await animate(element)}
-    on.wheel.prevent={visit.push(event.dy / wheel_pixels_per_lap)}
+    on.wheel.prevent={turn_wheel(event)}
+    on.pointerdown={if event.button == 0 { @pointers.press(event) }}
+    on.pointermove={move_pointer(event)}
+    on.pointerup={if @pointers.lift(event) { click(event) }}
+    on.pointercancel={@pointers.cancel(event)}
+    on.pointerleave={@mouse = none}
   ></canvas>
+  if @hovered is some(hit) and @mouse is some(mouse) {
+    <p class="name-tag" style.left="{mouse.x}px" style.top="{mouse.y}px">
+      "{hit.subject.title()}, {year_of(hit.lap)}"
+    </p>
+  }
+}
+
+// A pinch on a trackpad arrives as the wheel, with Ctrl held.
+fn turn_wheel(event: PointerEvent) {
+  if event.ctrl {
+    pinch(gestures.wheel(event))
+  } else {
+    visit.push(event.dy / wheel_pixels_per_lap)
+  }
+}
+
+fn pinch(motion: gestures.Motion) { visit.push(motion.scale.ln() / lap_ratio.ln()) }
+
+fn move_pointer(event: PointerEvent) {
+  @mouse = if event.touch or @pointers.count() > 0 { none } else { Point(event.x, event.y) }
+  motion = @pointers.move(event) else return
+  if motion.pointer_count > 1 {
+    pinch(motion)
+  } else {
+    visit.push(-motion.dy / dragged_pixels_per_lap)
+  }
+}
+
+fn click(event: PointerEvent) {
+  layers = frame.compose(@scenery, current_shot(Screen(event.width, event.height)))
+  if pick(layers, Point(event.x, event.y)) is some(hit) { visit.tie(hit.subject) }
+}
+
+fn current_shot(screen: Screen) -> Shot {
+  Shot { screen, depth: visit.depth, beat_ms: visit.beat_ms }
 }
 
 fn animate(canvas: HTMLCanvasElement) {
@@ -31,12 +79,22 @@ fn animate(canvas: HTMLCanvasElement) {
     last_frame = now
     screen = Screen(F64(canvas.client_width), F64(canvas.client_height))
     fit(canvas, pen, screen)
-    paint.layers(pen, screen, frame.compose(@scenery, Shot {
-      screen,
-      depth: visit.depth,
-      beat_ms: visit.beat_ms,
-    }))
+    draw(pen, current_shot(screen))
   }
+}
+
+fn draw(pen: CanvasRenderingContext2D, shot: Shot) {
+  var layers = frame.compose(@scenery, shot)
+  @hovered = under_mouse(layers)
+  if @hovered is some(hit) { frame.outline(edit layers, hit.subject) }
+  for subject in visit.tied.subjects { ribbons.tie(edit layers, @scenery, shot, subject) }
+  paint.layers(pen, shot.screen, layers)
+}
+
+// The ground can be clicked too, but it would be tiresome to have it named wherever the mouse went.
+fn under_mouse(layers: [Layer]) -> Hit? {
+  hit = try pick(layers, try @mouse)
+  if stage.is_ground(hit.subject) { none } else { hit }
 }
 
 // More than two pixels to a point would cost frames, and flat shapes hardly show the difference.

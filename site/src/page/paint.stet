@@ -52,11 +52,24 @@ fn figure(pen: CanvasRenderingContext2D, figure: Figure) {
   pen.translate(stance.at.x, stance.at.y)
   pen.rotate(stance.lean)
   pen.scale(stance.scale * stance.facing.sign, stance.scale)
+  if figure.is_outlined { outline(pen, figure) }
   for part in figure.shapes.value {
     if not is_too_small(part, stance.scale) { shape(pen, part) }
   }
 
   pen.restore()
+}
+
+// A thick line goes round each shape, and the figure itself then covers all but the outermost edge.
+fn outline(pen: CanvasRenderingContext2D, figure: Figure) {
+  scale = figure.stance.scale
+  pen.stroke_style = "#ffffff"
+  for part in figure.shapes.value {
+    if not part.is_solid or is_too_small(part, scale) { continue }
+    trace_path(pen, part)
+    pen.line_width = 7 / scale.sqrt() + (if part.form is :line(_, width) { width } else { 0.0 })
+    pen.stroke()
+  }
 }
 
 fn shape(pen: CanvasRenderingContext2D, shape: Shape) {

@@ -1,9 +1,12 @@
 // The state of a visit, and all the ways in which it can change.
 import ../art/postures { bar_ms }
+import ../history/cast { Subject }
+import ../history/streamers { Tied }
 import ../telescope/zoom { FrameTime, Zoom, nearest_lap, one_lap, widest }
 
 var zoom = opening()
 pub var beat_ms = 0
+pub var tied = Tied()
 
 pub live depth = @zoom.depth
 pub live lap = nearest_lap(@zoom.depth)
@@ -23,3 +26,5 @@ pub fn tick(ms: FrameTime) {
 pub fn push(laps: F64) {
   @zoom.push((laps * F64(one_lap)).to_int_clamped(low: -one_lap, high: one_lap))
 }
+
+pub fn tie(subject: Subject) { @tied.tie(subject) }

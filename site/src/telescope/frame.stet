@@ -10,7 +10,13 @@ import ./optics { Eye, Point, Screen }
 import ./zoom { Depth, one_lap }
 
 pub data Circle { center: Point, radius: F64 }
-pub data Figure { subject: Subject?, shapes: Frozen<List<Shape>>, stance: Stance }
+
+pub data Figure {
+  subject: Subject?,
+  shapes: Frozen<List<Shape>>,
+  stance: Stance,
+  is_outlined: Bool = false,
+}
 
 // What shows of one lap. Its figures are in order from the back to the front.
 pub data Layer { lap: Lap, lens: Circle, world: Circle, figures: List<Figure> }
@@ -85,3 +91,12 @@ fn upright(piece: Piece, eye: Eye) -> Figure? {
 }
 
 pub fn is_too_small(shape: Shape, scale: F64) -> Bool { shape.size * scale < 1 }
+
+// Marks all of a subject's selves.
+pub fn outline(edit layers: List<Layer>, subject: Subject) {
+  for edit layer in layers {
+    for edit figure in layer.figures {
+      if figure.subject == subject { figure.is_outlined = true }
+    }
+  }
+}

@@ -1,5 +1,6 @@
 // Finds who or what is at a point of a frame.
 import ../art/sketch { Shape }
+import ../art/stage { is_ground }
 import ../history/cast { Subject }
 import ../history/laps { Lap }
 import ./frame { Figure, Layer, is_too_small }
@@ -12,9 +13,9 @@ pub data Hit { subject: Subject, lap: Lap }
 
 pub fn pick(layers: [Layer], point: Point) -> Hit? {
   exact = frontmost(layers, point, 0)
-  if exact is some(hit) and hit.subject is not :thing(:meadow | :street) { return hit }
+  if exact is some(hit) and not is_ground(hit.subject) { return hit }
   near = frontmost(layers, point, slack)
-  if near is some(hit) and hit.subject is not :thing(:meadow | :street) { hit } else { exact }
+  if near is some(hit) and not is_ground(hit.subject) { hit } else { exact }
 }
 
 fn frontmost(layers: [Layer], point: Point, margin: F64) -> Hit? {
