@@ -1,10 +1,19 @@
+import widgets/shortcuts
+import widgets/tooltips
 import ./history/laps { year_of }
 import ./history/stories
+import ./page/commands
 import ./page/eyepiece { Eyepiece }
+import ./page/timeline { Timeline }
 import ./page/visit
 
 view Page() {
-  <main class="dark">
+  var keys = shortcuts.Listener()
+
+  <main
+    class="dark"
+    on.keydown={if @keys.press(event, commands.all) is some(chosen) { commands.run(chosen) }}
+  >
     <Eyepiece/>
     <div class="words">
       <header>
@@ -14,5 +23,7 @@ view Page() {
         <p class="caption">{stories.night_caption(visit.lap)}</p>
       </header>
     </div>
+    <Timeline/>
+    <tooltips.Tooltips/>
   </main>
 }

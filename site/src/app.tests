@@ -39,3 +39,32 @@ test "spreading two fingers zooms in" {
   wait(3s)
   expect year(tab) == "2017"
 }
+
+test "choosing a far year glides through each one between" {
+  set_time_limit(120s)
+  tab = open_party()
+  tab.click("1947")
+  var seen: List<Text> = [year(tab)]
+  for _ in 0..26 {
+    wait(500ms)
+    if seen.last() != year(tab) { seen.push(year(tab)) }
+  }
+
+  expect seen.join(" ") == "2027 2017 2007 1997 1987 1977 1967 1957 1947"
+  expect tab.is_visible("A meadow, with one picnic") and tab.is_disabled("Zoom in")
+}
+
+test "the keys and the buttons step by laps, and quick presses add up" {
+  tab = open_party()
+  tab.press("right")
+  tab.click("Zoom in")
+  wait(4s)
+  expect year(tab) == "2007"
+  tab.press("left")
+  wait(2s)
+  expect year(tab) == "2017"
+  tab.press("home")
+  tab.click("Zoom out")
+  wait(4s)
+  expect year(tab) == "2027" and tab.is_disabled("Zoom out")
+}

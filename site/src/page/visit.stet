@@ -1,6 +1,7 @@
 // The state of a visit, and all the ways in which it can change.
 import ../art/postures { bar_ms }
 import ../history/cast { Subject }
+import ../history/laps { Lap }
 import ../history/streamers { Tied }
 import ../telescope/zoom { FrameTime, Zoom, nearest_lap, one_lap, widest }
 
@@ -27,4 +28,9 @@ pub fn push(laps: F64) {
   @zoom.push((laps * F64(one_lap)).to_int_clamped(low: -one_lap, high: one_lap))
 }
 
+pub fn step_in() { @zoom.step_in() }
+pub fn step_out() { @zoom.step_out() }
+pub fn go_to(chosen: Lap) { @zoom.aim(chosen * one_lap) }
+
+pub fn untie_all() { @tied = Tied() }
 pub fn tie(subject: Subject) { @tied.tie(subject) }

@@ -1,0 +1,39 @@
+nav {
+  position: absolute;
+  inset: auto 0.4rem max(0.7rem, env(safe-area-inset-bottom));
+  display: flex;
+  align-items: center;
+  gap: 0.2rem;
+  max-width: 42rem;
+  margin: auto;
+  padding: 5px;
+  border-radius: 2rem;
+  background: var(--glass);
+}
+
+button { border-radius: 2rem; color: var(--cream) }
+
+.years { position: relative; display: grid; flex: 1; grid-template-columns: repeat(9, minmax(0, 1fr)) }
+
+.years button {
+  position: relative;
+  height: 2.4rem;
+  padding: 0;
+  font-size: clamp(0.75rem, 3.2vw, 0.95rem);
+  font-weight: 600;
+  text-align: center;
+}
+
+.years button:hover { background: rgb(255 255 255 / 0.14) }
+.years button[aria-current="true"] { color: var(--brass) }
+
+.marker {
+  position: absolute;
+  width: calc(100% / 9);
+  height: 100%;
+  border: 2px solid var(--brass);
+  border-radius: 2rem;
+  background: rgb(255 216 121 / 0.14);
+}
+
+.thread { position: absolute; height: 4px; border-radius: 2px; box-shadow: 0 0 0 1px var(--ink) }
