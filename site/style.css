@@ -34,10 +34,11 @@ canvas {
   top: 1.25rem;
   left: 1.5rem;
   width: 18.5rem;
+  outline: none;
   pointer-events: none;
 }
 
-.words header {
+.words header, .caption {
   font-family: var(--font-heading);
   text-shadow: 0 1px 2px rgb(20 10 50 / 0.7), 0 0 14px rgb(20 10 50 / 0.7);
 }
@@ -68,4 +69,29 @@ canvas.pointing { cursor: pointer }
   white-space: nowrap;
   translate: -50% 1.6rem;
   pointer-events: none;
+}
+
+.words .hint {
+  margin-top: 0.8rem;
+  padding: 0.5rem 0.75rem;
+  border-radius: 10px;
+  background: var(--glass);
+  font-size: 0.82rem;
+  line-height: 1.4;
+}
+
+.hint button { color: var(--brass); font: inherit; text-decoration: underline; pointer-events: auto }
+
+/* On a tall screen the card goes below the party, over the underside of the world. */
+@media (max-aspect-ratio: 1) {
+  .words { inset: 0.9rem 0.9rem 5.4rem; display: flex; flex-direction: column; width: auto; max-width: 26rem }
+  .words header, .caption { padding-right: 2.75rem }
+  .words > :last-child:is(section, .hint) { margin-top: auto }
+  .year { font-size: 2.6rem }
+  .words .caption { font-size: 0.95rem }
+}
+
+@media (max-height: 32rem) and (min-aspect-ratio: 1.01) {
+  .words { top: 0.6rem; left: 0.8rem; zoom: 0.78 }
+  .year { font-size: 2.4rem }
 }

@@ -1,7 +1,8 @@
 import widgets/shortcuts
 import widgets/tooltips
-import ./history/laps { year_of }
+import ./history/laps { last_lap, year_of }
 import ./history/stories
+import ./page/card { Card }
 import ./page/commands
 import ./page/eyepiece { Eyepiece }
 import ./page/timeline { Timeline }
@@ -15,15 +16,36 @@ view Page() {
     on.keydown={if @keys.press(event, commands.all) is some(chosen) { commands.run(chosen) }}
   >
     <Eyepiece/>
-    <div class="words">
+    <div class="words" tabindex="-1">
       <header>
         <h1>"The Back of Your Head"</h1>
         <p class="year">"{year_of(visit.lap)}"</p>
         <h2>{stories.night_title(visit.lap)}</h2>
-        <p class="caption">{stories.night_caption(visit.lap)}</p>
       </header>
+      if visit.tied.subjects.last() is some(subject) {
+        <Card subject={subject}/>
+      } else {
+        <Invitation/>
+      }
     </div>
     <Timeline/>
     <tooltips.Tooltips/>
   </main>
+}
+
+view Invitation() {
+  fn tie_the_old_couple() {
+    visit.tie(:person(:mabel))
+    visit.tie(:person(:otto))
+  }
+
+  <p class="caption">{stories.night_caption(visit.lap)}</p>
+  <p class="hint">
+    if visit.lap < last_lap { "Scroll, or drag upward, to zoom past your ear. " }
+    "Click anyone or anything to trace it"
+    if visit.lap <= 1 {
+      ", such as " <button class="link" on.click={tie_the_old_couple()}>"the old couple"</button>
+    }
+    "."
+  </p>
 }

@@ -14,6 +14,29 @@ pub fn line(subject: Subject, lap: Lap) -> Str? {
   }
 }
 
+pub fn age_in_words(subject: Subject, lap: Lap) -> Text {
+  age = subject.age(lap)
+  if lap < subject.latest() { return "died in {subject.until()}" }
+  if subject is :person(_) and age < 0 { return "not born yet" }
+  if lap > subject.beginning() { return "not here yet" }
+  if subject is :person(_) {
+    return if age == 0 { "newborn" } else { "aged {age}" }
+  }
+
+  if age == 0 { "brand new" } else { "{age} years on" }
+}
+
+expect age_in_words(:person(:ida), 1) == "died in 2011"
+  and age_in_words(:person(:ida), 2) == "aged 81"
+
+expect age_in_words(:person(:you), 7) == "newborn"
+  and age_in_words(:person(:you), 8) == "not born yet"
+
+expect age_in_words(:person(:otto), 7) == "not here yet"
+
+expect age_in_words(:thing(:bench), 5) == "brand new"
+  and age_in_words(:thing(:bench), 0) == "50 years on"
+
 pub table night_title(lap: Lap) -> Str {
   0 => "Tonight"
   1 => "The night Mr Grimsby danced"

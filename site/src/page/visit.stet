@@ -5,6 +5,8 @@ import ../history/laps { Lap }
 import ../history/streamers { Tied }
 import ../telescope/zoom { FrameTime, Zoom, nearest_lap, one_lap, widest }
 
+const reading_time = 2.5s
+
 var zoom = opening()
 pub var beat_ms = 0
 pub var tied = Tied()
@@ -24,13 +26,57 @@ pub fn tick(ms: FrameTime) {
   @beat_ms = (@beat_ms + ms) % bar_ms
 }
 
+// Steering by hand takes over from any journey that the page is making by itself.
+fn take_over() { follow.stop() }
+
 pub fn push(laps: F64) {
+  take_over()
   @zoom.push((laps * F64(one_lap)).to_int_clamped(low: -one_lap, high: one_lap))
 }
 
-pub fn step_in() { @zoom.step_in() }
-pub fn step_out() { @zoom.step_out() }
-pub fn go_to(chosen: Lap) { @zoom.aim(chosen * one_lap) }
+pub fn step_in() {
+  take_over()
+  @zoom.step_in()
+}
 
-pub fn untie_all() { @tied = Tied() }
+pub fn step_out() {
+  take_over()
+  @zoom.step_out()
+}
+
+pub fn go_to(chosen: Lap) {
+  take_over()
+  @zoom.aim(chosen * one_lap)
+}
+
+pub fn stop() {
+  take_over()
+  @zoom.coast()
+}
+
+// Follows the newest streamer to its beginning, and waits at each self for its line to be read.
+pub action follow() {
+  restart if running
+
+  while has_further_to_follow() {
+    @zoom.aim((@lap + 1) * one_lap, pace: :stroll)
+    await until @zoom.has_arrived()
+    if has_further_to_follow() { await sleep(reading_time) }
+  }
+}
+
+fn has_further_to_follow() -> Bool {
+  @tied.subjects.last() is some(subject) and @lap < subject.beginning()
+}
+
 pub fn tie(subject: Subject) { @tied.tie(subject) }
+
+pub fn untie(subject: Subject) {
+  follow.stop()
+  @tied.untie(subject)
+}
+
+pub fn untie_all() {
+  follow.stop()
+  @tied = Tied()
+}

@@ -1,0 +1,36 @@
+section {
+  display: grid;
+  gap: 0.55rem;
+  margin-top: 0.75rem;
+  padding: 0.55rem 0.85rem 0.8rem;
+  border-top: 5px solid;
+  border-radius: 6px 6px 14px 14px;
+  background: var(--glass);
+  pointer-events: auto;
+}
+
+.title { display: flex; align-items: center; gap: 0.5rem }
+.title button { flex: none; margin: 0 -0.4rem 0 auto; color: var(--cream) }
+h3 { font: 600 1.2rem / 1.1 var(--font-heading) }
+.age, .others { color: #cfc6ee; font-size: 0.78rem; white-space: nowrap }
+
+/* There's room for three lines, so that the buttons stay put from one year to the next. */
+.line { min-height: 3lh; font: 1.05rem / 1.3 var(--font-heading) }
+
+.onward, .others { display: flex; flex-wrap: wrap; align-items: center; gap: 0.3rem }
+.onward { justify-content: space-between }
+strong { display: flex; align-items: center; gap: 0.3rem; color: var(--brass); font-size: 0.85rem }
+
+.subject {
+  display: inline-flex;
+  align-items: center;
+  gap: 0.35rem;
+  width: auto;
+  padding: 0.25em 0.7em;
+  border-radius: 1rem;
+  background: rgb(255 255 255 / 0.12);
+  color: var(--cream);
+}
+
+.subject:hover { background: rgb(255 255 255 / 0.25) }
+.subject span { width: 0.6em; height: 0.6em; border-radius: 50% }

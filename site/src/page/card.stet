@@ -1,0 +1,85 @@
+// The card that tells one subject's story, a night at a time.
+import icons { Icon }
+import ../history/cast { Subject }
+import ../history/laps { Lap, year_of }
+import ../history/stories
+import ./visit
+
+pub view Card(subject: Subject) {
+  <section aria-label="Story" style.border-color={subject.color()}>
+    <div class="title">
+      <h3>{subject.title()}</h3>
+      <span class="age">{stories.age_in_words(subject, visit.lap)}</span>
+      <button
+        class="ghost icon small"
+        aria-label="Untie {subject.title()}"
+        on.click={visit.untie(subject)}
+      >
+        <Icon name={icons.x}/>
+      </button>
+    </div>
+    <p class="line" aria-live="polite">{told(subject, visit.lap)}</p>
+    <Onward subject={subject}/>
+    <div class="others">
+      "Tangled with"
+      for i, other in stories.tangled_with(subject) key i {
+        <Chip subject={other} on.choose={visit.tie(other)}/>
+      }
+    </div>
+  </section>
+}
+
+fn told(subject: Subject, lap: Lap) -> Text {
+  if stories.line(subject, lap) is some(line) { return line }
+  if lap < subject.latest() {
+    "Gone from the street, but not from the telescope. Look in {year_of(subject.latest())}."
+  } else {
+    "This story begins at the party of {year_of(subject.beginning())}."
+  }
+}
+
+table Offer      | label: Str {
+  stop           | "Stop here"
+  follow         | "Follow the streamer"
+  return_home    | "Back to tonight"
+  find_beginning | "Go to the beginning"
+}
+
+// This is one button whose job changes, so that it keeps the keyboard's focus along the way.
+view Onward(subject: Subject) {
+  live offer: Offer = if visit.follow.running {
+    :stop
+  } else if visit.lap < subject.beginning() {
+    :follow
+  } else if visit.lap > subject.beginning() {
+    :find_beginning
+  } else {
+    :return_home
+  }
+
+  <div class="onward">
+    if visit.lap == subject.beginning() {
+      <strong><Icon name={icons.sparkles}/>"It begins here"</strong>
+    }
+    if visit.lap > 0 or subject.beginning() > 0 {
+      <button
+        class="primary small"
+        on.click={match @offer {
+          :stop => visit.stop()
+          :follow => visit.follow()
+          :return_home => visit.go_to(0)
+          :find_beginning => visit.go_to(subject.beginning())
+        }}
+      >
+        {@offer.label}
+      </button>
+    }
+  </div>
+}
+
+pub view Chip(subject: Subject, on.choose) {
+  <button class="plain subject" on.click={on.choose()}>
+    <span style.background-color={subject.color()}></span>
+    {subject.title()}
+  </button>
+}

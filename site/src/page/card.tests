@@ -1,0 +1,71 @@
+import test_tabs { becomes_true, css, wait }
+import ../helpers { click_at, open_party, year }
+
+with test_tabs
+
+test "the old couple's streamers lead to the night of the cakes" {
+  set_time_limit(120s)
+  tab = open_party()
+  tab.resize(400, 400)
+  tab.click("the old couple")
+  expect tab.texts(css(".title")) == ["Otto aged 82"] and tab.count(css(".thread")) == 2
+  tab.click("Follow the streamer")
+  expect becomes_true(60s, () => tab.is_visible("Back to tonight"))
+  expect year(tab) == "1967" and tab.is_visible("It begins here")
+  expect tab.texts(css(".title")) == ["Otto aged 22"]
+  expect tab.has_text(css(".line"), "He delivers it to Mabel.")
+  tab.click("Mabel")
+  expect tab.has_text(css(".line"), "meets Otto at speed") and not tab.is_visible("It begins here")
+}
+
+test "following ends when it's stopped, steered or untied" {
+  set_time_limit(120s)
+  tab = open_party()
+  tab.resize(400, 400)
+  tab.click("the old couple")
+  tab.click("Follow the streamer")
+  wait(5s)
+  match each(0, 1, 2) {
+    0 => tab.click("Stop here")
+    1 => tab.click("2017")
+    else => tab.click("Untie Otto")
+  }
+
+  wait(6s)
+  expect year(tab) == "2017" and tab.is_visible("Follow the streamer")
+}
+
+test "the bar shows just the years that a streamer runs through" {
+  tab = open_party()
+  click_at(tab, 722, 655)
+  click_at(tab, 722, 655)
+  expect tab.texts(css(".title")) == ["Pip aged 21"]
+  (thread, next) = (tab.bounding_box(css(".thread")), tab.bounding_box("1997"))
+  expect thread.x.is_near(tab.bounding_box(css("button", text: "2027")).x, 1)
+  expect (thread.x + thread.width).is_near(next.x, 1)
+  tab.press("escape")
+  expect tab.count(css(".thread")) == 0
+}
+
+test "zooming past someone's beginning offers the way back to it" {
+  set_time_limit(120s)
+  tab = open_party()
+  click_at(tab, 872, 655)
+  expect tab.texts(css(".title")) == ["Noor aged 22"] and tab.is_visible("It begins here")
+  tab.press("right")
+  wait(2s)
+  expect tab.texts(css(".line")) == ["This story begins at the party of 2027."]
+  tab.click("Go to the beginning")
+  wait(2s)
+  expect year(tab) == "2027"
+}
+
+test "a drag that starts on someone zooms, and ties nothing" {
+  tab = open_party()
+  tab.point_at(css("canvas"), 572, 605)
+  tab.pointer_down()
+  tab.point_at(css("canvas"), 572, 205)
+  tab.pointer_up()
+  wait(2s)
+  expect year(tab) == "2017" and tab.count(css(".thread")) == 0
+}
