@@ -91,6 +91,11 @@ canvas.pointing { cursor: pointer }
   .words .caption { font-size: 0.95rem }
 }
 
+/* In a small window, the column of tools reaches down as far as the card. */
+@media (max-height: 38rem) and (max-aspect-ratio: 1) {
+  .words { right: 3.5rem }
+}
+
 @media (max-height: 32rem) and (min-aspect-ratio: 1.01) {
   .words { top: 0.6rem; left: 0.8rem; zoom: 0.78 }
   .year { font-size: 2.4rem }

@@ -6,6 +6,7 @@ import ./page/card { Card }
 import ./page/commands
 import ./page/eyepiece { Eyepiece }
 import ./page/timeline { Timeline }
+import ./page/toolbar { Toolbar }
 import ./page/visit
 
 view Page() {
@@ -28,6 +29,7 @@ view Page() {
         <Invitation/>
       }
     </div>
+    <Toolbar/>
     <Timeline/>
     <tooltips.Tooltips/>
   </main>

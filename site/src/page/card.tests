@@ -38,6 +38,8 @@ test "following ends when it's stopped, steered or untied" {
 test "the bar shows just the years that a streamer runs through" {
   tab = open_party()
   click_at(tab, 722, 655)
+
+  // Clicking twice mustn't tie two streamers.
   click_at(tab, 722, 655)
   expect tab.texts(css(".title")) == ["Pip aged 21"]
   (thread, next) = (tab.bounding_box(css(".thread")), tab.bounding_box("1997"))

@@ -3,13 +3,14 @@ import widgets/shortcuts { Command }
 import ../history/laps { last_lap }
 import ./visit
 
-pub type Action = zoom_in | zoom_out | tonight | picnic | untie
+pub type Action = zoom_in | zoom_out | tonight | picnic | glide | untie
 
 pub const all: List<Command<Action>> = [
   Command { id: :zoom_in, label: "Ten years earlier", keys: "right" },
   Command { id: :zoom_out, label: "Ten years later", keys: "left" },
   Command { id: :tonight, label: "Back to tonight", keys: "home" },
   Command { id: :picnic, label: "All the way in", keys: "end" },
+  Command { id: :glide, label: "Glide, or stop gliding", keys: "g" },
   Command { id: :untie, label: "Untie the streamers", keys: "escape" },
 ]
 
@@ -19,6 +20,7 @@ pub fn run(action: Action) {
     :zoom_out => visit.step_out()
     :tonight => visit.go_to(0)
     :picnic => visit.go_to(last_lap)
+    :glide => visit.toggle_glide()
     :untie => visit.untie_all()
   }
 }

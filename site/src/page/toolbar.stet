@@ -1,0 +1,106 @@
+// The buttons in the corner, and the dialogs that they open.
+import icons { Icon }
+import widgets/dialog { Dialog }
+import widgets/shortcuts
+import ../history/cast { Subject, present_at }
+import ../history/laps { last_lap, year_of }
+import ./card { Chip }
+import ./commands
+import ./visit
+
+pub view Toolbar() {
+  var shows_guests = false
+  var shows_help = false
+  live glide_label = if visit.glide.running {
+    "Stop gliding"
+  } else if visit.lap == last_lap {
+    "Glide home"
+  } else {
+    "Glide"
+  }
+
+  <div class="tools">
+    <button class="primary" aria-label={@glide_label} on.click={visit.toggle_glide()}>
+      <Icon name={if visit.glide.running { icons.pause } else { icons.play }}/>
+      <span>{@glide_label}</span>
+    </button>
+    <button
+      class="icon"
+      aria-label="Who's here"
+      data-tip="Who's here"
+      on.click={
+        visit.stop()
+        @shows_guests = true
+      }
+    >
+      <Icon name={icons.users}/>
+    </button>
+    <button
+      class="icon"
+      aria-label="Hold still"
+      data-tip="Hold still"
+      aria-pressed={visit.is_still}
+      on.click={visit.toggle_stillness()}
+    >
+      <Icon name={icons.snowflake}/>
+    </button>
+    <button class="icon" aria-label="Help" data-tip="Help" on.click={@shows_help = true}>
+      <Icon name={icons.info}/>
+    </button>
+  </div>
+  if @shows_guests { <Guests on.close={@shows_guests = false}/> }
+  if @shows_help { <Help on.close={@shows_help = false}/> }
+}
+
+// This reaches everything in the picture without a pointer, and whatever a narrow screen cuts off.
+view Guests(on.close) {
+  live present = present_at(visit.lap)
+
+  <Panel title="Who's here in {year_of(visit.lap)}" on.close={on.close()}>
+    <h3>"People"</h3>
+    <Choices subjects={@present.filter(subject => subject is :person(_))} on.choose={on.close()}/>
+    <h3>"Places and things"</h3>
+    <Choices
+      subjects={@present.filter(subject => subject is not :person(_))}
+      on.choose={on.close()}
+    />
+  </Panel>
+}
+
+view Choices(subjects: [Subject], on.choose) {
+  <div class="choices">
+    for subject in subjects key subject.title() {
+      <Chip
+        subject={subject}
+        on.choose={
+          visit.tie(subject)
+          on.choose()
+        }
+      />
+    }
+  </div>
+}
+
+view Help(on.close) {
+  <Panel title="How to look" on.close={on.close()}>
+    <p>
+      "This world is so small that your telescope sees all the way round it, and the light is so slow that each lap is ten years earlier."
+    </p>
+    <p>
+      "Scroll, pinch or drag upward to zoom. Click anyone or anything, and a streamer threads through its earlier selves. You can have three streamers at once."
+    </p>
+    <shortcuts.Sheet commands={commands.all}/>
+  </Panel>
+}
+
+view Panel(title: Str, on.close, children: view()) {
+  <Dialog class="panel" aria-label={title} on.close={on.close()}>
+    <div class="heading">
+      <h2>{title}</h2>
+      <button class="ghost icon" aria-label="Close" on.click={on.close()}>
+        <Icon name={icons.x}/>
+      </button>
+    </div>
+    children()
+  </Dialog>
+}

@@ -1,0 +1,83 @@
+import test_tabs { BrowserTab, TestColor, becomes_true, css, open_blank_tab, wait }
+import ../helpers { open_party, year }
+
+with test_tabs
+
+// The colors along a line through the front row of dancers, and up through the lens.
+fn sample(tab: BrowserTab) -> List<TestColor> {
+  across = List.filled_by(40, i => tab.color_at(css("canvas"), 330 + F64(i) * 15, 640))
+  across + List.filled_by(20, i => tab.color_at(css("canvas"), 670, 170 + F64(i) * 15))
+}
+
+test "returning to a year finds it unchanged" {
+  set_time_limit(120s)
+  tab = open_party()
+  tab.click("Hold still")
+  wait(200ms)
+  before = sample(tab)
+  tab.click("2007")
+  wait(4s)
+  expect sample(tab) != before
+  tab.click("2027")
+  wait(5s)
+  expect sample(tab) == before
+}
+
+test "someone who asks for less motion gets a still party, until they set it going" {
+  tab = open_blank_tab()
+  tab.set_reduced_motion(true)
+  tab.visit("/")
+  tab.set_frame_rate(10)
+  wait(300ms)
+  before = sample(tab)
+  wait(500ms)
+  expect sample(tab) == before
+  tab.click("Hold still")
+  wait(500ms)
+  expect sample(tab) != before
+}
+
+test "a glide can be stopped, goes on to the picnic, and then turns for home" {
+  set_time_limit(180s)
+  tab = open_party()
+  tab.resize(400, 400)
+  tab.click("Glide")
+  wait(3s)
+  tab.click("Stop gliding")
+  wait(4s)
+  expect year(tab) == "2017"
+  tab.press("g")
+  expect becomes_true(30s, () => tab.is_visible("Glide home"))
+  expect year(tab) == "1947"
+  tab.click("Who's here")
+  expect tab.texts(css(".choices"))[0] == "Ida Wilf"
+  tab.click("Close")
+  tab.click("Glide home")
+  wait(3s)
+  expect year(tab) == "1957"
+}
+
+test "anyone can be chosen from a list, and closing a dialog leaves their streamer tied" {
+  tab = open_party()
+  tab.click("Who's here")
+  tab.press_in("Mr Grimsby", "enter")
+  expect tab.texts(css(".title")) == ["Mr Grimsby aged 92"]
+  tab.click("Help")
+  expect tab.is_visible("How to look")
+  tab.press("escape")
+  expect not tab.is_visible("How to look") and tab.count(css(".thread")) == 1
+}
+
+test "on a phone, the card, the years and the tools keep out of each other's way" {
+  tab = open_party()
+  (width, height) = each((360, 640), (800, 360), (400, 400))
+  tab.resize(width, height)
+  tab.click("the old couple")
+  (story, years, tools) = (
+    tab.bounding_box(css("section")),
+    tab.bounding_box(css("nav")),
+    tab.bounding_box(css(".tools")),
+  )
+  expect not story.overlaps(years) and not story.overlaps(tools)
+  expect not tab.overflows_horizontally(css("nav"))
+}
