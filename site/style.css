@@ -4,7 +4,7 @@
 
 :root {
   --night: #17154a;
-  --glass: rgb(23 17 58 / 0.86);
+  --glass: rgb(23 17 58 / 0.92);
   --cream: #fff6e3;
   --brass: #ffd879;
   --ink: #2b1d45;

@@ -6,7 +6,7 @@ pub fn open_party() -> BrowserTab {
   tab.resize(1320, 820)
   tab.visit("/")
   tab.set_frame_rate(10)
-  wait(4s)
+  wait(5s)
   tab
 }
 

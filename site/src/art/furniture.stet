@@ -59,7 +59,7 @@ pub fn cake(age: Age, bars: F64) -> Piece {
 
   var sketch = Sketch {}
   sketch.add(cakes.collision(bars), at: Point(0, -112))
-  Piece(:thing(:cake), sketch, in_street(bench_x, 474), knot: Point(0, -112))
+  Piece(:thing(:cake), sketch, in_street(bench_x, 474), knot: Point(0, -94))
 }
 
 pub fn bench() -> Piece {
@@ -86,7 +86,7 @@ pub fn tortoise(age: Age) -> Piece {
   }
 
   stance = Stance { ..in_street(F64(age - 40) * 8.2, 520), scale: 0.65 + F64(age) / 180 }
-  Piece(:thing(:tortoise), sketch, stance, knot: Point(0, -20))
+  Piece(:thing(:tortoise), sketch, stance, knot: Point(-26, -12))
 }
 
 pub fn pond(age: Age) -> Piece {

@@ -155,7 +155,7 @@ fn baby(who: Person, parent: Place) -> Piece {
   bundle.add(looks.head(look_of(who), 0, :glad), at: Point(24, -58), scale: 0.68, angle: 0.4)
   sketch.add(bundle, angle: parent.posture.tilt)
   Piece {
-    ..Piece(:person(who), sketch, parent.stance, knot: Point(6, -45)),
+    ..Piece(:person(who), sketch, parent.stance, knot: Point(-3, -43)),
     row: parent.stance.at.y + 0.5,
   }
 }

@@ -33,14 +33,14 @@ fn weave(row: Int, column: Int) -> Point {
 }
 
 pub fn teapot() -> Piece {
-  Piece(:thing(:teapot), furniture.teapot(), at_picnic(60, 440), knot: Point(0, -6))
+  Piece(:thing(:teapot), furniture.teapot(), at_picnic(60, 440), knot: Point(-20, -11))
 }
 
 pub fn spyglass() -> Piece {
   var sketch = Sketch {}
   sketch.shadow(24)
   sketch.add(balcony.tube(2), at: Point(-20, -3), scale: 1.2, angle: -0.15)
-  Piece(:thing(:telescope), sketch, at_picnic(-70, 440))
+  Piece(:thing(:telescope), sketch, at_picnic(-70, 440), knot: Point(-24, -3))
 }
 
 pub fn lantern(bars: F64) -> Piece {
@@ -48,5 +48,5 @@ pub fn lantern(bars: F64) -> Piece {
   at = Point(112 + (bars * tau).sin() * 4, -170)
   sketch.line(cream, 1.2, [(124, -27), (120, -70), (at.x, at.y)])
   sketch.add(sky.paper_lantern(), at: at, scale: 0.55)
-  Piece(:thing(:moon), sketch, at_picnic(0, 335), knot: at)
+  Piece(:thing(:moon), sketch, at_picnic(0, 335), knot: at + Point(0, 24))
 }

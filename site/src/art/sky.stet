@@ -10,16 +10,19 @@ import ./sketch { Sketch, scatter }
 pub const lens_center = Point(0, 450)
 pub const lens_radius = 1040.0
 
-pub fn stars() -> Piece {
+// Tonight isn't seen through a lens, so its stars go on past where one would end.
+pub fn stars(is_tonight: Bool) -> Piece {
   var sketch = Sketch {}
-  for i in 0..420 {
-    at = on_rim(scatter(i, salt: 3) * 360, -190 - scatter(i, salt: 4) * 620)
+  for i in 0..1000 {
+    at = on_rim(scatter(i, salt: 3) * 360, -190 - scatter(i, salt: 4) * 1800)
+    is_outside_lens = (at - lens_center).length() > lens_radius - 20
+    size = if is_outside_lens { 1.8 } else { 1.0 }
     is_over_next_lap = (at * lap_ratio - lens_center).length() < lens_radius * 1.1
-    if is_over_next_lap or (at - lens_center).length() > lens_radius - 20 { continue }
+    if is_over_next_lap or (is_outside_lens and not is_tonight) { continue }
     if i % 7 == 0 {
-      sketch.add(sparkle(colors.lamplight), at: at, scale: 0.5 + scatter(i) * 0.5)
+      sketch.add(sparkle(colors.lamplight), at: at, scale: size * (0.5 + scatter(i) * 0.5))
     } else {
-      sketch.disc("#fff6e3b0", at.x, at.y, 0.8 + scatter(i) * 1.1)
+      sketch.disc("#fff6e3b0", at.x, at.y, size * (0.8 + scatter(i) * 1.1))
     }
   }
 

@@ -30,11 +30,10 @@ pub fn is_ground(subject: Subject) -> Bool { role_of(subject) == :ground }
 
 pub fn all_scenery() -> List<Scenery> {
   var all = List<Scenery>()
-  stars = sky.stars()
   for lap in 0..=last_lap {
     all.push(Scenery {
       ground: pieces(:ground, lap, 0),
-      standing: [stars] + pieces(:standing, lap, 0),
+      standing: [sky.stars(lap == 0)] + pieces(:standing, lap, 0),
       posed: movers(lap, 0),
     })
   }

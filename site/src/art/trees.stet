@@ -18,7 +18,12 @@ fn size_at(age: Age) -> F64 { F64(growth.tree_height(age)) / 100 }
 
 pub fn great_tree(age: Age) -> Piece {
   if age == 0 {
-    return Piece(:thing(:tree), apple_core(), tree_stance, knot: Point(0, -24))
+    return Piece(
+      :thing(:tree),
+      apple_core(),
+      Stance { ..tree_stance, scale: 1.3 },
+      knot: Point(17, -3),
+    )
   }
 
   sketch = apple_tree(age)
@@ -89,7 +94,7 @@ pub fn kite(tree_age: Age) -> Piece {
   diamond.polygon("#ff9a8a", [(0, -24), (0, 30), (19, -5), (-19, -5)])
   twig = Point(-28, -352) * size_at(tree_age)
   sketch.add(diamond, at: twig, angle: 0.4)
-  Piece(:thing(:kite), sketch, tree_stance, knot: twig)
+  Piece(:thing(:kite), sketch, tree_stance, knot: twig + Point(-12, 28))
 }
 
 pub fn orchard(age: Age) -> Piece {

@@ -65,18 +65,18 @@ pub table thing_line(thing: Thing, year: Int) -> Str? {
   :telescope | 1967 => "Lengthened with a cocoa tin, it can manage two laps."
   :telescope | 1977 => "A spare lens from the lighthouse makes it three."
   :telescope | 1987 => "In perfect working order, whatever Ida told the mender."
-  :telescope | 1997 => "Sam has rebuilt it in brass, to have a reason for staying."
+  :telescope | 1997 => "Sam has rebuilt it twice, to have a reason for staying."
   :telescope | 2007 => "People have begun to ask if they might look in on someone."
   :telescope | 2017 => "The eyepiece has worn to the shape of your eyebrow."
   :telescope | 2027 => "It sees eight laps. The smallest part of it is still the spyglass."
   :bunting   | 1947 => "A patchwork picnic blanket."
   :bunting   | 1957 => "The moths got the blanket, so Ida cut what was left into triangles."
-  :bunting   | 1967 => "Longer by your baby clothes and some flour sacks."
-  :bunting   | 1977 => "Longer by two outfits that the cake never came out of."
-  :bunting   | 1987 => "Longer by everybody's flared trousers."
-  :bunting   | 1997 => "Longer by Bruno's aprons."
-  :bunting   | 2007 => "Longer by Wilf's green shirts, and Zofia's shawl."
-  :bunting   | 2017 => "Longer by the Captain's flags, and Ida's red dress."
+  :bunting   | 1967 => "There are new flags, cut from your baby clothes and some flour sacks."
+  :bunting   | 1977 => "There are new flags, cut from two outfits that the cake never came out of."
+  :bunting   | 1987 => "There are new flags, cut from everybody's flared trousers."
+  :bunting   | 1997 => "There are new flags, cut from Bruno's aprons."
+  :bunting   | 2007 => "There are new flags, cut from Wilf's green shirts, and Zofia's shawl."
+  :bunting   | 2017 => "There are new flags, cut from the Captain's flags, and Ida's red dress."
   :bunting   | 2027 => "Nobody ever bought any. Every flag used to be something else."
   :teapot    | 1947 => "Tea for two. They forgot the cups."
   :teapot    | 1957 => "Tea for five, and it's also the baby's bath."

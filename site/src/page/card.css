@@ -34,3 +34,11 @@ strong { display: flex; align-items: center; gap: 0.3rem; color: var(--brass); f
 
 .subject:hover { background: rgb(255 255 255 / 0.25) }
 .subject span { width: 0.6em; height: 0.6em; border-radius: 50% }
+
+/* A phone's card has to be short, or it hides the front row of dancers. */
+@media (max-aspect-ratio: 1) {
+  section { gap: 0.35rem; padding-block: 0.3rem 0.6rem }
+  .line { min-height: 2lh; font-size: 1rem }
+  .others { flex-wrap: nowrap; overflow-x: auto; scrollbar-width: none }
+  .subject { flex: none }
+}

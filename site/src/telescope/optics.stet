@@ -36,7 +36,7 @@ pub data Screen { width: F64, height: F64, origin: Point, unit: F64 }
 // A narrow window loses the outermost houses, which keeps the people large enough to tap.
 pub fn Screen.new(width: F64, height: F64) -> Screen {
   unit = min(width / 840.0, height / 820.0)
-  origin = Point(width / 2.0, (height - 820.0 * unit) * 0.42 + 205.0 * unit)
+  origin = Point(width / 2.0, (height - 820.0 * unit) * 0.3 + 205.0 * unit)
   Screen { width, height, origin, unit }
 }
 

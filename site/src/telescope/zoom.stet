@@ -5,8 +5,8 @@ import ../history/laps { Lap, last_lap }
 // Depths are whole numbers, so that going back to a lap arrives at exactly the same place.
 pub const one_lap = 1_000_000
 
-// From half a lap before tonight, the whole world is in view.
-pub const widest = -one_lap / 2
+// From this far before tonight, the whole world is in view.
+pub const widest = -700_000
 pub const deepest = last_lap * one_lap
 
 pub type Depth = Int where widest <= it <= deepest
@@ -39,9 +39,9 @@ pub fn Zoom.new(depth: Depth) -> Zoom { Zoom { depth, goal: depth } }
 pub fn Zoom.has_arrived(self) -> Bool { @depth == @goal and @speed == 0 }
 
 pub fn nearest_lap(depth: Depth) -> Lap {
-  claim (result * one_lap - depth).abs() <= one_lap / 2
+  claim (result * one_lap - max(depth, 0)).abs() <= one_lap / 2
 
-  (depth + one_lap / 2) / one_lap
+  (max(depth, 0) + one_lap / 2) / one_lap
 }
 
 // A goal that's past either end stands for that end.
