@@ -6,6 +6,7 @@ import ../history/cast { Subject, present_at }
 import ../history/laps { last_lap, year_of }
 import ./card { Chip }
 import ./commands
+import ./music
 import ./visit
 
 pub view Toolbar() {
@@ -43,6 +44,15 @@ pub view Toolbar() {
       on.click={visit.toggle_stillness()}
     >
       <Icon name={icons.snowflake}/>
+    </button>
+    <button
+      class="icon"
+      aria-label="Music"
+      data-tip="Music"
+      aria-pressed={music.is_on}
+      on.click={music.toggle()}
+    >
+      <Icon name={icons.music}/>
     </button>
     <button class="icon" aria-label="Help" data-tip="Help" on.click={@shows_help = true}>
       <Icon name={icons.info}/>

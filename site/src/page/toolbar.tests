@@ -81,3 +81,12 @@ test "on a phone, the card, the years and the tools keep out of each other's way
   expect not story.overlaps(years) and not story.overlaps(tools)
   expect not tab.overflows_horizontally(css("nav"))
 }
+
+test "the music is off until it's asked for" {
+  tab = open_party()
+  for pressed in ["false", "true", "false"] {
+    expect tab.attribute(css("[aria-label=Music]"), "aria-pressed") == pressed
+    tab.click(css("[aria-label=Music]"))
+    wait(500ms)
+  }
+}
