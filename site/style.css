@@ -35,6 +35,7 @@ canvas {
   left: 1.5rem;
   width: 18.5rem;
   outline: none;
+  isolation: isolate;
   pointer-events: none;
 }
 
@@ -85,6 +86,15 @@ canvas.pointing { cursor: pointer }
 /* On a tall screen the card goes below the party, over the underside of the world. */
 @media (max-aspect-ratio: 1) {
   .words { inset: 0.9rem 0.9rem 5.4rem; display: flex; flex-direction: column; width: auto; max-width: 26rem }
+  .words::before {
+    content: "";
+    position: fixed;
+    inset: 0 0 auto;
+    z-index: -1;
+    height: 8rem;
+    background: linear-gradient(var(--glass), transparent);
+  }
+
   .words header, .caption { padding-right: 2.75rem }
   .words > :last-child:is(section, .hint) { margin-top: auto }
   .year { font-size: 2.6rem }

@@ -14,7 +14,9 @@ view Page() {
 
   <main
     class="dark"
-    on.keydown={if @keys.press(event, commands.all) is some(chosen) { commands.run(chosen) }}
+    on.keydown={
+      if @keys.press(event, commands.with_aliases) is some(chosen) { commands.run(chosen) }
+    }
   >
     <Eyepiece/>
     <div class="words" tabindex="-1">

@@ -60,7 +60,7 @@ test "the keys and the buttons step by laps, and quick presses add up" {
   tab.click("Zoom in")
   wait(4s)
   expect year(tab) == "2007"
-  tab.press("left")
+  for key in ["left", "up", "-"] { tab.press(key) }
   wait(2s)
   expect year(tab) == "2017"
   tab.press("home")

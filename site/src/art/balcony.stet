@@ -101,6 +101,7 @@ fn back_of_your_head(age: Age) -> Sketch {
 
   if growth.is_baby(age) {
     sketch.disc(skin, 0, 0, 23.5)
+    sketch.oval(mix(skin, hair, 0.3), 0, -4.5, 20.5, 19)
     sketch.line(hair, 2, [(0, -15), (-3, -22), (-2, -28), (3, -31), (7, -28), (5, -25)])
     for x in [-7.0, 0.0, 7.0] {
       sketch.line(hair, 1.2, [(x * 0.6, -9), (x, -3), (x * 1.1, 2)])

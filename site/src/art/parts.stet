@@ -77,7 +77,7 @@ table casting(year: Int, person: Person) -> Part? {
   1977 | :kofi    => :at(78, 266, :left, :drum)
   1977 | :ida     => :at(42, 372, :right, :waltz)
   1977 | :wilf    => :at(88, 372, :left, :waltz)
-  1977 | :bruno   => :at(-165, 335, :right, :clap)
+  1977 | :bruno   => :at(-225, 400, :right, :clap)
   1977 | :mabel   => :at(-105, 475, :right, :cradle)
   1977 | :clem    => :in_arms_of(:mabel)
   1977 | :otto    => :at(-38, 475, :left, :stand)

@@ -97,6 +97,9 @@ pub fn fireworks(age: Age, bars: F64) -> Piece {
   for i, center in bursts[..1 + age / 10] {
     life = (bars + 0.45 + F64(i) * 0.37).floor_mod(1)
     spread = 52 * (1 - (1 - life).powi(3))
+
+    // Sparks are too quick to click, so each burst has a clear disc behind it.
+    sketch.disc("transparent", center.x, center.y, 42)
     for ray in 0..14 {
       tip = Point(spread * (1 - F64(ray % 2) * 0.25), 0).turned(F64(ray) * tau / 14)
       sketch.line_through(colors.patch(i + 1), 0.1 + 4.5 * (1 - life), [

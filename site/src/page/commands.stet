@@ -14,6 +14,14 @@ pub const all: List<Command<Action>> = [
   Command { id: :untie, label: "Untie the streamers", keys: "escape" },
 ]
 
+// People try these too, but they'd only clutter the help.
+pub const with_aliases: List<Command<Action>> = all + [
+  Command { id: :zoom_in, label: "Ten years earlier", keys: "up" },
+  Command { id: :zoom_in, label: "Ten years earlier", keys: "plus" },
+  Command { id: :zoom_out, label: "Ten years later", keys: "down" },
+  Command { id: :zoom_out, label: "Ten years later", keys: "-" },
+]
+
 pub fn run(action: Action) {
   match action {
     :zoom_in => visit.step_in()
