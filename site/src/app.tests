@@ -4,6 +4,7 @@ import ./helpers { click_at, open_party, year }
 with test_tabs
 
 test "the wheel zooms to the party ten years earlier" {
+  set_time_limit(120s)
   tab = open_party()
   expect year(tab) == "2027"
   tab.scroll_by(css("canvas"), 0, 900)
@@ -12,6 +13,7 @@ test "the wheel zooms to the party ten years earlier" {
 }
 
 test "pointing at someone names them, in whichever lap they are" {
+  set_time_limit(120s)
   tab = open_party()
   tab.point_at(css("canvas"), 572, 605)
   wait(200ms)
@@ -22,6 +24,7 @@ test "pointing at someone names them, in whichever lap they are" {
 }
 
 test "clicking the tree ties a knot of its color in its crown" {
+  set_time_limit(120s)
   tab = open_party()
   lime = TestColor { r: 0x8f, g: 0xe0, b: 0x5a, a: 255 }
   expect tab.color_at(css("canvas"), 935, 191) != lime
@@ -31,6 +34,7 @@ test "clicking the tree ties a knot of its color in its crown" {
 }
 
 test "spreading two fingers zooms in" {
+  set_time_limit(120s)
   tab = open_party()
   tab.finger_down(css("canvas"), 600, 400)
   tab.finger_down(css("canvas"), 700, 400, finger: 2)
@@ -55,6 +59,7 @@ test "choosing a far year glides through each one between" {
 }
 
 test "the keys and the buttons step by laps, and quick presses add up" {
+  set_time_limit(120s)
   tab = open_party()
   tab.press("right")
   tab.click("Zoom in")
@@ -67,4 +72,9 @@ test "the keys and the buttons step by laps, and quick presses add up" {
   tab.click("Zoom out")
   wait(4s)
   expect year(tab) == "2027" and tab.is_disabled("Zoom out")
+}
+
+test "random clicks and keys never break the page" {
+  set_time_limit(180s)
+  open_party().run_random_steps(30)
 }

@@ -53,6 +53,13 @@ pub proof fn babies_are_held_by_grown_ups_who_are_there(person: Person, lap: Lap
   }
 }
 
+// The old couple are together tonight, and Otto's streamer ends on the night that they collided.
+claim Subject.person(:mabel).is_at(0) and Subject.person(:otto).is_at(0)
+
+claim every person in [Person.mabel, :otto] {
+  part_of(person, Subject.person(:otto).beginning()) is some(:at(_, _, _, :tumble))
+}
+
 table casting(year: Int, person: Person) -> Part? {
   1947 | :ida     => :at(-82, 358, :right, :sit_and_wave)
   1947 | :wilf    => :at(88, 355, :left, :sit_and_throw)

@@ -2,7 +2,8 @@ test "no building or tree is drawn smaller than it was ten years before" (subjec
   if subject is not (:building(_) | :thing(:tree | :orchard)) { return }
 
   // A timber frame has a flagpole that the finished building doesn't, so that lap is left out.
-  for lap in 1..subject.beginning() {
+  first = subject.beginning() - (if subject is :building(_) { 1 } else { 0 })
+  for lap in 1..=first {
     expect drawn_size(subject, lap - 1) >= drawn_size(subject, lap)
   }
 }

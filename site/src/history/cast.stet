@@ -106,6 +106,7 @@ pub fn Subject.age(self, lap: Lap) -> Int {
 // The lap of its first party.
 pub fn Subject.beginning(self) -> Lap {
   claim @is_at(result)
+  claim self is :person(_) or @age(result) == 0
   claim every lap: Lap {
     if lap > result { not @is_at(lap) }
   }

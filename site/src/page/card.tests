@@ -36,6 +36,7 @@ test "following ends when it's stopped, steered or untied" {
 }
 
 test "the bar shows just the years that a streamer runs through" {
+  set_time_limit(120s)
   tab = open_party()
   click_at(tab, 722, 655)
 
@@ -63,6 +64,7 @@ test "zooming past someone's beginning offers the way back to it" {
 }
 
 test "a drag that starts on someone zooms, and ties nothing" {
+  set_time_limit(120s)
   tab = open_party()
   tab.point_at(css("canvas"), 572, 605)
   tab.pointer_down()

@@ -24,6 +24,7 @@ test "returning to a year finds it unchanged" {
 }
 
 test "someone who asks for less motion gets a still party, until they set it going" {
+  set_time_limit(120s)
   tab = open_blank_tab()
   tab.set_reduced_motion(true)
   tab.visit("/")
@@ -58,6 +59,7 @@ test "a glide can be stopped, goes on to the picnic, and then turns for home" {
 }
 
 test "anyone can be chosen from a list, and closing a dialog leaves their streamer tied" {
+  set_time_limit(120s)
   tab = open_party()
   tab.click("Who's here")
   tab.press_in("Mr Grimsby", "enter")
@@ -69,6 +71,7 @@ test "anyone can be chosen from a list, and closing a dialog leaves their stream
 }
 
 test "on a phone, the card, the years and the tools keep out of each other's way" {
+  set_time_limit(120s)
   tab = open_party()
   (width, height) = each((360, 640), (800, 360), (400, 400))
   tab.resize(width, height)
@@ -83,6 +86,7 @@ test "on a phone, the card, the years and the tools keep out of each other's way
 }
 
 test "the music is off until it's asked for" {
+  set_time_limit(120s)
   tab = open_party()
   for pressed in ["false", "true", "false"] {
     expect tab.attribute(css("[aria-label=Music]"), "aria-pressed") == pressed

@@ -64,10 +64,23 @@ pub fn Zoom.push(edit self, distance: Int) {
 }
 
 // Heads for the first whole lap beyond the goal, so that two quick presses go two laps.
-pub fn Zoom.step_in(edit self) { @aim((@goal.floor_div(one_lap) + 1) * one_lap) }
-pub fn Zoom.step_out(edit self) { @aim((@goal - 1).floor_div(one_lap) * one_lap) }
+pub fn Zoom.step_in(edit self) {
+  claim @depth == old @depth and @speed == old @speed
 
-pub fn Zoom.coast(edit self) { @aim(@depth + @speed * braking_ms, pace: @pace) }
+  @aim((@goal.floor_div(one_lap) + 1) * one_lap)
+}
+
+pub fn Zoom.step_out(edit self) {
+  claim @depth == old @depth and @speed == old @speed
+
+  @aim((@goal - 1).floor_div(one_lap) * one_lap)
+}
+
+pub fn Zoom.coast(edit self) {
+  claim @depth == old @depth and @speed == old @speed
+
+  @aim(@depth + @speed * braking_ms, pace: @pace)
+}
 
 pub fn Zoom.advance(edit self, ms: FrameTime) {
   // It never jumps: no frame covers a tenth of a lap, and no lap takes less than a second.
