@@ -83,7 +83,7 @@ canvas.pointing { cursor: pointer }
 
 .hint button { color: var(--brass); font: inherit; text-decoration: underline; pointer-events: auto }
 
-/* On a tall screen the card goes below the party, over the underside of the world. */
+/* On a tall screen the story goes below the party, over the underside of the world. */
 @media (max-aspect-ratio: 1) {
   .words { inset: 0.9rem 0.9rem 5.4rem; display: flex; flex-direction: column; width: auto; max-width: 26rem }
   .words::before {
@@ -95,10 +95,10 @@ canvas.pointing { cursor: pointer }
     background: linear-gradient(var(--glass), transparent);
   }
 
-  .words header, .caption { padding-right: 2.75rem }
-  .words > :last-child:is(section, .hint) { margin-top: auto }
+  .words header { margin-bottom: auto; padding-right: 2.75rem }
   .year { font-size: 2.6rem }
-  .words .caption { font-size: 0.95rem }
+  .words .caption { padding: 0.6rem 0.75rem 0; border-radius: 10px 10px 0 0; background: var(--glass); font-size: 1rem }
+  .words .hint { margin: 0; border-radius: 0 0 10px 10px }
 }
 
 /* In a small window, the column of tools reaches down as far as the card. */
@@ -106,7 +106,7 @@ canvas.pointing { cursor: pointer }
   .words { right: 3.5rem }
 }
 
-@media (max-height: 32rem) and (min-aspect-ratio: 1.01) {
+@media ((max-height: 32rem) or (max-width: 66rem)) and (min-aspect-ratio: 1.01) {
   .words { top: 0.6rem; left: 0.8rem; zoom: 0.78 }
   .year { font-size: 2.4rem }
 }

@@ -89,6 +89,8 @@ fn dangling_baby() -> Sketch {
   sketch
 }
 
+const crown = Point(2, -10)
+
 fn back_of_your_head(age: Age) -> Sketch {
   var sketch = Sketch {}
   (skin, hair) = (look_of(:you).skin, look_of(:you).hair_at(age))
@@ -103,20 +105,22 @@ fn back_of_your_head(age: Age) -> Sketch {
     sketch.disc(skin, 0, 0, 23.5)
     sketch.oval(mix(skin, hair, 0.3), 0, -4.5, 20.5, 19)
     sketch.line(hair, 2, [(0, -15), (-3, -22), (-2, -28), (3, -31), (7, -28), (5, -25)])
-    for x in [-7.0, 0.0, 7.0] {
-      sketch.line(hair, 1.2, [(x * 0.6, -9), (x, -3), (x * 1.1, 2)])
-    }
-
     return sketch
   }
 
-  sketch.line(hair, 2.5, [(-4, -30), (1, -23), (3, -30), (8, -33), (11, -31)])
+  sketch.polygon(hair, [(-9, -22), (-4, -30), (-2, -26), (6, -33), (5, -26), (14, -28), (11, -21)])
   add_hair(edit sketch, hair, if age == 20 { 15.0 } else { -3.5 })
   if age >= 50 {
-    sketch.disc(mix(skin, hair, 0.25), 2, -10, F64(age - 30) / 6)
+    add_thin_patch(edit sketch, mix(skin, hair, 0.3), F64(age - 30) / 4)
   }
 
   sketch
+}
+
+fn add_thin_patch(edit sketch: Sketch, color: Str, radius: F64) {
+  sketch.polygon_through(color, List.filled_by(26, i => {
+    crown + Point(0, radius * (0.55 + F64(i % 2) * scatter(i) * 0.7)).turned(F64(i) * tau / 26)
+  }))
 }
 
 // The locks fan out from the crown. `length` is how far they hang below the skull.

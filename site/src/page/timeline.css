@@ -37,3 +37,8 @@ button { border-radius: 2rem; color: var(--cream) }
 }
 
 .thread { position: absolute; height: 4px; border-radius: 2px; box-shadow: 0 0 0 1px var(--ink) }
+
+@media (max-height: 32rem) {
+  nav { bottom: 0.15rem; padding: 0 }
+  .years button { height: 1.9rem; min-height: 0 }
+}

@@ -4,7 +4,7 @@
 .tools .icon:hover { color: var(--brass) }
 .tools .icon[aria-pressed="true"] { background: var(--cream); color: var(--ink) }
 
-.panel { background: #221a52; color: var(--cream) }
+.panel { --border: #4a4184; --muted-foreground: #cfc6ee; background: #221a52; color: var(--cream) }
 .heading { display: flex; align-items: center; justify-content: space-between }
 h2 { margin: 0; font: 1.5rem var(--font-heading) }
 h3 { color: var(--brass); font: 600 0.75rem var(--font-sans); letter-spacing: 0.15em; text-transform: uppercase }
