@@ -25,3 +25,16 @@ test "each lap draws everything that was there once, and nothing else" {
     }
   }
 }
+
+test "your hair is brown at thirty and not at seventy, and you start out too young for trousers" {
+  expect has_color(:person(:you), 4, "#7a3f26") and not has_color(:person(:you), 0, "#7a3f26")
+  expect has_color(:person(:you), 6, "#44488f") and not has_color(:person(:you), 7, "#44488f")
+}
+
+test "Otto has a suitcase on the night that he comes, and not ten years later" {
+  expect has_color(:person(:otto), 6, "#b5673c") and not has_color(:person(:otto), 5, "#b5673c")
+}
+
+fn has_color(subject: Subject, lap: Lap, color: Str) -> Bool {
+  piece_of(subject, lap, 0).shapes.value.any(shape => shape.color == color)
+}

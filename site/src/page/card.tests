@@ -73,3 +73,12 @@ test "a drag that starts on someone zooms, and ties nothing" {
   wait(2s)
   expect year(tab) == "2017" and tab.count(css(".thread")) == 0
 }
+
+test "someone who has died can still be found further in" {
+  set_time_limit(120s)
+  tab = open_party()
+  click_at(tab, 520, 188)
+  tab.click("Ida")
+  expect tab.texts(css(".title")) == ["Ida died in 2011"]
+  expect tab.has_text(css(".line"), "Look in 2007.")
+}

@@ -94,3 +94,12 @@ test "the music is off until it's asked for" {
     wait(500ms)
   }
 }
+
+test "steering by hand ends a glide at once" {
+  set_time_limit(120s)
+  tab = open_party()
+  tab.click("Glide")
+  expect tab.is_visible("Stop gliding")
+  tab.click("1987")
+  expect not tab.is_visible("Stop gliding")
+}

@@ -24,3 +24,15 @@ test "a streamer outlines its subject in each lap that shows, and nobody else" {
   expect outlined.map(figures => figures.size) == [1, 1, 1, 0, 0, 0]
   expect outlined[2][0].subject == Subject.person(:pip)
 }
+
+test "the ribbon that's drawn in a lap reaches the self in the next" {
+  (scenery, shot) = (stage.all_scenery(), Shot { screen: Screen(1280, 800), depth: 0 })
+  var layers = frame.compose(scenery, shot)
+  tie(edit layers, scenery, shot, :person(:pip))
+  younger = knot_on(scenery[1], :person(:pip), 1, 0)
+  target = shot.eye(1).project(younger.at, younger.nearness)
+  ribbon = layers[0].figures.last() else panic("the lap is empty")
+  expect ribbon.shapes.value.any(shape => {
+    shape.form is :polygon(corners) and corners.any(corner => (corner - target).length() < 1)
+  })
+}
