@@ -32,7 +32,7 @@ test "the ribbon that's drawn in a lap reaches the self in the next" {
   younger = knot_on(scenery[1], :person(:pip), 1, 0)
   target = shot.eye(1).project(younger.at, younger.nearness)
   ribbon = layers[0].figures.last() else panic("the lap is empty")
-  expect ribbon.shapes.value.any(shape => {
-    shape.form is :polygon(corners) and corners.any(corner => (corner - target).length() < 1)
-  })
+  tip = ribbon.shapes.value.last_where(shape => shape.form is :polygon(_))
+  expect tip?.form is some(:polygon(corners))
+    and corners.any(corner => (corner - target).length() < 1)
 }
