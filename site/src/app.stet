@@ -5,9 +5,16 @@ import ./history/stories
 import ./page/card { Card }
 import ./page/commands
 import ./page/eyepiece { Eyepiece }
+import ./page/focus
 import ./page/timeline { Timeline }
 import ./page/toolbar { Toolbar }
 import ./page/visit
+import ./telescope/zoom { Zoom }
+
+// The zoom is one unbroken movement. There's one Zoom, which is made as the page opens, and only
+// the loop that draws the frames moves it.
+claim never uses Zoom.new except [focus.opening]
+claim never uses Zoom.advance except [eyepiece.animate]
 
 view Page() {
   var keys = shortcuts.Listener()

@@ -10,6 +10,17 @@ pub fn open_party() -> BrowserTab {
   tab
 }
 
+// Less motion skips the opening drift, and holds the dancers at the start of a bar.
+pub fn open_still_party(width: Int, height: Int) -> BrowserTab {
+  tab = open_blank_tab()
+  tab.set_reduced_motion(true)
+  tab.resize(width, height)
+  tab.visit("/")
+  tab.set_frame_rate(10)
+  wait(300ms)
+  tab
+}
+
 pub fn click_at(tab: BrowserTab, x: F64, y: F64) {
   tab.point_at(css("canvas"), x, y)
   tab.pointer_down()
@@ -17,3 +28,10 @@ pub fn click_at(tab: BrowserTab, x: F64, y: F64) {
 }
 
 pub fn year(tab: BrowserTab) -> Text { tab.texts(css(".year")).join("") }
+
+// How many laps in the zoom is, by the marker on the bar of nine years.
+pub fn laps_in(tab: BrowserTab) -> F64 {
+  style = tab.attribute(css(".marker"), "style") else panic("the marker isn't placed")
+  percent = style.strip_prefix("left: ")?.strip_suffix("%;")?.to_float()
+  (percent else panic("the marker's place isn't a percentage")) * 9 / 100
+}

@@ -8,6 +8,7 @@ import ../telescope/optics { Point, Screen, lap_ratio }
 import ../telescope/picking { Hit, pick }
 import ../telescope/ribbons
 import ../telescope/zoom { longest_frame_ms }
+import ./focus
 import ./paint
 import ./visit
 
@@ -67,7 +68,7 @@ fn click(event: PointerEvent) {
 }
 
 fn current_shot(screen: Screen) -> Shot {
-  Shot { screen, depth: visit.depth, beat_ms: visit.beat_ms }
+  Shot { screen, depth: focus.depth, beat_ms: visit.beat_ms }
 }
 
 fn animate(canvas: HTMLCanvasElement) {

@@ -3,6 +3,7 @@ import icons { Icon }
 import ../history/laps { last_lap, year_of }
 import ../history/stories
 import ../telescope/zoom { deepest, one_lap, widest }
+import ./focus
 import ./visit
 
 // How far along the bar a number of laps is, as a percentage.
@@ -14,13 +15,13 @@ pub view Timeline() {
       class="ghost icon wide-only"
       aria-label="Zoom out"
       data-tip="Ten years later"
-      disabled={visit.depth == widest}
+      disabled={focus.depth == widest}
       on.click={visit.step_out()}
     >
       <Icon name={icons.zoom_out}/>
     </button>
     <div class="years">
-      <div class="marker" style.left="{along(F64(max(visit.depth, 0)) / F64(one_lap))}%"></div>
+      <div class="marker" style.left="{along(F64(max(focus.depth, 0)) / F64(one_lap))}%"></div>
       for lap in 0..=last_lap {
         <button
           class="plain"
@@ -45,7 +46,7 @@ pub view Timeline() {
       class="ghost icon wide-only"
       aria-label="Zoom in"
       data-tip="Ten years earlier"
-      disabled={visit.depth == deepest}
+      disabled={focus.depth == deepest}
       on.click={visit.step_in()}
     >
       <Icon name={icons.zoom_in}/>

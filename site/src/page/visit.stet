@@ -3,29 +3,19 @@ import ../art/postures { bar_ms }
 import ../history/cast { Subject }
 import ../history/laps { Lap, last_lap }
 import ../history/streamers { Tied }
-import ../telescope/zoom { FrameTime, Zoom, deepest, nearest_lap, one_lap, widest }
+import ../telescope/zoom { FrameTime, deepest, nearest_lap, one_lap }
+import ./focus
 
 const reading_time = 2.5s
 
-var zoom = opening()
 pub var beat_ms = 0
-pub var is_still = wants_less_motion()
+pub var is_still = focus.wants_less_motion()
 pub var tied = Tied()
 
-pub live depth = @zoom.depth
-pub live lap = nearest_lap(@zoom.depth)
-
-fn wants_less_motion() -> Bool { Window.matches_media("(prefers-reduced-motion: reduce)") }
-
-// The page opens on the whole world, and drifts in to tonight's party.
-fn opening() -> Zoom {
-  var drift = Zoom(if wants_less_motion() { 0 } else { widest })
-  drift.aim(0, pace: :stroll)
-  drift
-}
+pub live lap = nearest_lap(focus.depth)
 
 pub fn tick(ms: FrameTime) {
-  @zoom.advance(ms)
+  focus.advance(ms)
   if not @is_still { @beat_ms = (@beat_ms + ms) % bar_ms }
 }
 
@@ -39,27 +29,28 @@ fn take_over() {
 
 pub fn push(laps: F64) {
   take_over()
-  @zoom.push((laps * F64(one_lap)).to_int_clamped(low: -one_lap, high: one_lap))
+  distance = (laps * F64(one_lap)).to_int_clamped(low: -one_lap, high: one_lap)
+  focus.steer(:push(i32(distance)))
 }
 
 pub fn step_in() {
   take_over()
-  @zoom.step_in()
+  focus.steer(:step_in)
 }
 
 pub fn step_out() {
   take_over()
-  @zoom.step_out()
+  focus.steer(:step_out)
 }
 
 pub fn go_to(chosen: Lap) {
   take_over()
-  @zoom.aim(chosen * one_lap)
+  focus.steer(:aim(chosen * one_lap, :brisk))
 }
 
 pub fn stop() {
   take_over()
-  @zoom.coast()
+  focus.steer(:coast)
 }
 
 pub fn toggle_glide() {
@@ -71,8 +62,8 @@ pub action glide() {
   restart if running
 
   follow.stop()
-  @zoom.aim(if @lap == last_lap { 0 } else { deepest }, pace: :stroll)
-  await until @zoom.has_arrived()
+  focus.steer(:aim(if @lap == last_lap { 0 } else { deepest }, :stroll))
+  await until focus.has_arrived
 }
 
 // Follows the newest streamer to its beginning, and waits at each self for its line to be read.
@@ -81,8 +72,8 @@ pub action follow() {
 
   glide.stop()
   while has_further_to_follow() {
-    @zoom.aim((@lap + 1) * one_lap, pace: :stroll)
-    await until @zoom.has_arrived()
+    focus.steer(:aim((@lap + 1) * one_lap, :stroll))
+    await until focus.has_arrived
     if has_further_to_follow() { await sleep(reading_time) }
   }
 }

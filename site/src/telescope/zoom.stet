@@ -33,10 +33,15 @@ pub type Zoom {
   pace: Pace = :brisk,
 }
   claim @speed.abs() <= top_speed
+  claim every method except [advance] { @depth == old @depth and @speed == old @speed }
 
 pub fn Zoom.new(depth: Depth) -> Zoom { Zoom { depth, goal: depth } }
 
-pub fn Zoom.has_arrived(self) -> Bool { @depth == @goal and @speed == 0 }
+pub fn Zoom.has_arrived(self) -> Bool {
+  claim result == (still_to_do(self) == 0)
+
+  @depth == @goal and @speed == 0
+}
 
 pub fn nearest_lap(depth: Depth) -> Lap {
   claim (result * one_lap - max(depth, 0)).abs() <= one_lap / 2
@@ -45,8 +50,7 @@ pub fn nearest_lap(depth: Depth) -> Lap {
 }
 
 // A goal that's past either end stands for that end.
-pub fn Zoom.aim(edit self, goal: Int, pace: Pace = :brisk) {
-  claim @depth == old @depth and @speed == old @speed
+fn Zoom.aim(edit self, goal: Int, pace: Pace = :brisk) {
   claim if widest <= goal <= deepest { @goal == goal }
 
   @goal = goal.clamp(widest, deepest)
@@ -55,31 +59,48 @@ pub fn Zoom.aim(edit self, goal: Int, pace: Pace = :brisk) {
 
 // Moves the goal, as a wheel or a finger does. A push against the movement turns it round at once,
 // and a wild spin can't send it more than a lap ahead.
-pub fn Zoom.push(edit self, distance: Int) {
-  claim @depth == old @depth and @speed == old @speed
-
+fn Zoom.push(edit self, distance: Int) {
   is_reversal = (distance > 0 and @goal < @depth) or (distance < 0 and @goal > @depth)
   start = if is_reversal { @depth } else { @goal }
   @aim((start + distance).clamp(@depth - one_lap, @depth + one_lap))
 }
 
 // Heads for the first whole lap beyond the goal, so that two quick presses go two laps.
-pub fn Zoom.step_in(edit self) {
-  claim @depth == old @depth and @speed == old @speed
+fn Zoom.step_in(edit self) { @aim((@goal.floor_div(one_lap) + 1) * one_lap) }
 
-  @aim((@goal.floor_div(one_lap) + 1) * one_lap)
+fn Zoom.step_out(edit self) { @aim((@goal - 1).floor_div(one_lap) * one_lap) }
+
+fn Zoom.coast(edit self) { @aim(@depth + @speed * braking_ms, pace: @pace) }
+
+// All that a control can do to the zoom.
+pub type Steering = aim(goal: Depth, pace: Pace) | push(distance: i32) | step_in | step_out | coast
+
+pub fn Zoom.steer(edit self, steering: Steering) {
+  claim if steering is :aim(goal, _) { @goal == goal }
+
+  match steering {
+    :aim(goal, pace) => @aim(goal, pace: pace)
+    :push(distance) => @push(distance)
+    :step_in => @step_in()
+    :step_out => @step_out()
+    :coast => @coast()
+  }
 }
 
-pub fn Zoom.step_out(edit self) {
-  claim @depth == old @depth and @speed == old @speed
+// A bound on the frames that are left. It has to lose any speed that's taking it the wrong way, and
+// then close the gap.
+spec fn still_to_do(zoom: Zoom) -> Int {
+  claim result >= 0
+  claim (result == 0) == (zoom.depth == zoom.goal and zoom.speed == 0)
 
-  @aim((@goal - 1).floor_div(one_lap) * one_lap)
-}
+  gap = zoom.goal - zoom.depth
+  wrong_speed = if gap == 0 {
+    zoom.speed.abs()
+  } else {
+    max(if gap > 0 { -zoom.speed } else { zoom.speed }, 0)
+  }
 
-pub fn Zoom.coast(edit self) {
-  claim @depth == old @depth and @speed == old @speed
-
-  @aim(@depth + @speed * braking_ms, pace: @pace)
+  wrong_speed * one_lap + gap.abs()
 }
 
 pub fn Zoom.advance(edit self, ms: FrameTime) {
@@ -92,6 +113,10 @@ pub fn Zoom.advance(edit self, ms: FrameTime) {
   claim if old @speed == 0 and ms > 0 {
     @depth == @goal or (@goal - @depth).abs() < (@goal - old @depth).abs()
   }
+
+  // However the frames are timed, it comes to rest exactly at the goal, and stays at rest.
+  claim if ms > 0 { @has_arrived() or still_to_do(self) < still_to_do(old self) }
+  claim if old @has_arrived() { @has_arrived() }
 
   gap = @goal - @depth
   cruising = min(gap.abs() / braking_ms + creeping_speed, @pace.speed)

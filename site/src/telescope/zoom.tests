@@ -1,14 +1,10 @@
-type Move = aim(Depth, Pace) | push(i32) | step_in | step_out | coast | frame(FrameTime)
+type Move = steer(Steering) | frame(FrameTime)
 
 test "whatever is done to it, the zoom comes to rest exactly at its goal" (moves: List<Move>) {
   var zoom = Zoom(0)
   for move in moves {
     match move {
-      :aim(goal, pace) => zoom.aim(goal, pace: pace)
-      :push(distance) => zoom.push(distance)
-      :step_in => zoom.step_in()
-      :step_out => zoom.step_out()
-      :coast => zoom.coast()
+      :steer(steering) => zoom.steer(steering)
       :frame(ms) => zoom.advance(ms)
     }
   }

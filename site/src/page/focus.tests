@@ -1,0 +1,68 @@
+import test_tabs { BrowserTab, css, wait }
+import ../helpers { laps_in, open_still_party }
+
+with test_tabs
+
+// Uses a control, and then watches each frame for a jump. Returns how many laps in that ends.
+fn watch(tab: BrowserTab, frames: Int, use_control: fn()) -> F64 {
+  var before = laps_in(tab)
+  use_control()
+  expect laps_in(tab) == before
+  for _ in 0..frames {
+    wait(100ms)
+    after = laps_in(tab)
+    expect (after - before).abs() < 0.1
+    before = after
+  }
+
+  before
+}
+
+test "the buttons and the keys take the zoom to the right year, and never by a jump" {
+  set_time_limit(180s)
+  tab = open_still_party(900, 520)
+  expect watch(tab, 65, () => tab.click("1987")).is_near(4, 1e-4)
+  expect watch(tab, 28, () => tab.click("Zoom out")).is_near(3, 1e-4)
+  expect watch(tab, 28, () => tab.click("Zoom in")).is_near(4, 1e-4)
+
+  // Each of these interrupts the one before.
+  for key in ["right", "left", "+", "down", "home", "up", "-"] {
+    _ = watch(tab, 3, () => tab.press(key))
+  }
+
+  _ = watch(tab, 3, () => tab.press("end"))
+  wait(9s)
+  expect laps_in(tab).is_near(8, 1e-4)
+}
+
+test "nor does it jump for a wild spin of the wheel, a glide, a streamer or a new window size" {
+  set_time_limit(180s)
+  tab = open_still_party(500, 400)
+  expect watch(tab, 2, () => tab.click("the old couple")) == 0
+  expect watch(tab, 28, () => tab.scroll_by(css("canvas"), 0, 50_000)).is_near(1, 1e-4)
+  for control in [
+    "Follow the streamer",
+    "Stop here",
+    "Glide",
+    "Stop gliding",
+    "Glide",
+    "Who's here",
+  ] {
+    before = laps_in(tab)
+    expect watch(tab, 5, () => tab.click(control)) > before
+  }
+
+  _ = watch(tab, 3, () => tab.resize(400, 700))
+}
+
+test "a journey waits while the tab is hidden, and goes on from where it was" {
+  set_time_limit(120s)
+  tab = open_still_party(500, 400)
+  left_at = watch(tab, 10, () => tab.click("1947"))
+  tab.hide()
+  wait(1m)
+
+  // This brings the frame that the page has been waiting a minute for.
+  tab.show()
+  expect 0 < laps_in(tab) - left_at < 0.1
+}
