@@ -30,6 +30,10 @@ pub fn Tied.new() -> Tied { Tied { subjects: [] } }
 // If there are too many already, the oldest comes undone.
 pub fn Tied.tie(edit self, subject: Subject) {
   claim @subjects.last() == subject
+  claim every other in @subjects { other == subject or (old @subjects).has(other) }
+  claim every i, other in old @subjects {
+    @subjects.has(other) or (i == 0 and old @subjects.size == 3 and not old @subjects.has(subject))
+  }
 
   @untie(subject)
   if @subjects.size == most_tied { @subjects.remove(0) }
@@ -39,6 +43,7 @@ pub fn Tied.tie(edit self, subject: Subject) {
 pub fn Tied.untie(edit self, subject: Subject) {
   claim not @subjects.has(subject)
   claim every other in old @subjects { other == subject or @subjects.has(other) }
+  claim every other in @subjects { (old @subjects).has(other) }
 
   if @subjects.find(subject) is some(at) { @subjects.remove(at) }
 }

@@ -1,4 +1,7 @@
+import ../art/sketch { Shape }
+import ../history/laps { last_lap }
 import ./optics { Screen }
+import ./picking
 import ./zoom { one_lap }
 
 test "each length of streamer runs from one self exactly to the one before" {
@@ -35,4 +38,97 @@ test "the ribbon that's drawn in a lap reaches the self in the next" {
   tip = ribbon.shapes.value.last_where(shape => shape.form is :polygon(_))
   expect tip?.form is some(:polygon(corners))
     and corners.any(corner => (corner - target).length() < 1)
+}
+
+// The rest look only at the shapes that tying a streamer adds to a frame.
+
+test "from every year, each streamer runs unbroken through each self, and has a star at the first" {
+  set_time_limit(120s)
+  here: Lap = each(0..=last_lap)
+  shot = Shot { screen: Screen(1320, 820), depth: here * one_lap, beat_ms: here * 200 }
+  scenery = stage.all_scenery()
+  bare = frame.compose(scenery, shot)
+  for subject in cast.subjects {
+    var tied = copy bare
+    tie(edit tied, scenery, shot, subject)
+    paper = List.filled_by(bare.size, i => added(bare[i], tied[i]))
+    for i, layer in bare {
+      (lap, knots) = (layer.lap, knots_in(paper[i], subject))
+      is_first = subject.is_at(lap) and (lap == last_lap or not subject.is_at(lap + 1))
+      expect (subject, lap, knots.size) == (subject, lap, if subject.is_at(lap) { 1 } else { 0 })
+      expect (subject, lap, paper[i].any(is_star)) == (subject, lap, is_first)
+      knot = knots.first() else {
+        expect (subject, lap, paper[i].size) == (subject, lap, 0)
+        continue
+      }
+
+      if lap <= here + 1 {
+        expect (subject, lap, is_touching(layer, subject, knot)) == (subject, lap, true)
+      }
+
+      if not is_first and i + 1 < bare.size {
+        reached = reached_from(knot, paper[i])
+        is_joined = knots_in(paper[i + 1], subject).any(next => is_among(next, reached))
+        expect (subject, lap, is_joined) == (subject, lap, true)
+      }
+    }
+  }
+}
+
+test "a streamer still reaches into view from a lap that's behind the eye" {
+  (scenery, otto) = (stage.all_scenery(), Subject.person(:otto))
+  for lap in 1..=6 {
+    shot = Shot { screen: Screen(1320, 820), depth: lap * one_lap }
+    bare = frame.compose(scenery, shot)
+    var tied = copy bare
+    tie(edit tied, scenery, shot, otto)
+    paper = added(bare[0], tied[0])
+    ends = paper.filter_map(shape => spine(shape).last())
+    expect bare[0].lap == lap and is_among(knots_in(paper, otto)[0], ends)
+  }
+}
+
+fn added(bare: Layer, tied: Layer) -> List<Shape> {
+  tied.figures[bare.figures.size..].flat_map(figure => figure.shapes.value)
+}
+
+fn is_star(shape: Shape) -> Bool { shape.color == "#ffb300" and shape.size > 0 }
+
+fn knots_in(paper: [Shape], subject: Subject) -> List<Point> {
+  paper.filter_map(shape => {
+    if shape.color == subject.color() and shape.form is :oval(center, _, _) { center } else { none }
+  })
+}
+
+// A knot is kept just off a small thing, so as not to hide it.
+fn is_touching(layer: Layer, subject: Subject, knot: Point) -> Bool {
+  alone = [Layer { ..layer, figures: layer.figures.filter(figure => figure.subject == subject) }]
+  for x in -8..=8 by 2 {
+    for y in -8..=8 by 2 {
+      if picking.pick(alone, knot + Point(F64(x), F64(y))) is not none { return true }
+    }
+  }
+
+  false
+}
+
+// The points along the middle of a strip of ribbon.
+fn spine(shape: Shape) -> List<Point> {
+  :polygon(corners) = shape.form else return []
+  if corners.size > 6 { return [] }
+  List.filled_by(corners.size / 2, i => corners[i].toward(corners[corners.size - 1 - i], 0.5))
+}
+
+// Everywhere that you can get to from a knot without leaving the paper.
+fn reached_from(knot: Point, paper: [Shape]) -> List<Point> {
+  var reached: List<Point> = [knot]
+  for strip in paper.map(spine) {
+    if strip.first() is some(start) and is_among(start, reached) { reached.extend(strip) }
+  }
+
+  reached
+}
+
+fn is_among(point: Point, points: [Point]) -> Bool {
+  points.any(other => (other - point).length() < 1e-6)
 }
