@@ -1,0 +1,56 @@
+// Helpers that measure what's drawn from its shapes alone, and not from the figures that it was
+// drawn from.
+import ./art/sketch { Shape }
+import ./art/stage
+import ./history/cast { Subject }
+import ./history/laps { Lap }
+import ./telescope/optics { Point }
+
+// A subject's shapes, where they are on that lap's stage.
+pub fn shapes_of(subject: Subject, lap: Lap) -> List<Shape> {
+  piece = stage.piece_of(subject, lap, 0)
+  stance = piece.stance
+  piece.shapes.value.map(shape => shape.moved(stance.scale, 0, point => stance.place(point)))
+}
+
+pub fn colored(subject: Subject, lap: Lap, color: Str) -> List<Shape> {
+  shapes_of(subject, lap).filter(shape => shape.color == color)
+}
+
+pub fn points_of(shape: Shape) -> List<Point> {
+  match shape.form {
+    :polygon(points) | :line(points, _) => points
+    :oval(center, _, _) => [center]
+  }
+}
+
+// y runs down, so a smaller top is higher.
+pub fn top_of(shapes: [Shape]) -> F64 {
+  var top = F64.infinity()
+  for point in shapes.flat_map(points_of) { top = min(top, point.y) }
+  top
+}
+
+pub fn height_of(shapes: [Shape]) -> F64 {
+  var height = 0.0
+  top = top_of(shapes)
+  for point in shapes.flat_map(points_of) { height = max(height, point.y - top) }
+  height
+}
+
+// The area of the largest polygon among them, or 0 if there's none.
+pub fn largest_area(shapes: [Shape]) -> F64 {
+  var largest = 0.0
+  for shape in shapes {
+    :polygon(corners) = shape.form else continue
+    var doubled = 0.0
+    for i, from in corners {
+      to = corners[(i + 1) % corners.size]
+      doubled += from.x * to.y - to.x * from.y
+    }
+
+    largest = max(largest, doubled.abs() / 2)
+  }
+
+  largest
+}
