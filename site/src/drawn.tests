@@ -1,8 +1,9 @@
 // Helpers that measure what's drawn from its shapes alone, and not from the figures that it was
 // drawn from.
+import ./art/looks { look_of }
 import ./art/sketch { Shape }
 import ./art/stage
-import ./history/cast { Subject }
+import ./history/cast { Person, Subject }
 import ./history/laps { Lap }
 import ./telescope/optics { Point }
 
@@ -53,4 +54,30 @@ pub fn largest_area(shapes: [Shape]) -> F64 {
   }
 
   largest
+}
+
+pub fn middle_of(shapes: [Shape]) -> Point {
+  require not shapes.is_empty()
+
+  points = shapes.flat_map(points_of)
+  var total = Point(0, 0)
+  for point in points { total += point }
+  total / F64(points.size)
+}
+
+// How near two drawings come to each other, going by their corners and centers.
+pub fn gap_between(these: [Shape], those: [Shape]) -> F64 {
+  var gap = F64.infinity()
+  others = those.flat_map(points_of)
+  for point in these.flat_map(points_of) {
+    for other in others { gap = min(gap, (point - other).length()) }
+  }
+
+  gap
+}
+
+// Someone's head is the only other disc that has the color of their skin, and it's drawn later.
+pub fn hands_of(person: Person, lap: Lap) -> List<Shape> {
+  skin = colored(:person(person), lap, look_of(person).skin)
+  skin.filter(shape => shape.form is :oval(_, _, _))[..2]
 }
