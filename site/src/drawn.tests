@@ -5,6 +5,8 @@ import ./art/sketch { Shape }
 import ./art/stage
 import ./history/cast { Person, Subject }
 import ./history/laps { Lap }
+import ./history/stories
+import ./history/streamers { thread }
 import ./telescope/optics { Point }
 
 // A subject's shapes, where they are on that lap's stage.
@@ -80,4 +82,16 @@ pub fn gap_between(these: [Shape], those: [Shape]) -> F64 {
 pub fn hands_of(person: Person, lap: Lap) -> List<Shape> {
   skin = colored(:person(person), lap, look_of(person).skin)
   skin.filter(shape => shape.form is :oval(_, _, _))[..2]
+}
+
+pub fn width_of(shapes: [Shape]) -> F64 {
+  height_of(shapes.map(shape => shape.moved(1, 0, point => Point(point.y, point.x))))
+}
+
+// The one lap whose line of a subject's story has these words. A test that finds its lap this way
+// fails if the line is reworded or moved, as well as if the picture changes.
+pub fn when(subject: Subject, words: Str) -> Lap {
+  laps = thread(subject).filter(lap => stories.line(subject, lap)?.contains(words) == true)
+  [lap] = laps else panic("{laps.size} lines about {subject.title()} say “{words}”")
+  lap
 }

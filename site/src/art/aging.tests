@@ -63,6 +63,10 @@ test "once it's made, nothing loses a window, a leaf, a flag or any other part a
   subject = each(cast.subjects.filter(it => it is not :person(_) and not stage.is_ground(it)))
   for lap in 1..subject.beginning() {
     (younger, older) = (shapes_of(subject, lap), shapes_of(subject, lap - 1))
+    expect older.size >= younger.size
+
+    // Parts are told apart by their colors, which doesn't work across a coat of paint.
+    if subject == :thing(:bench) and lap - 1 == drawn.when(subject, "Repainted") { continue }
     for color in Set.of(younger.map(shape => shape.color)) {
       expect older.count(shape => shape.color == color)
         >= younger.count(shape => shape.color == color)

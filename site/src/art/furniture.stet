@@ -50,11 +50,9 @@ pub fn teapot() -> Sketch {
 
 pub fn cake(age: Age, bars: F64) -> Piece {
   if age > 0 {
-    return on_table(
-      :cake,
-      cakes.tiered(3 + (age - 10) / 20, cakes.lemon, cakes.chocolate, bend: 0.9),
-      26,
-    )
+    // Clementine's first, in 2007, is the only one that stands up straight.
+    (tiers, bend) = (3 + (age - 10) / 20, if age == 40 { 0.0 } else { 0.9 })
+    return on_table(:cake, cakes.tiered(tiers, cakes.lemon, cakes.chocolate, bend: bend), 26)
   }
 
   var sketch = Sketch {}
@@ -62,12 +60,13 @@ pub fn cake(age: Age, bars: F64) -> Piece {
   Piece(:thing(:cake), sketch, in_street(bench_x, 474), knot: Point(0, -94))
 }
 
-pub fn bench() -> Piece {
+pub fn bench(age: Age) -> Piece {
   var sketch = Sketch {}
-  paint = Thing.bench.color
+  paint = if age < 30 { "#7d9c4a" } else { Thing.bench.color }
   sketch.shadow(58)
   for x in [-48.0, 48.0] { sketch.line(ink, 4, [(x, 0), (x, -54)]) }
   for y in [-55.0, -42.0] { sketch.box(shaded(paint, share: 0.15), -55, y, 110, 9) }
+  if age >= 10 { sketch.box(lamplight, -7, -53, 14, 5) }
   sketch.polygon(paint, [(-54, -29), (54, -29), (59, -17), (-59, -17)])
   Piece(:thing(:bench), sketch, in_street(bench_x, 438), knot: Point(50, -24))
 }
@@ -96,18 +95,33 @@ pub fn pond(age: Age) -> Piece {
     sketch.polygon_through(color, shore.map(point => Point(point.x, point.y * 0.52)))
   }
 
-  if age >= 10 {
-    sketch.oval("#ffe14d", 18, 5, 9, 5.5)
-    sketch.disc("#ffe14d", 24, -3, 4.5)
-    sketch.polygon("#ff7a2e", [(27, -5), (33, -2), (27, -1)])
+  if age >= 30 {
+    for at in [Point(8, -13), Point(-11, -11), Point(-27, -2)] {
+      sketch.add(boat(), at: at, scale: 0.62)
+    }
   }
 
-  if age >= 30 {
-    sketch.polygon(colors.red, [(-31, -3), (-3, -3), (-8, 5), (-26, 5)])
-    sketch.polygon(cream, [(-20, -5), (-20, -33), (-4, -5)])
+  if age >= 10 { sketch.add(duck(), at: Point(22, 5)) }
+  if age >= 40 {
+    for at in [Point(4, 11), Point(-10, 13)] { sketch.add(duck(), at: at, scale: 0.55) }
   }
 
   Piece(:thing(:pond), sketch, Stance { at: Point(-436, 500), lean: -0.45 })
+}
+
+fn boat() -> Sketch {
+  var sketch = Sketch {}
+  sketch.polygon(colors.red, [(-14, -3), (14, -3), (9, 5), (-9, 5)])
+  sketch.polygon(cream, [(-3, -5), (-3, -33), (13, -5)])
+  sketch
+}
+
+fn duck() -> Sketch {
+  var sketch = Sketch {}
+  sketch.oval("#ffe14d", 0, 0, 9, 5.5)
+  sketch.disc("#ffe14d", 6, -8, 4.5)
+  sketch.polygon("#ff7a2e", [(9, -10), (15, -7), (9, -6)])
+  sketch
 }
 
 // The bunting runs from pole to pole round the square, and its flags crowd closer every year.

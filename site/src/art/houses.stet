@@ -76,7 +76,9 @@ fn finished(building: Building, plan: Plan, floors: Int, age: Age) -> Sketch {
     y = -plan.storey * F64(floor)
     sketch.box(shaded(building.color, share: 0.14), -plan.half, y - 2, plan.half * 2, 4)
     for x in [-0.46, 0.46] {
-      sketch.add(window(plan.roof, age), at: Point(plan.half * x, y - plan.storey * 0.52))
+      at = Point(plan.half * x, y - plan.storey * 0.52)
+      sketch.add(window(plan.roof, age), at: at)
+      if building == :dance_hall { sketch.add(curtains(), at: at) }
     }
   }
 
@@ -133,6 +135,15 @@ fn window(trim: Str, age: Age) -> Sketch {
   if age >= 30 {
     sketch.polygon("#2a9463", [(-16, 11), (16, 11), (13, 21), (-13, 21)])
     for x in [-9.0, 0.0, 9.0] { sketch.disc("#ff5f8a", x, 11, 3.5) }
+  }
+
+  sketch
+}
+
+fn curtains() -> Sketch {
+  var sketch = Sketch {}
+  for side in [-1.0, 1.0] {
+    sketch.polygon("#8c2257", [(0, -14), (side * 10, -14), (side * 10, 8), (side * 3, 8)])
   }
 
   sketch

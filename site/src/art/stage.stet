@@ -82,7 +82,7 @@ fn piece_of_thing(thing: Thing, lap: Lap, bars: F64) -> Piece {
     :tortoise => furniture.tortoise(age)
     :trestle => furniture.trestle(age)
     :cake => furniture.cake(age, bars)
-    :bench => furniture.bench()
+    :bench => furniture.bench(age)
     :pond => furniture.pond(age)
     :fiddle => people.fiddle(lap, bars)
     :ferry => sky.ferry(bars)

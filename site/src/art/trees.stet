@@ -2,7 +2,7 @@
 import math { tau }
 import ../history/growth { Age }
 import ../telescope/optics { Point }
-import ./colors { cream, dark_timber, red }
+import ./colors { cream, dark_timber, red, timber }
 import ./piece { Piece, Stance, on_rim, rim_nearness, world_center }
 import ./sketch { Sketch, scatter }
 
@@ -57,6 +57,7 @@ fn apple_tree(age: Age) -> Sketch {
     (girth, 2),
   ])
   sketch.polygon("#6b3f45", [(girth * 0.2, 2), (girth / 2, -290), (girth, -24), (girth * 1.8, 2)])
+  if age >= 40 { add_carving(edit sketch) }
   for i, (x, y, radius) in clumps {
     if i * 10 > age { break }
     add_clump(edit sketch, Point(x, y), radius, i)
@@ -68,6 +69,14 @@ fn apple_tree(age: Age) -> Sketch {
   }
 
   sketch
+}
+
+// “M + O”, down the trunk.
+fn add_carving(edit sketch: Sketch) {
+  sketch.line(timber, 1.8, [(-6, -80), (-5, -92), (0, -84), (5, -92), (6, -80)])
+  sketch.line(timber, 1.8, [(0, -75), (0, -67), (0, -71), (-4, -71), (4, -71)])
+  ring = List.filled_by(9, i => Point(0, -56) + Point(5.5, 0).turned(F64(i) * tau / 8))
+  sketch.line_through(timber, 1.8, ring)
 }
 
 fn add_clump(edit sketch: Sketch, center: Point, radius: F64, index: Int) {
