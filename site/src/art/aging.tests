@@ -62,7 +62,10 @@ test "once it's made, nothing loses a window, a leaf, a flag or any other part a
   // The ground is left out, since its daisies get trodden down and its track gets paved.
   subject = each(cast.subjects.filter(it => it is not :person(_) and not stage.is_ground(it)))
   for lap in 1..subject.beginning() {
-    (younger, older) = (shapes_of(subject, lap), shapes_of(subject, lap - 1))
+    // The cups that Ida pours aren't part of the teapot, so go by the party before that one.
+    has_cups = subject == :thing(:teapot) and lap == drawn.when(:person(:ida), "pours two cups")
+    (younger, older) =
+      (shapes_of(subject, if has_cups { lap + 1 } else { lap }), shapes_of(subject, lap - 1))
     expect older.size >= younger.size
 
     // Parts are told apart by their colors, which doesn't work across a coat of paint.

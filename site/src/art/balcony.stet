@@ -96,8 +96,11 @@ fn back_of_your_head(age: Age) -> Sketch {
   (skin, hair) = (look_of(:you).skin, look_of(:you).hair_at(age))
   sketch.oval(cream, 0, 25, 15, 7)
   sketch.oval(shaded(skin, share: 0.1), 0, 21, 11, 7.5)
+
+  // At forty, you've just seen Sam waving.
+  ears = if age == 40 { "#ff5f8a" } else { skin }
   for side in [-1.0, 1.0] {
-    sketch.oval(skin, side * 25, 3, 6, 8)
+    sketch.oval(ears, side * 25, 3, 6, 8)
     sketch.oval(mix(skin, "#ff5a5a", 0.4), side * 25, 3, 3.6, 5.4)
   }
 

@@ -44,7 +44,7 @@ test "everyone is first seen in someone's arms, or with a suitcase, or at the pi
 
 test "you begin as a baby with your head at the eyepiece, and it's there at every party since" {
   lap: Lap = each(0..last_lap)
-  ears = colored(:person(:you), lap, looks.look_of(:you).skin)
+  ears = colored(:person(:you), lap, colors.mix(looks.look_of(:you).skin, "#ff5a5a", 0.4))
   eyepiece = colored(:thing(:telescope), lap, "#f5b942")[..1]
   expect gap_between(ears, eyepiece) < 15
 }

@@ -36,7 +36,17 @@ fn on_table(thing: Thing, item: Sketch, x: F64) -> Piece {
   }
 }
 
-pub fn teapot_on_table() -> Piece { on_table(:teapot, teapot(), -32) }
+pub fn teapot_on_table(is_pouring: Bool) -> Piece {
+  if not is_pouring { return on_table(:teapot, teapot(), -32) }
+  var sketch = Sketch {}
+  sketch.line(dark_timber, 1.5, [(14, -14), (16, -11), (16, -5)])
+  sketch.add(teapot(), at: Point(-10, -8), angle: 0.5)
+  for x in [16.0, 27.0] {
+    sketch.polygon("#ffffff", [(x - 4.5, -6), (x + 4.5, -6), (x + 3, 1), (x - 3, 1)])
+  }
+
+  on_table(:teapot, sketch, -32)
+}
 
 pub fn teapot() -> Sketch {
   var sketch = Sketch {}

@@ -7,6 +7,7 @@ import ./piece { Facing }
 pub type Pose =
   | stand
   | wave
+  | pour_and_wave
   | clap
   | gasp
   | sulk
@@ -135,7 +136,7 @@ table casting(year: Int, person: Person) -> Part? {
   2007 | :esi     => :in_arms_of(:priya)
   2007 | :sam     => :at(-100, 298, :left, :wave)
   2007 | :ravi    => :at(178, 305, :right, :reach)
-  2007 | :ida     => :at(122, 410, :right, :wave)
+  2007 | :ida     => :at(168, 388, :right, :pour_and_wave)
   2007 | :captain => :at(-62, 441, :right, :sit)
   2007 | :mabel   => :at(-218, 378, :right, :waltz)
   2007 | :otto    => :at(-172, 378, :left, :waltz)
@@ -169,7 +170,7 @@ table casting(year: Int, person: Person) -> Part? {
   2027 | :kofi    => :at(15, 255, :right, :fiddle)
   2027 | :esi     => :at(72, 266, :left, :drum)
   2027 | :priya   => :at(118, 312, :left, :clap)
-  2027 | :sam     => :at(-105, 292, :left, :wave)
+  2027 | :sam     => :at(-100, 298, :left, :wave)
   2027 | :wren    => :at(-160, 338, :right, :cradle)
   2027 | :dot     => :in_arms_of(:wren)
   2027 | :bea     => :at(-52, 330, :left, :dance)

@@ -29,6 +29,7 @@ pub fn posture(pose: Pose, bars: F64) -> Posture {
   match pose {
     :stand => Posture { tilt: sway * 0.02 }
     :wave => Posture { front_hand: waving, tilt: sway * 0.03 }
+    :pour_and_wave => hands(Point(-waving.x, waving.y), Point(28, 12))
     :clap => hands(Point(14 - bounce * 9, 14), Point(20 + bounce * 7, 11))
     :gasp => Posture { ..hands(Point(-11, -5), Point(16, -6)), hop: bounce, mood: :shocked }
     :sulk => Posture { ..hands(Point(8, 16), Point(-7, 19)), kick: bounce * 3, mood: :cross }

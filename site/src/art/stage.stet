@@ -6,6 +6,7 @@ import ./balcony
 import ./furniture
 import ./ground
 import ./houses
+import ./parts { part_of }
 import ./people
 import ./picnic
 import ./piece { Piece }
@@ -72,7 +73,11 @@ fn piece_of_thing(thing: Thing, lap: Lap, bars: F64) -> Piece {
   match thing {
     :telescope => if is_picnic { picnic.spyglass() } else { balcony.telescope(age) }
     :bunting => if is_picnic { picnic.blanket() } else { furniture.bunting(age, bars) }
-    :teapot => if is_picnic { picnic.teapot() } else { furniture.teapot_on_table() }
+    :teapot => if is_picnic {
+      picnic.teapot()
+    } else {
+      furniture.teapot_on_table(part_of(:ida, lap) is some(:at(_, _, _, :pour_and_wave)))
+    }
     :moon => if is_picnic { picnic.lantern(bars) } else { sky.moon(age) }
     :meadow => ground.meadow(age)
     :street => ground.street(age)

@@ -122,7 +122,7 @@ pub table line(person: Person, year: Int) -> Str? {
   :priya   | 2027 => "She likes to think that every rocket she ever lit is still going off somewhere."
   :ravi    | 1987 => "Priya's baby, staring at the sky."
   :ravi    | 1997 => "He has had the kite for six minutes."
-  :ravi    | 2007 => "He's tall enough now to reach where it was. But the tree has grown too."
+  :ravi    | 2007 => "He has grown, and come back for the kite. But the tree has grown too."
   :ravi    | 2017 => "He has bought a ladder. The tree has grown again."
   :ravi    | 2027 => "He has founded a fire brigade, for the longer ladder. Next year, surely."
   _        | _    => none
