@@ -11,6 +11,9 @@ const whole_stage = Stance { at: Point(0, 0) }
 const sides = 30
 const ring_insets = [0.0, 45.0, 130.0, 250.0, 400.0, 590.0]
 
+// How far anything on the ground can stand out past the world's edge.
+pub const tallest_daisy = 40.0
+
 pub fn meadow(age: Age) -> Piece {
   var sketch = Sketch {}
   sketch.polygon_through("#35a377", List.filled_by(sides, side => corner(0, side)))

@@ -1,4 +1,5 @@
 // Works out one frame of the picture, as plain values in the window's pixels.
+import ../art/ground
 import ../art/piece { Piece, Stance, ground_nearness, rim_nearness, world_center, world_radius }
 import ../art/postures { bar_ms }
 import ../art/sketch { Shape }
@@ -57,7 +58,7 @@ fn Circle.covers(self, screen: Screen) -> Bool {
 fn figures(scenery: Scenery, lap: Lap, shot: Shot) -> List<Figure> {
   eye = shot.eye(lap)
   if eye.has_passed(rim_nearness) { return [] }
-  world = circle(eye, world_center, world_radius)
+  world = circle(eye, world_center, world_radius + ground.tallest_daisy)
   var found = List<Figure>()
   if eye.screen.shows(world.center, world.radius) {
     found = scenery.ground.map(piece => draped(piece, eye))

@@ -1,4 +1,6 @@
+import ../drawn
 import ./picking
+import ./ribbons
 import ./zoom { deepest, widest }
 
 // A lap is dropped once the eye has passed it. If any of it still showed, the picture would jump.
@@ -65,4 +67,116 @@ test "from tonight, you can see five more laps, one inside another" {
     (outer, inner) = (layers[i - 1].lens, layers[i].lens)
     expect (inner.center - outer.center).length() + inner.radius < outer.radius
   }
+}
+
+// The other tests of drawings ask `piece_of`, and this is what ties them to what's on the screen.
+test "whichever year it's seen from, each lap shows its own year's drawings" {
+  scenery = stage.all_scenery()
+  for here in 0..=last_lap {
+    for layer in compose(scenery, Shot { screen: Screen(1320, 820), depth: here * one_lap }) {
+      for subject in cast.subjects {
+        shown = layer.figures.filter(figure => figure.subject == subject)
+        expect shown.size == (if subject.is_at(layer.lap) { 1 } else { 0 })
+        figure = shown.first() else continue
+        drawing = stage.piece_of(subject, layer.lap, 0).shapes.value
+        if not stage.is_ground(subject) {
+          expect figure.shapes.value == drawing
+        } else if layer.lap == here {
+          expect figure.shapes.value.map(shape => shape.color) == drawing.map(shape => shape.color)
+        }
+      }
+    }
+  }
+}
+
+// Which laps a frame has, and whose figures are in each.
+fn contents(layers: [Layer]) -> List<(Lap, List<Subject?>)> {
+  layers.map(layer => (layer.lap, layer.figures.map(figure => figure.subject)))
+}
+
+test "along the whole zoom, nothing that can be seen comes into a frame or drops out of one" {
+  set_time_limit(180s)
+  screen = each(Screen(1280, 800), Screen(390, 800), Screen(2560, 700))
+  scenery = stage.all_scenery()
+  var depth: Depth = widest
+  while depth < deepest {
+    // This halves its way to the very step at which the contents next change.
+    held = contents(compose(scenery, Shot { screen, depth }))
+    var next = min(depth + 32_768, deepest)
+    if contents(compose(scenery, Shot { screen, depth: next })) != held {
+      while next - depth > 1 {
+        middle = (depth + next) / 2
+        is_same = contents(compose(scenery, Shot { screen, depth: middle })) == held
+        if is_same { depth = middle } else { next = middle }
+      }
+
+      before = compose(scenery, Shot { screen, depth })
+      after = compose(scenery, Shot { screen, depth: next })
+      expect (next, missed(before, after, screen) + missed(after, before, screen)) == (next, [])
+    }
+
+    depth = next
+  }
+}
+
+// What can be seen in one frame, and isn't in the other.
+fn missed(layers: [Layer], others: [Layer], screen: Screen) -> List<Text> {
+  var found = List<Text>()
+  for i, layer in layers {
+    // A lap first shows as a speck that's two pixels wide.
+    if layer.lens.radius < 1.01 { continue }
+    other = others.first_where(it => it.lap == layer.lap)
+    is_hidden = layers.get(i + 1) is some(inner) and has_all_corners(inner.lens, screen)
+    if other is none and not is_hidden { found.push("the sky of lap {layer.lap}") }
+
+    for figure in layer.figures {
+      subject = figure.subject else continue
+      if other?.figures.any(it => it.subject == subject) == true { continue }
+      shapes = on_screen(figure).filter(shape => not is_too_small(shape, 1))
+      if shapes.any(shape => is_over_edge(screen, shape)) {
+        found.push("{subject.title()} in lap {layer.lap}")
+      }
+    }
+  }
+
+  found
+}
+
+// Something round, such as the moon's glow, is dropped at the very step when it stops touching the
+// edge. So this asks for a tenth of a pixel.
+fn is_over_edge(screen: Screen, shape: Shape) -> Bool {
+  inner = Screen { ..screen, width: screen.width - 0.2, height: screen.height - 0.2 }
+  has_corner_on(inner, shape.moved(1, 0, point => point - Point(0.1, 0.1)))
+}
+
+fn has_all_corners(lens: Circle, screen: Screen) -> Bool {
+  [0.0, screen.width].all(x => {
+    [0.0, screen.height].all(y => (Point(x, y) - lens.center).length() < lens.radius + 0.1)
+  })
+}
+
+fn on_screen(figure: Figure) -> List<Shape> {
+  stance = figure.stance
+  figure.shapes.value.map(shape => shape.moved(stance.scale, 0, point => stance.place(point)))
+}
+
+test "every year ends a bar of the waltz just as it began it, streamers and all" {
+  lap: Lap = each(0..=last_lap)
+  (start, middle, end) = (at_beat(lap, 0), at_beat(lap, bar_ms / 4), at_beat(lap, bar_ms))
+  expect start != middle and start.size == end.size
+  for i, shape in start {
+    expect shape.color == end[i].color and shape.size.is_near(end[i].size, 1e-6)
+    expect (drawn.middle_of([shape]) - drawn.middle_of([end[i]])).length() < 1e-6
+  }
+}
+
+fn at_beat(lap: Lap, beat_ms: Int) -> List<Shape> {
+  shot = Shot { screen: Screen(1320, 820), depth: lap * one_lap, beat_ms }
+  scenery = stage.all_scenery()
+  var layers = compose(scenery, shot)
+  for subject in [Subject.person(:otto), :person(:ida), :thing(:moon)] {
+    ribbons.tie(edit layers, scenery, shot, subject)
+  }
+
+  layers.flat_map(layer => layer.figures.flat_map(on_screen))
 }

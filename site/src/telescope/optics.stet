@@ -45,19 +45,23 @@ pub fn Screen.shows(self, center: Point, radius: F64) -> Bool {
 }
 
 // The eye, as one lap's stage sees it.
-pub type Eye { pub readonly screen: Screen, pub readonly nearness: F64, offset: Point }
+pub type Eye { pub readonly screen: Screen, pub readonly nearness: F64, offset: Point, closest: F64 }
 
 // `progress` is how many laps past this one the zoom is, so it's negative for a lap that's ahead.
 pub fn Eye.new(screen: Screen, progress: F64) -> Eye {
   nearness = lap_ratio.pow(-progress)
   leaning = (pi * progress.floor_mod(1).powi(2)).sin().powi(2)
-  Eye { screen, nearness, offset: swerve * (nearness * leaning) }
+  Eye { screen, nearness, offset: swerve * (nearness * leaning), closest }
 }
 
-pub fn Eye.has_passed(self, nearness: F64) -> Bool { @nearness - nearness < closest }
+// The same eye, for something that reaches into the next lap. That lap is smaller, so the eye comes
+// closer to its things before it has passed them.
+pub fn Eye.reaching_in(self) -> Eye { Eye { ..self, closest: closest / lap_ratio } }
+
+pub fn Eye.has_passed(self, nearness: F64) -> Bool { @nearness - nearness < @closest }
 
 fn Eye.magnification(self, nearness: F64) -> F64 {
-  @screen.unit / max(@nearness - nearness, closest)
+  @screen.unit / max(@nearness - nearness, @closest)
 }
 
 // How many pixels a unit of the stage takes up.

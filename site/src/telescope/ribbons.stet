@@ -31,7 +31,7 @@ pub fn tie(edit layers: List<Layer>, scenery: [Scenery], shot: Shot, subject: Su
     }
 
     if knots.get(i + 1) is some(next) {
-      add_ribbon(edit sketch, subject.color(), eye, span(knot, next, shot.bars()), 9)
+      add_ribbon(edit sketch, subject.color(), eye.reaching_in(), span(knot, next, shot.bars()), 9)
     }
 
     add_rosette(edit sketch, subject.color(), eye, knot, lap == subject.beginning())

@@ -132,3 +132,44 @@ fn reached_from(knot: Point, paper: [Shape]) -> List<Point> {
 fn is_among(point: Point, points: [Point]) -> Bool {
   points.any(other => (other - point).length() < 1e-6)
 }
+
+// A ribbon is cut off where the eye passes it, so that mustn't happen anywhere that shows.
+test "no part of a streamer is on the screen at the moment that it's passed" {
+  screen = each(Screen(1280, 800), Screen(390, 800), Screen(2560, 700))
+  scenery = stage.all_scenery()
+  var cut = Set<(Subject, Lap)>()
+  for subject in cast.subjects {
+    for lap in subject.latest()..subject.beginning() {
+      for bars in [0.0, 0.25, 0.5, 0.75] {
+        from = knot_on(scenery[lap], subject, lap, bars)
+        path = span(from, knot_on(scenery[lap + 1], subject, lap + 1, bars), bars)
+        if path.any(knot => shows_when_passed(knot, screen)) { _ = cut.add((subject, lap)) }
+      }
+    }
+  }
+
+  expect cut == Set()
+}
+
+fn shows_when_passed(knot: Knot, screen: Screen) -> Bool {
+  var progress = 0.0, step = 2.0
+  for _ in 0..16 {
+    if not Eye(screen, progress + step).reaching_in().has_passed(knot.nearness) { progress += step }
+    step /= 2
+  }
+
+  eye = Eye(screen, progress).reaching_in()
+  screen.shows(eye.project(knot.at, knot.nearness), screen.unit * 15)
+}
+
+test "the telescope's streamer stays tied as the eye brushes past the knot" {
+  (scenery, telescope) = (stage.all_scenery(), Subject.thing(:telescope))
+  shot = Shot { screen: Screen(1280, 800), depth: 1_760_000 }
+  bare = frame.compose(scenery, shot)
+  var tied = copy bare
+  tie(edit tied, scenery, shot, telescope)
+  paper = added(bare[0], tied[0])
+  knot = knots_in(paper, telescope)[0]
+  expect shot.screen.shows(knot, 0)
+  expect is_among(knot, paper.filter_map(shape => spine(shape).last()))
+}
