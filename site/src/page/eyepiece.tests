@@ -1,0 +1,97 @@
+import test_tabs { BrowserTab, TestColor, css, wait }
+import ../helpers { laps_in, open_still_party }
+import ../history/cast { Subject }
+import ../history/laps { Lap, last_lap }
+import ../telescope/zoom { Depth, one_lap }
+import ./plain_painter { expected_color }
+
+with test_tabs
+
+const window_width = 800
+const window_height = 500
+
+// A thousand pixels, from all over the canvas.
+const grid =
+  List.filled_by(1000, i => Point(F64(i % 40 * 20 + i / 40 % 20), F64(i / 40 * 20 + i % 20)))
+
+fn sample(tab: BrowserTab) -> List<TestColor> {
+  grid.map(point => tab.color_at(css("canvas"), point.x, point.y))
+}
+
+// Between them, these have a streamer in every year.
+const followed = [Subject.person(:mabel), Subject.person(:otto), Subject.thing(:tree)]
+
+fn tie_streamers(tab: BrowserTab) {
+  for subject in followed {
+    tab.click("Who's here")
+    tab.click(css("dialog button", text: subject.title()))
+  }
+}
+
+// Checks the canvas against a frame that's made afresh, and so knows nothing of the visit so far.
+fn expect_frame(colors: [TestColor], depth: Depth) {
+  shot = Shot { screen: Screen(F64(window_width), F64(window_height)), depth }
+  fresh = stage.all_scenery()
+  var layers = frame.compose(fresh, shot)
+  for subject in followed { ribbons.tie(edit layers, fresh, shot, subject) }
+  var compared = 0
+  for i, point in grid {
+    expected = expected_color(layers, point + Point(0.5, 0.5)) else continue
+    expect (depth, point, colors[i]) == (depth, point, expected)
+    compared += 1
+  }
+
+  expect compared > 150
+}
+
+fn go_next_door(tab: BrowserTab, lap: Lap) {
+  tab.click("{year_of(lap)}")
+  wait(2.8s)
+}
+
+test "every year is painted as it should be, streamers and all, and is the same on the way back" {
+  set_time_limit(6m)
+  tab = open_still_party(window_width, window_height)
+  tie_streamers(tab)
+  wait(200ms)
+  var first_sights = List<List<TestColor>>()
+  for lap in 0..=last_lap {
+    if lap > 0 { go_next_door(tab, lap) }
+    first_sights.push(sample(tab))
+    expect_frame(first_sights[lap], lap * one_lap)
+  }
+
+  go_next_door(tab, last_lap - 1)
+  for lap in reverse 0..=last_lap {
+    go_next_door(tab, lap)
+    expect (lap, sample(tab)) == (lap, first_sights[lap])
+  }
+}
+
+test "on the way between two years, the canvas keeps step with the zoom" {
+  set_time_limit(120s)
+  tab = open_still_party(window_width, window_height)
+  tie_streamers(tab)
+  tab.click("2007")
+  for _ in 0..4 {
+    wait(400ms)
+    expect_frame(sample(tab), (laps_in(tab) * F64(one_lap)).round().to_int_clamped())
+  }
+}
+
+test "while they dance, a year is the same at the same beat, after a journey and some streamers" {
+  set_time_limit(120s)
+  tab = open_still_party(window_width, window_height)
+  tab.click("Hold still")
+  wait(500ms)
+  before = sample(tab)
+  tie_streamers(tab)
+  go_next_door(tab, 1)
+  tab.press("escape")
+  go_next_door(tab, 0)
+  expect sample(tab) != before
+
+  // That makes four bars in all.
+  wait(1.6s)
+  expect sample(tab) == before
+}
