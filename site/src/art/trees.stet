@@ -125,7 +125,7 @@ pub fn orchard(age: Age) -> Piece {
     )
   }
 
-  knot = on_rim(75, -20) - world_center
+  knot = on_rim(73.5, -20) - world_center
   Piece {
     ..Piece(:thing(:orchard), sketch, Stance { at: world_center }, knot: knot),
     nearness: rim_nearness,

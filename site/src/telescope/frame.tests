@@ -180,3 +180,35 @@ fn at_beat(lap: Lap, beat_ms: Int) -> List<Shape> {
 
   layers.flat_map(layer => layer.figures.flat_map(on_screen))
 }
+
+// A jump between any two of these steps would make one move unlike the move before it.
+test "the street and the lens ahead move smoothly, all the way in" {
+  screen = Screen(1280, 800)
+  for depth in widest + 2000..=deepest by 1000 {
+    lap = zoom.nearest_lap(depth)
+    eyes = [depth - 2000, depth - 1000, depth].map(at => Shot { screen, depth: at }.eye(lap))
+    for point in [Point(300, 400), sky.lens_center] {
+      seen = eyes.map(eye => eye.project(point, rim_nearness))
+      expect ((seen[2] - seen[1]) - (seen[1] - seen[0])).length() < 0.1
+    }
+  }
+}
+
+test "dancers stand still only while they're under twelve pixels tall" {
+  (scenery, screen) = (stage.all_scenery(), Screen(1280, 800))
+  var still = 0
+  for depth in 0..=2 * one_lap by 50_000 {
+    poses = [0, bar_ms / 4].map(beat_ms => {
+      layers = compose(scenery, Shot { screen, depth, beat_ms }).filter(layer => layer.lap == 2)
+      layers[0].figures
+        .filter(figure => figure.subject == Subject.person(:lola))
+        .flat_map(on_screen)
+    })
+
+    if poses[0] != poses[1] { continue }
+    expect drawn.height_of(poses[0]) < 12
+    still += 1
+  }
+
+  expect still > 0
+}

@@ -1,4 +1,5 @@
 import ../art/sketch { Shape }
+import ../drawn
 import ../history/laps { last_lap }
 import ./optics { Screen }
 import ./picking
@@ -79,20 +80,47 @@ test "a streamer still reaches into view from a lap that's behind the eye" {
   (scenery, otto) = (stage.all_scenery(), Subject.person(:otto))
   for lap in 1..=6 {
     shot = Shot { screen: Screen(1320, 820), depth: lap * one_lap }
-    bare = frame.compose(scenery, shot)
-    var tied = copy bare
-    tie(edit tied, scenery, shot, otto)
-    paper = added(bare[0], tied[0])
+    paper = nearest_paper(scenery, otto, shot)
     ends = paper.filter_map(shape => spine(shape).last())
-    expect bare[0].lap == lap and is_among(knots_in(paper, otto)[0], ends)
+    expect frame.compose(scenery, shot)[0].lap == lap
+    expect is_among(knots_in(paper, otto)[0], ends)
   }
+}
+
+test "each streamer is wide enough to see, and its star stands out past the knot" {
+  (scenery, subject) = (stage.all_scenery(), each(cast.subjects))
+  for lap in subject.latest()..=subject.beginning() {
+    paper =
+      nearest_paper(scenery, subject, Shot { screen: Screen(1320, 820), depth: lap * one_lap })
+    widths = paper.filter_map(strip_width)
+    expect widths.count(width => width > 4) * 2 > widths.size
+    if lap == subject.beginning() {
+      star = paper.filter(is_star)
+      expect drawn.height_of(star) > 25
+        and is_among(drawn.middle_of(star), knots_in(paper, subject))
+      expect Screen(1320, 820).shows(drawn.middle_of(star), -10)
+    }
+  }
+}
+
+fn strip_width(shape: Shape) -> F64? {
+  middle = try spine(shape).first()
+  (drawn.points_of(shape)[0] - middle).length() * 2
+}
+
+// What tying a streamer adds to the outermost lap that shows.
+fn nearest_paper(scenery: [Scenery], subject: Subject, shot: Shot) -> List<Shape> {
+  bare = frame.compose(scenery, shot)
+  var tied = copy bare
+  tie(edit tied, scenery, shot, subject)
+  added(bare[0], tied[0])
 }
 
 fn added(bare: Layer, tied: Layer) -> List<Shape> {
   tied.figures[bare.figures.size..].flat_map(figure => figure.shapes.value)
 }
 
-fn is_star(shape: Shape) -> Bool { shape.color == "#ffb300" and shape.size > 0 }
+fn is_star(shape: Shape) -> Bool { shape.color == "#ffb300" }
 
 fn knots_in(paper: [Shape], subject: Subject) -> List<Point> {
   paper.filter_map(shape => {
@@ -165,10 +193,7 @@ fn shows_when_passed(knot: Knot, screen: Screen) -> Bool {
 test "the telescope's streamer stays tied as the eye brushes past the knot" {
   (scenery, telescope) = (stage.all_scenery(), Subject.thing(:telescope))
   shot = Shot { screen: Screen(1280, 800), depth: 1_760_000 }
-  bare = frame.compose(scenery, shot)
-  var tied = copy bare
-  tie(edit tied, scenery, shot, telescope)
-  paper = added(bare[0], tied[0])
+  paper = nearest_paper(scenery, telescope, shot)
   knot = knots_in(paper, telescope)[0]
   expect shot.screen.shows(knot, 0)
   expect is_among(knot, paper.filter_map(shape => spine(shape).last()))
