@@ -124,7 +124,11 @@ pub fn Subject.latest(self) -> Lap {
   (this_year - @until()).ceil_div(years_per_lap)
 }
 
-pub fn present_at(lap: Lap) -> List<Subject> { subjects.filter(subject => subject.is_at(lap)) }
+pub fn present_at(lap: Lap) -> List<Subject> {
+  claim every subject: Subject { result.has(subject) == subject.is_at(lap) }
+
+  subjects.filter(subject => subject.is_at(lap))
+}
 
 pub proof fn each_lap_is_ten_years_younger(subject: Subject, lap: Lap, next: Lap) {
   claim if next == lap + 1 { subject.age(next) == subject.age(lap) - 10 }
