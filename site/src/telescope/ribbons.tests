@@ -174,6 +174,10 @@ test "no part of a streamer is on the screen at the moment that it's passed" {
         if path.any(knot => shows_when_passed(knot, screen)) { _ = cut.add((subject, lap)) }
       }
     }
+
+    latest = subject.latest()
+    tail = loose_end(knot_on(scenery[latest], subject, latest, 0), 0)
+    if tail.any(knot => shows_when_passed(knot, screen)) { _ = cut.add((subject, latest)) }
   }
 
   expect cut == Set()
