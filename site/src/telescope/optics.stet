@@ -45,7 +45,12 @@ pub fn Screen.shows(self, center: Point, radius: F64) -> Bool {
 }
 
 // The eye, as one lap's stage sees it.
-pub type Eye { pub readonly screen: Screen, pub readonly nearness: F64, offset: Point, closest: F64 }
+pub type Eye {
+  pub readonly screen: Screen,
+  pub readonly nearness: F64,
+  offset: Point,
+  closest: F64,
+}
 
 // `progress` is how many laps past this one the zoom is, so it's negative for a lap that's ahead.
 pub fn Eye.new(screen: Screen, progress: F64) -> Eye {
