@@ -1,5 +1,5 @@
 import test_tabs { BrowserTab, css, wait }
-import ../helpers { laps_in, open_still_party }
+import ../helpers { laps_in, open_still_party, year }
 
 with test_tabs
 
@@ -65,4 +65,36 @@ test "a journey waits while the tab is hidden, and goes on from where it was" {
   // This brings the frame that the page has been waiting a minute for.
   tab.show()
   expect 0 < laps_in(tab) - left_at < 0.1
+}
+
+test "in a glide, “Ten years later” goes ten years later" {
+  set_time_limit(120s)
+  tab = open_still_party(500, 400)
+  tab.click("Glide")
+  wait(3s)
+  expect year(tab) == "2017"
+  tab.press("left")
+  wait(3s)
+  expect year(tab) == "2027"
+}
+
+test "a nudge of the wheel stops a glide in the year that it has reached" {
+  set_time_limit(120s)
+  tab = open_still_party(500, 400)
+  tab.click("Glide")
+  wait(3s)
+  tab.scroll_by(css("canvas"), 0, 5)
+  wait(3s)
+  expect year(tab) == "2017"
+}
+
+test "“Ten years earlier” changes the year, though the wheel stopped just short of this one" {
+  set_time_limit(120s)
+  tab = open_still_party(500, 400)
+  tab.scroll_by(css("canvas"), 0, 890)
+  wait(3s)
+  expect year(tab) == "2017"
+  tab.press("right")
+  wait(3s)
+  expect year(tab) == "2007"
 }
