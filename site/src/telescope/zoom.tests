@@ -1,7 +1,7 @@
 type Move = steer(Steering) | frame(FrameTime)
 
-test "whatever is done to it, the zoom comes to rest exactly at its goal" (moves: List<Move>) {
-  var zoom = Zoom(0)
+fn after(start: Depth, moves: [Move]) -> Zoom {
+  var zoom = Zoom(start)
   for move in moves {
     match move {
       :steer(steering) => zoom.steer(steering)
@@ -9,8 +9,48 @@ test "whatever is done to it, the zoom comes to rest exactly at its goal" (moves
     }
   }
 
+  zoom
+}
+
+test "whatever is done to it, the zoom comes to rest exactly at its goal" (moves: List<Move>) {
+  var zoom = after(0, moves)
   for _ in 0..2000 { zoom.advance(16) }
   expect zoom.has_arrived()
+}
+
+test "whatever else it interrupts, a step goes ten years from the year that's shown" (
+  start: Depth,
+  moves: List<Move>,
+  interrupted: Steering,
+  frames: List<FrameTime>,
+) {
+  if interrupted is :step_in | :step_out { return }
+  for (step, laps) in [(Steering.step_in, 1), (Steering.step_out, -1)] {
+    var zoom = after(start, moves)
+    zoom.steer(interrupted)
+    for ms in frames { zoom.advance(ms) }
+    zoom.steer(step)
+    expect (zoom.goal - zoom.depth) * laps >= 0
+
+    // From far enough out to see the whole world, the first step in is to tonight.
+    shown = if zoom.depth < -one_lap / 2 { -1 } else { nearest_lap(zoom.depth) }
+    expect zoom.goal == ((shown + laps) * one_lap).clamp(widest, deepest)
+  }
+}
+
+test "a push ends a long journey about where it has got to" (
+  start: Depth,
+  goal: Depth,
+  pace: Pace,
+  frames: List<FrameTime>,
+  distance: i16,
+) {
+  var zoom = after(start, [:steer(:aim(goal, pace))])
+  for ms in frames { zoom.advance(ms) }
+  if (goal - zoom.depth).abs() <= one_lap { return }
+  zoom.steer(:push(distance))
+  expect (zoom.goal - zoom.depth) * distance >= 0
+  expect (zoom.goal - zoom.depth).abs() < one_lap / 3
 }
 
 test "steps go to whole laps, add up, and stop at the ends" {
