@@ -26,11 +26,15 @@ pub table Pace | speed: Int {
 pub const longest_frame_ms = 100
 pub type FrameTime = Int where 0 <= it <= longest_frame_ms
 
+// What last set the goal. Steps add up, and so do pushes, but each takes over from anything else.
+type Helm = journey | steps | pushes
+
 pub type Zoom {
   pub readonly depth: Depth,
   pub readonly goal: Depth,
   speed: Int = 0,
   pace: Pace = :brisk,
+  helm: Helm = :journey,
 }
   claim @speed.abs() <= top_speed
   claim every method except [advance] { @depth == old @depth and @speed == old @speed }
@@ -50,25 +54,29 @@ pub fn nearest_lap(depth: Depth) -> Lap {
 }
 
 // A goal that's past either end stands for that end.
-fn Zoom.aim(edit self, goal: Int, pace: Pace = :brisk) {
+fn Zoom.aim(edit self, goal: Int, pace: Pace = :brisk, helm: Helm = :journey) {
   claim if widest <= goal <= deepest { @goal == goal }
 
   @goal = goal.clamp(widest, deepest)
   @pace = pace
+  @helm = helm
 }
 
 // Moves the goal, as a wheel or a finger does. A push against the movement turns it round at once,
 // and a wild spin can't send it more than a lap ahead.
 fn Zoom.push(edit self, distance: Int) {
+  if @helm != :pushes and (@goal - @depth).abs() > one_lap { @coast() }
   is_reversal = (distance > 0 and @goal < @depth) or (distance < 0 and @goal > @depth)
   start = if is_reversal { @depth } else { @goal }
-  @aim((start + distance).clamp(@depth - one_lap, @depth + one_lap))
+  @aim((start + distance).clamp(@depth - one_lap, @depth + one_lap), helm: :pushes)
 }
 
-// Heads for the first whole lap beyond the goal, so that two quick presses go two laps.
-fn Zoom.step_in(edit self) { @aim((@goal.floor_div(one_lap) + 1) * one_lap) }
-
-fn Zoom.step_out(edit self) { @aim((@goal - 1).floor_div(one_lap) * one_lap) }
+// Counts from the nearest lap, or from where the last step is heading, so that two quick presses go
+// two laps.
+fn Zoom.step(edit self, laps: Int) {
+  start = if @helm == :steps { @goal } else { @depth }
+  @aim(((start + one_lap / 2).floor_div(one_lap) + laps) * one_lap, helm: :steps)
+}
 
 fn Zoom.coast(edit self) { @aim(@depth + @speed * braking_ms, pace: @pace) }
 
@@ -78,11 +86,25 @@ pub type Steering = aim(goal: Depth, pace: Pace) | push(distance: i32) | step_in
 pub fn Zoom.steer(edit self, steering: Steering) {
   claim if steering is :aim(goal, _) { @goal == goal }
 
+  // A first step goes ten years from the year that's shown, wherever the zoom was heading.
+  claim if steering is :step_in and old @helm != :steps and @depth >= 0 {
+    @goal == min(nearest_lap(@depth) + 1, last_lap) * one_lap
+  }
+
+  claim if steering is :step_out and old @helm != :steps {
+    @goal <= @depth and nearest_lap(@goal) == max(nearest_lap(@depth) - 1, 0)
+  }
+
+  // A push never sends it the other way.
+  claim if steering is :push(distance) {
+    (distance <= 0 or @goal >= @depth) and (distance >= 0 or @goal <= @depth)
+  }
+
   match steering {
     :aim(goal, pace) => @aim(goal, pace: pace)
     :push(distance) => @push(distance)
-    :step_in => @step_in()
-    :step_out => @step_out()
+    :step_in => @step(1)
+    :step_out => @step(-1)
     :coast => @coast()
   }
 }

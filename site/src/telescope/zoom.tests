@@ -55,16 +55,16 @@ test "a push ends a long journey about where it has got to" (
 
 test "steps go to whole laps, add up, and stop at the ends" {
   var zoom = Zoom(1_400_000)
-  zoom.step_in()
-  zoom.step_in()
+  zoom.steer(:step_in)
+  zoom.steer(:step_in)
   expect zoom.goal == 3_000_000
-  zoom.step_out()
+  zoom.steer(:step_out)
   expect zoom.goal == 2_000_000
-  for _ in 0..20 { zoom.step_out() }
+  for _ in 0..20 { zoom.steer(:step_out) }
   expect zoom.goal == widest
-  zoom.step_in()
+  zoom.steer(:step_in)
   expect zoom.goal == 0
-  for _ in 0..20 { zoom.step_in() }
+  for _ in 0..20 { zoom.steer(:step_in) }
   expect zoom.goal == 8_000_000
 }
 
@@ -77,7 +77,7 @@ test "a push against a long journey takes over from where the zoom is" {
 
 test "a lap starts and ends gently" {
   var zoom = Zoom(0), steps = List<Int>()
-  zoom.step_in()
+  zoom.steer(:step_in)
   while not zoom.has_arrived() {
     before = zoom.depth
     zoom.advance(16)
