@@ -98,3 +98,15 @@ test "“Ten years earlier” changes the year, though the wheel stopped just sh
   wait(3s)
   expect year(tab) == "2007"
 }
+
+test "a swipe goes its whole way, though the finger slips back a pixel as it lifts" {
+  set_time_limit(120s)
+  tab = open_still_party(400, 700)
+  tab.finger_down(css("canvas"), 200, 450)
+  tab.finger_move(css("canvas"), 200, 50)
+  wait(200ms)
+  tab.finger_move(css("canvas"), 200, 51)
+  tab.finger_up()
+  wait(3s)
+  expect laps_in(tab).is_near(1, 0.01)
+}
