@@ -53,6 +53,27 @@ test "a push ends a long journey about where it has got to" (
   expect (zoom.goal - zoom.depth).abs() < one_lap / 3
 }
 
+type Stroke = i32 where -one_lap / 2 <= it <= one_lap / 2
+
+// A tremor here is up to 13 pixels of a drag, either way.
+test "however a hand trembles, the zoom goes as far as the hand went" (
+  stroke: Stroke,
+  tremors: [(FrameTime, i16); 12],
+) {
+  var zoom = after(4 * one_lap, [:steer(:push(stroke))])
+  for (ms, distance) in tremors {
+    zoom.advance(ms)
+    zoom.steer(:push(distance))
+  }
+
+  expect zoom.goal == 4 * one_lap + stroke + tremors.sum(((_, distance)) => Int(distance))
+}
+
+test "a notch of the wheel turns a spin round at once" {
+  zoom = after(4 * one_lap, [:steer(:push(one_lap)), :frame(100), :steer(:push(-58_000))])
+  expect zoom.goal == zoom.depth - 58_000
+}
+
 test "steps go to whole laps, add up, and stop at the ends" {
   var zoom = Zoom(1_400_000)
   zoom.steer(:step_in)
