@@ -17,6 +17,9 @@ const creeping_speed = 12
 const acceleration = 3
 const braking_ms = 320
 
+// A push of less than this, which is 20 pixels of a drag, may be just an unsteady hand.
+const tremor = one_lap / 20
+
 pub table Pace | speed: Int {
   stroll       | 300
   brisk        | top_speed
@@ -63,11 +66,12 @@ fn Zoom.aim(edit self, goal: Int, pace: Pace = :brisk, helm: Helm = :journey) {
 }
 
 // Moves the goal, as a wheel or a finger does. A push against the movement turns it round at once,
-// and a wild spin can't send it more than a lap ahead.
+// unless it's only a tremor, and a wild spin can't send it more than a lap ahead.
 fn Zoom.push(edit self, distance: Int) {
   if @helm != :pushes and (@goal - @depth).abs() > one_lap { @coast() }
   is_reversal = (distance > 0 and @goal < @depth) or (distance < 0 and @goal > @depth)
-  start = if is_reversal { @depth } else { @goal }
+  is_tremor = @helm == :pushes and distance.abs() < tremor
+  start = if is_reversal and not is_tremor { @depth } else { @goal }
   @aim((start + distance).clamp(@depth - one_lap, @depth + one_lap), helm: :pushes)
 }
 
@@ -95,8 +99,8 @@ pub fn Zoom.steer(edit self, steering: Steering) {
     @goal <= @depth and nearest_lap(@goal) == max(nearest_lap(@depth) - 1, 0)
   }
 
-  // A push never sends it the other way.
-  claim if steering is :push(distance) {
+  // A first push, or a firm one, never leaves it heading the other way.
+  claim if steering is :push(distance) and (old @helm != :pushes or Int(distance).abs() >= tremor) {
     (distance <= 0 or @goal >= @depth) and (distance >= 0 or @goal <= @depth)
   }
 
