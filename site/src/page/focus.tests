@@ -110,3 +110,13 @@ test "a swipe goes its whole way, though the finger slips back a pixel as it lif
   wait(3s)
   expect laps_in(tab).is_near(1, 0.01)
 }
+
+test "an arrow key that's held for a moment goes just ten years" {
+  set_time_limit(120s)
+  tab = open_still_party(500, 400)
+  tab.key_down("right")
+  for _ in 0..8 { tab.key_repeat("right") }
+  tab.key_up("right")
+  wait(3s)
+  expect year(tab) == "2017"
+}
