@@ -22,7 +22,8 @@ view Page() {
   <main
     class="dark"
     on.keydown={
-      if @keys.press(event, commands.with_aliases) is some(chosen) { commands.run(chosen) }
+      chosen = @keys.press(event, commands.with_aliases) else return
+      if not event.repeat { commands.run(chosen) }
     }
   >
     <Eyepiece/>
