@@ -202,3 +202,10 @@ test "the telescope's streamer stays tied as the eye brushes past the knot" {
   expect shot.screen.shows(knot, 0)
   expect is_among(knot, paper.filter_map(shape => spine(shape).last()))
 }
+
+test "on a phone, the lighthouse's streamer leads to a star that can be seen" {
+  (lighthouse, screen) = (Subject.building(:lighthouse), Screen(390, 800))
+  shot = Shot { screen, depth: lighthouse.beginning() * one_lap }
+  star = nearest_paper(stage.all_scenery(), lighthouse, shot).filter(is_star)
+  expect screen.shows(drawn.middle_of(star), 0)
+}
