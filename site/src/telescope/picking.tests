@@ -6,8 +6,10 @@ import ./optics { Screen }
 import ./zoom { one_lap }
 
 // On this screen a unit is a pixel, and the stage's origin is at (660, 205).
-fn resting_at(lap: Lap) -> List<Layer> {
-  frame.compose(stage.all_scenery(), Shot { screen: Screen(1320, 820), depth: lap * one_lap })
+const desktop = Screen(1320, 820)
+
+fn resting_at(lap: Lap, screen: Screen = desktop) -> List<Layer> {
+  frame.compose(stage.all_scenery(), Shot { screen, depth: lap * one_lap })
 }
 
 test "a click finds what's in front, and nothing in the empty sky" {
@@ -24,18 +26,19 @@ test "a click through the lens finds an earlier lap" {
 
 test "everyone and everything at each party can be clicked" {
   set_time_limit(120s)
+  screen = each(desktop, Screen(1024, 768), Screen(360, 640))
   for lap in 0..=last_lap {
-    layers = resting_at(lap).filter(layer => layer.lap == lap)
-    hidden = present_at(lap).filter(subject => not can_click(layers, subject))
+    layers = resting_at(lap, screen: screen).filter(layer => layer.lap == lap)
+    hidden = present_at(lap).filter(subject => not can_click(layers, screen, subject))
     expect (lap, hidden) == (lap, [])
   }
 }
 
-fn can_click(layers: [Layer], subject: Subject) -> Bool {
+fn can_click(layers: [Layer], screen: Screen, subject: Subject) -> Bool {
   figure = layers[0].figures.first_where(other => other.subject == subject) else return false
   figure.shapes.value.any(shape => {
     point = figure.stance.place(middle(shape))
-    Screen(1320, 820).shows(point, 0) and pick(layers, point)?.subject == subject
+    screen.shows(point, 0) and pick(layers, point)?.subject == subject
   })
 }
 

@@ -209,3 +209,20 @@ test "on a phone, the lighthouse's streamer leads to a star that can be seen" {
   star = nearest_paper(stage.all_scenery(), lighthouse, shot).filter(is_star)
   expect screen.shows(drawn.middle_of(star), 0)
 }
+
+test "in a window of any shape, every self has its knot in view at its own party" {
+  set_time_limit(120s)
+  (scenery, sides) = (stage.all_scenery(), [256.0, 320.0, 390.0, 768.0, 1024.0, 1280.0, 3840.0])
+  for subject in cast.subjects {
+    for lap in thread(subject) {
+      knot = knot_on(scenery[lap], subject, lap, 0)
+      for screen in sides.flat_map(width => sides.map(height => Screen(width, height))) {
+        at = Shot { screen, depth: lap * one_lap }.eye(lap).project(knot.at, knot.nearness)
+
+        // This leaves room for a star.
+        shows = screen.shows(at, -17 * screen.unit)
+        expect (subject, lap, screen, shows) == (subject, lap, screen, true)
+      }
+    }
+  }
+}
