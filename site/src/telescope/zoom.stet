@@ -105,6 +105,9 @@ pub fn Zoom.steer(edit self, steering: Steering) {
   }
 
   match steering {
+    // Choosing the year next door is a step like any other.
+    :aim(goal, :brisk) if (nearest_lap(goal) - nearest_lap(@depth)).abs() <= 1 =>
+      @aim(goal, helm: :steps)
     :aim(goal, pace) => @aim(goal, pace: pace)
     :push(distance) => @push(distance)
     :step_in => @step(1)

@@ -27,6 +27,9 @@ test "whatever else it interrupts, a step goes ten years from the year that's sh
   if interrupted is :step_in | :step_out { return }
   for (step, laps) in [(Steering.step_in, 1), (Steering.step_out, -1)] {
     var zoom = after(start, moves)
+    is_next_door =
+      interrupted is :aim(goal, :brisk) and (nearest_lap(goal) - nearest_lap(zoom.depth)).abs() <= 1
+    if is_next_door { return }
     zoom.steer(interrupted)
     for ms in frames { zoom.advance(ms) }
     zoom.steer(step)
@@ -87,6 +90,11 @@ test "steps go to whole laps, add up, and stop at the ends" {
   expect zoom.goal == 0
   for _ in 0..20 { zoom.steer(:step_in) }
   expect zoom.goal == 8_000_000
+}
+
+test "a step adds to a choice of the year next door" {
+  expect after(0, [:steer(:aim(one_lap, :brisk)), :frame(100), :steer(:step_in)]).goal
+    == 2 * one_lap
 }
 
 test "a push against a long journey takes over from where the zoom is" {
