@@ -33,9 +33,9 @@ const swerve = Point(-135, -40)
 // Where the resting stage's origin is in the window, and how many pixels there are to a unit.
 pub data Screen { width: F64, height: F64, origin: Point, unit: F64 }
 
-// A narrow window loses the outermost houses, which keeps the people large enough to tap.
+// The whole street fits in any window, or some streamers would lead off its edge.
 pub fn Screen.new(width: F64, height: F64) -> Screen {
-  unit = min(width / 840.0, height / 820.0)
+  unit = min(width / 1280.0, height / 820.0)
   origin = Point(width / 2.0, (height - 820.0 * unit) * 0.3 + 205.0 * unit)
   Screen { width, height, origin, unit }
 }

@@ -206,7 +206,11 @@ test "the telescope's streamer stays tied as the eye brushes past the knot" {
 test "on a phone, the lighthouse's streamer leads to a star that can be seen" {
   (lighthouse, screen) = (Subject.building(:lighthouse), Screen(390, 800))
   shot = Shot { screen, depth: lighthouse.beginning() * one_lap }
-  star = nearest_paper(stage.all_scenery(), lighthouse, shot).filter(is_star)
+  scenery = stage.all_scenery()
+  var layers = frame.compose(scenery, shot)
+  tie(edit layers, scenery, shot, lighthouse)
+  figures = layers.flat_map(layer => layer.figures)
+  star = figures.flat_map(figure => figure.shapes.value).filter(is_star)
   expect screen.shows(drawn.middle_of(star), 0)
 }
 
