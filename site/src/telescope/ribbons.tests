@@ -206,11 +206,7 @@ test "the telescope's streamer stays tied as the eye brushes past the knot" {
 test "on a phone, the lighthouse's streamer leads to a star that can be seen" {
   (lighthouse, screen) = (Subject.building(:lighthouse), Screen(390, 800))
   shot = Shot { screen, depth: lighthouse.beginning() * one_lap }
-  scenery = stage.all_scenery()
-  var layers = frame.compose(scenery, shot)
-  tie(edit layers, scenery, shot, lighthouse)
-  figures = layers.flat_map(layer => layer.figures)
-  star = figures.flat_map(figure => figure.shapes.value).filter(is_star)
+  star = painted(stage.all_scenery(), shot, [lighthouse]).filter(is_star)
   expect screen.shows(drawn.middle_of(star), 0)
 }
 
@@ -229,4 +225,24 @@ test "in a window of any shape, every self has its knot in view at its own party
       }
     }
   }
+}
+
+test "Otto's star doesn't change places with his ribbon as the eye settles on 1967" {
+  (scenery, otto) = (stage.all_scenery(), Subject.person(:otto))
+  is_on_top = [5_900_000, 6_000_000].map(depth => {
+    shot = Shot { screen: Screen(1280, 800), depth }
+    painted(scenery, shot, [otto]).last()?.form is some(:oval(_, _, _))
+  })
+
+  expect is_on_top[0] == is_on_top[1]
+}
+
+// The shapes of some streamers, in the order that they're painted.
+fn painted(scenery: [Scenery], shot: Shot, subjects: [Subject]) -> List<Shape> {
+  bare = frame.compose(scenery, shot)
+  var tied = copy bare
+  for subject in subjects { tie(edit tied, scenery, shot, subject) }
+  var shapes = List<Shape>()
+  for i in reverse 0..bare.size { shapes.append(added(bare[i], tied[i])) }
+  shapes
 }
