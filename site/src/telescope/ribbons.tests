@@ -246,3 +246,28 @@ fn painted(scenery: [Scenery], shot: Shot, subjects: [Subject]) -> List<Shape> {
   for i in reverse 0..bare.size { shapes.append(added(bare[i], tied[i])) }
   shapes
 }
+
+test "as each lap is left behind, the streamers keep their shapes and the order of them" {
+  set_time_limit(120s)
+  (scenery, screen) = (stage.all_scenery(), Screen(1280, 800))
+  lap: Lap = each(0..last_lap)
+  shot = Shot { screen, depth: last_depth_with(scenery, screen, lap), beat_ms: 700 }
+  before = painted(scenery, shot, cast.subjects)
+  after = painted(scenery, Shot { ..shot, depth: shot.depth + 1 }, cast.subjects)
+  expect before.size == after.size
+  for i, shape in before {
+    (from, to) = (drawn.middle_of([shape]), drawn.middle_of([after[i]]))
+    expect shape.color == after[i].color
+    expect (to - from).length() < 0.5 or not screen.shows(from, 0)
+  }
+}
+
+fn last_depth_with(scenery: [Scenery], screen: Screen, lap: Lap) -> Int {
+  var depth = lap * one_lap
+  for power in reverse 0..20 {
+    further = min(depth + 2.pow(power), zoom.deepest)
+    if frame.compose(scenery, Shot { screen, depth: further })[0].lap == lap { depth = further }
+  }
+
+  depth
+}
