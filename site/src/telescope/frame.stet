@@ -12,11 +12,13 @@ import ./zoom { Depth, one_lap }
 
 pub data Circle { center: Point, radius: F64 }
 
+// A length of streamer has no subject, and is `tied_in` the lap that it starts from.
 pub data Figure {
   subject: Subject?,
   shapes: Frozen<List<Shape>>,
   stance: Stance,
   is_outlined: Bool = false,
+  tied_in: Lap? = none,
 }
 
 // What shows of one lap. Its figures are in order from the back to the front.

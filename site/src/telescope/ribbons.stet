@@ -34,10 +34,19 @@ pub fn tie(edit layers: List<Layer>, scenery: [Scenery], shot: Shot, subject: Su
       add_ribbon(edit sketch, subject.color(), eye.reaching_in(), span(knot, next, shot.bars()), 9)
     }
 
-    add_rosette(edit sketch, subject.color(), eye, knot, lap == subject.beginning())
-    shapes = Frozen.of(take sketch.shapes)
-    layers[at].figures.push(Figure { subject: none, shapes, stance: Stance { at: Point(0, 0) } })
+    // A knot is drawn with the length that arrives at it, which would otherwise cover it.
+    if i == 0 { add_rosette(edit sketch, subject, shot, knot, lap) }
+    if knots.get(i + 1) is some(next) { add_rosette(edit sketch, subject, shot, next, laps[i + 1]) }
+    add_length(edit layers[at], lap, sketch)
   }
+}
+
+// A length from a lap that's behind the eye stays in front, as it was while that lap had a layer.
+fn add_length(edit layer: Layer, lap: Lap, take sketch: Sketch) {
+  nearer = layer.figures.find_where(figure => figure.tied_in is some(other) and other < lap)
+  shapes = Frozen.of(take sketch.shapes)
+  length = Figure { subject: none, shapes, stance: Stance { at: Point(0, 0) }, tied_in: lap }
+  layer.figures.insert(nearer else layer.figures.size, length)
 }
 
 fn knot_on(scenery: Scenery, subject: Subject, lap: Lap, bars: F64) -> Knot {
@@ -109,16 +118,17 @@ fn add_ribbon(edit sketch: Sketch, color: Str, eye: Eye, path: [Knot], twists: F
 }
 
 // The knot at the very beginning is a star.
-fn add_rosette(edit sketch: Sketch, color: Str, eye: Eye, knot: Knot, is_beginning: Bool) {
+fn add_rosette(edit sketch: Sketch, subject: Subject, shot: Shot, knot: Knot, lap: Lap) {
+  eye = shot.eye(lap)
   if eye.has_passed(knot.nearness) { return }
   var rosette = Sketch {}
-  if is_beginning {
+  if lap == subject.beginning() {
     rosette.add(sky.sparkle("#ffb300"), scale: 2.1)
     rosette.add(sky.sparkle("#ffffff"), scale: 1.7, angle: pi / 4)
   }
 
   rosette.disc("#ffffff", 0, 0, 6.5)
-  rosette.disc(color, 0, 0, 4.5)
+  rosette.disc(subject.color(), 0, 0, 4.5)
   scale = min(eye.scale(knot.nearness), eye.screen.unit * 2.5)
   sketch.add(rosette, at: eye.project(knot.at, knot.nearness), scale: scale)
 }

@@ -52,27 +52,36 @@ test "from every year, each streamer runs unbroken through each self, and has a 
   for subject in cast.subjects {
     var tied = copy bare
     tie(edit tied, scenery, shot, subject)
-    paper = List.filled_by(bare.size, i => added(bare[i], tied[i]))
+    paper = List.filled_by(bare.size, i => near_to_far(bare[i], tied[i]))
+    knots = paper.flat_map(shapes => knots_in(shapes, subject))
+    stars = paper.flat_map(shapes => shapes.filter(is_star))
+
+    // The last length reaches one lap beyond those that show.
+    var selves = 0, sees_first = false, goes_on = false
     for i, layer in bare {
-      (lap, knots) = (layer.lap, knots_in(paper[i], subject))
-      is_first = subject.is_at(lap) and (lap == last_lap or not subject.is_at(lap + 1))
-      expect (subject, lap, knots.size) == (subject, lap, if subject.is_at(lap) { 1 } else { 0 })
-      expect (subject, lap, paper[i].any(is_star)) == (subject, lap, is_first)
-      knot = knots.first() else {
+      lap = layer.lap
+      if not subject.is_at(lap) {
         expect (subject, lap, paper[i].size) == (subject, lap, 0)
         continue
       }
 
+      knot = knots[selves]
+      selves += 1
       if lap <= here + 1 {
         expect (subject, lap, is_touching(layer, subject, knot)) == (subject, lap, true)
       }
 
-      if not is_first and i + 1 < bare.size {
-        reached = reached_from(knot, paper[i])
-        is_joined = knots_in(paper[i + 1], subject).any(next => is_among(next, reached))
+      goes_on = lap < last_lap and subject.is_at(lap + 1)
+      sees_first = lap + 2 > last_lap or not subject.is_at(lap + 2)
+      if goes_on {
+        is_joined = is_among(knots[selves], reached_from(knot, paper[i]))
         expect (subject, lap, is_joined) == (subject, lap, true)
       }
     }
+
+    expect (subject, knots.size) == (subject, if goes_on { selves + 1 } else { selves })
+    expect (subject, stars.size) == (subject, if sees_first { 1 } else { 0 })
+    expect not sees_first or is_among(drawn.middle_of(stars), knots[knots.size - 1..])
   }
 }
 
@@ -113,7 +122,11 @@ fn nearest_paper(scenery: [Scenery], subject: Subject, shot: Shot) -> List<Shape
   bare = frame.compose(scenery, shot)
   var tied = copy bare
   tie(edit tied, scenery, shot, subject)
-  added(bare[0], tied[0])
+  near_to_far(bare[0], tied[0])
+}
+
+fn near_to_far(bare: Layer, tied: Layer) -> List<Shape> {
+  tied.figures[bare.figures.size..].reversed().flat_map(figure => figure.shapes.value)
 }
 
 fn added(bare: Layer, tied: Layer) -> List<Shape> {
@@ -227,14 +240,11 @@ test "in a window of any shape, every self has its knot in view at its own party
   }
 }
 
-test "Otto's star doesn't change places with his ribbon as the eye settles on 1967" {
-  (scenery, otto) = (stage.all_scenery(), Subject.person(:otto))
-  is_on_top = [5_900_000, 6_000_000].map(depth => {
-    shot = Shot { screen: Screen(1280, 800), depth }
-    painted(scenery, shot, [otto]).last()?.form is some(:oval(_, _, _))
-  })
-
-  expect is_on_top[0] == is_on_top[1]
+test "Otto's star stays in front of his ribbon as the eye settles on 1967" {
+  shot = Shot { screen: Screen(1280, 800), depth: each(5_900_000, 6_000_000) }
+  shapes = painted(stage.all_scenery(), shot, [:person(:otto)])
+  star = shapes.find_where(is_star) else panic("he has no star")
+  expect shapes[star..].all(shape => spine(shape).is_empty())
 }
 
 // The shapes of some streamers, in the order that they're painted.
