@@ -212,3 +212,14 @@ test "dancers stand still only while they're under twelve pixels tall" {
 
   expect still > 0
 }
+
+test "the fireworks of 2007 don't snap to another moment as the eye comes nearer" {
+  scenery = stage.all_scenery()
+  widths = [299_999, 300_001].map(depth => {
+    layers = compose(scenery, Shot { screen: Screen(2560, 1440), depth, beat_ms: 1100 })
+    bursts = layers[2].figures.filter(figure => figure.subject == Subject.thing(:fireworks))
+    drawn.width_of(bursts.flat_map(on_screen).filter(shape => shape.color == "#ffd23f"))
+  })
+
+  expect widths[0].is_near(widths[1], 0.1)
+}
