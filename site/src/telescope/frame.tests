@@ -223,3 +223,29 @@ test "the fireworks of 2007 don't snap to another moment as the eye comes nearer
 
   expect widths[0].is_near(widths[1], 0.1)
 }
+
+test "however far off it is, all that's painted is within a pixel of where the beat has it" {
+  set_time_limit(120s)
+  (scenery, screen) = (stage.all_scenery(), each(Screen(390, 800), Screen(3840, 2160)))
+  for step in 0..90 {
+    shot = Shot { screen, depth: widest + step * 97_000, beat_ms: step * 130 % bar_ms }
+    for layer in compose(scenery, shot) {
+      for piece in stage.movers(layer.lap, shot.bars()).filter(it => it.subject is not none) {
+        exact = on_screen(upright(piece, shot.eye(layer.lap)) else continue)
+        shown = layer.figures.filter(figure => figure.subject == piece.subject).flat_map(on_screen)
+        for i, shape in shown {
+          if is_too_small(shape, 1) and is_too_small(exact[i], 1) { continue }
+          expect (shot, piece.subject, drift(shape, exact[i]) < 1) == (shot, piece.subject, true)
+        }
+      }
+    }
+  }
+}
+
+// The furthest that any corner of a shape is from the same corner of another.
+fn drift(shape: Shape, other: Shape) -> F64 {
+  var most = 0.0
+  corners = drawn.points_of(other)
+  for i, corner in drawn.points_of(shape) { most = max(most, (corner - corners[i]).length()) }
+  most
+}
