@@ -57,6 +57,9 @@ fn Circle.covers(self, screen: Screen) -> Bool {
   to_corner.length() < @radius
 }
 
+// Nothing moves further than this in a bar, in the stage's units.
+const widest_move = 60.0
+
 fn figures(scenery: Scenery, lap: Lap, shot: Shot) -> List<Figure> {
   eye = shot.eye(lap)
   if eye.has_passed(rim_nearness) { return [] }
@@ -66,7 +69,7 @@ fn figures(scenery: Scenery, lap: Lap, shot: Shot) -> List<Figure> {
     found = scenery.ground.map(piece => draped(piece, eye))
   }
 
-  is_far_off = shot.progress(lap) < -1.7
+  is_far_off = widest_move * eye.scale(rim_nearness) < 1
   pieces =
     scenery.standing + (if is_far_off { scenery.posed } else { stage.movers(lap, shot.bars()) })
   found + pieces.sorted_by(piece => piece.row).filter_map(piece => upright(piece, eye))

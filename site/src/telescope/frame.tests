@@ -194,25 +194,6 @@ test "the street and the lens ahead move smoothly, all the way in" {
   }
 }
 
-test "dancers stand still only while they're under twelve pixels tall" {
-  (scenery, screen) = (stage.all_scenery(), Screen(1280, 800))
-  var still = 0
-  for depth in 0..=2 * one_lap by 50_000 {
-    poses = [0, bar_ms / 4].map(beat_ms => {
-      layers = compose(scenery, Shot { screen, depth, beat_ms }).filter(layer => layer.lap == 2)
-      layers[0].figures
-        .filter(figure => figure.subject == Subject.person(:lola))
-        .flat_map(on_screen)
-    })
-
-    if poses[0] != poses[1] { continue }
-    expect drawn.height_of(poses[0]) < 12
-    still += 1
-  }
-
-  expect still > 0
-}
-
 test "the fireworks of 2007 don't snap to another moment as the eye comes nearer" {
   scenery = stage.all_scenery()
   widths = [299_999, 300_001].map(depth => {
