@@ -48,3 +48,7 @@ fn middle(shape: Shape) -> Point {
     :oval(center, _, _) => center
   }
 }
+
+test "a click just below your doorstep counts as your house" {
+  expect pick(resting_at(0), Point(400, 489)) == Hit { subject: :building(:home), lap: 0 }
+}
