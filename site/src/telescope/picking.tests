@@ -1,3 +1,5 @@
+import ../art/piece { Stance }
+import ../art/sketch { Sketch }
 import ../art/stage
 import ../history/cast { present_at }
 import ../history/laps { last_lap }
@@ -51,4 +53,21 @@ fn middle(shape: Shape) -> Point {
 
 test "a click just below your doorstep counts as your house" {
   expect pick(resting_at(0), Point(400, 489)) == Hit { subject: :building(:home), lap: 0 }
+}
+
+test "on every side of every form, a click counts from four pixels off, and not from six" {
+  var sketch = Sketch {}
+  match each(0, 1, 2) {
+    0 => sketch.box("#ffffff", -20, -20, 40, 40)
+    1 => sketch.disc("#ffffff", 0, 0, 20)
+    else => sketch.line("#ffffff", 4, [(-18, 0), (18, 0), (0, 0), (0, -18), (0, 18)])
+  }
+
+  stance = Stance { at: Point(300, 200), scale: each(0.5, 3.0), lean: 0.4, facing: :left }
+  figure = Figure { subject: :thing(:kite), shapes: Frozen.of(sketch.shapes), stance }
+  nowhere = frame.Circle { center: Point(0, 0), radius: 0 }
+  layers = [Layer { lap: 0, lens: nowhere, world: nowhere, figures: [figure] }]
+  outward = each(Point(1, 0), Point(0, 1), Point(-1, 0), Point(0, -1))
+  expect pick(layers, stance.place(outward * (20 + 4 / stance.scale))) is not none
+  expect pick(layers, stance.place(outward * (20 + 6 / stance.scale))) is none
 }
