@@ -38,8 +38,8 @@ fn is_on_figure(figure: Figure, point: Point, margin: F64) -> Bool {
 
 fn is_on_shape(shape: Shape, point: Point, margin: F64) -> Bool {
   match shape.form {
-    :polygon(corners) =>
-      is_inside(corners, point) or (margin > 0 and is_near_path(corners, point, margin))
+    :polygon(corners) => is_inside(corners, point)
+      or (margin > 0 and is_near_path(corners + [corners[0]], point, margin))
     :line(points, width) => is_near_path(points, point, width / 2 + margin)
     :oval(center, radii, angle) => {
       offset = (point - center).turned(-angle)
