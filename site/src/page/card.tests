@@ -1,5 +1,7 @@
-import test_tabs { becomes_true, css, wait }
-import ../helpers { click_at, open_party, year }
+import test_tabs { BoundingBox, BrowserTab, becomes_true, css, wait }
+import ../drawn
+import ../helpers { click_at, open_party, open_still_party, year }
+import ../telescope/optics { Eye, Screen }
 
 with test_tabs
 
@@ -81,4 +83,20 @@ test "someone who has died can still be found further in" {
   tab.click("Ida")
   expect tab.texts(css(".title")) == ["Ida died in 2011"]
   expect tab.has_text(css(".line"), "Look in 2007.")
+}
+
+// Whether the card is clear of the middle of your head, in a window of this size.
+fn shows_your_head(tab: BrowserTab, width: Int, height: Int) -> Bool {
+  tab.resize(width, height)
+  ears = drawn.colored(:person(:you), drawn.when(:person(:you), "gone pink"), "#ff5f8a")
+  head = Eye(Screen(F64(width), F64(height)), 0).project(drawn.middle_of(ears), 0)
+  spot = BoundingBox { x: head.x, y: head.y, width: 1, height: 1 }
+  not tab.bounding_box(css("section")).overlaps(spot)
+}
+
+test "the card doesn't hide your head in a window that's all but square" {
+  set_time_limit(120s)
+  tab = open_still_party(500, 400)
+  tab.click("the old couple")
+  expect shows_your_head(tab, 705, 700)
 }
