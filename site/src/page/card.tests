@@ -100,3 +100,16 @@ test "the card doesn't hide your head in a window that's all but square" {
   tab.click("the old couple")
   expect shows_your_head(tab, 705, 700)
 }
+
+test "nor does it on a phone, or in any window of 640 pixels or more each way" {
+  set_time_limit(120s)
+  tab = open_still_party(500, 400)
+  tab.click("the old couple")
+
+  // The styles change at a square, and at 1056 pixels.
+  sides = [640, 641, 800, 801, 1056, 1057]
+  windows = sides.flat_map(width => sides.map(height => (width, height)))
+  for (width, height) in windows + [(360, 640), (640, 360), (390, 800), (800, 390)] {
+    expect (width, height, shows_your_head(tab, width, height)) == (width, height, true)
+  }
+}
