@@ -106,7 +106,7 @@ canvas.pointing { cursor: pointer }
   .words { right: 3.5rem }
 }
 
-@media ((max-height: 32rem) or (max-width: 66rem)) and (min-aspect-ratio: 1.01) {
+@media ((max-height: 32rem) or (max-width: 66rem)) and (orientation: landscape) {
   .words { top: 0.6rem; left: 0.8rem; zoom: 0.78 }
   .year { font-size: 2.4rem }
 }
