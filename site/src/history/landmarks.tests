@@ -4,8 +4,12 @@ import ../art/cakes { chocolate, lemon }
 import ../art/colors { cream, lamplight, leaf, red, timber }
 import ../art/stage
 import ../drawn { colored, gap_between, height_of, middle_of, shapes_of, top_of, when, width_of }
+import ../telescope/frame { Layer, Shot }
+import ../telescope/optics { Screen }
+import ../telescope/picking
+import ../telescope/zoom { one_lap }
 import ./cast { Person, Subject, present_at }
-import ./laps { Lap }
+import ./laps { Lap, last_lap }
 
 // Whether something of this color is first drawn in the year that the story mentions it.
 fn appears(subject: Subject, words: Str, color: Str) -> Bool {
@@ -133,11 +137,11 @@ test "the tree begins as a core, and gets its apples, its carving and its kite o
 
 test "the telescope grows from the spyglass, and sees as many laps as its story says" {
   telescope = Subject.thing(:telescope)
-  sections = ["pocket spyglass", "on three legs", "Lengthened", "It sees eight laps"].map(words => {
-    colored(telescope, when(telescope, words), "#f5b942").size
+  lengths = ["pocket spyglass", "on three legs", "Lengthened", "It sees eight laps"].map(words => {
+    sections(when(telescope, words))
   })
 
-  expect sections == [2, 2, 3, 6]
+  expect lengths == [2, 2, 3, 6]
   expect colored(telescope, when(telescope, "on three legs"), timber).size == 3
   seen = ["two laps", "makes it three", "eight laps"].map(words => 8 - when(telescope, words))
   expect seen == [2, 3, 8]
@@ -189,4 +193,42 @@ test "the teapot makes tea for as many as are there, not counting the baby" {
   })
 
   expect guests == [2, 5]
+}
+
+fn has_front_door(lap: Lap) -> Bool {
+  colored(:building(:home), lap, lamplight).any(knob => knob.form is :oval(_, _, _))
+}
+
+fn sections(lap: Lap) -> Int { colored(:thing(:telescope), lap, "#f5b942").size }
+
+fn is_tortoise_in_street(lap: Lap) -> Bool {
+  shot = Shot { screen: Screen(1320, 820), depth: lap * one_lap }
+  layer = frame.compose(stage.all_scenery(), shot)[0]
+  feet = layer.figures.filter(it => it.subject == Subject.thing(:tortoise))[0].stance.at
+  street = layer.figures.filter(it => it.subject == Subject.thing(:street))
+  picking.pick([Layer { ..layer, figures: street }], feet) is not none
+}
+
+test "your house has no front door in 1967, when its only one is the table" {
+  expect not has_front_door(6)
+}
+
+test "the telescope has changed once Sam has rebuilt it" {
+  lap = when(:thing(:telescope), "rebuilt it twice")
+  expect sections(lap) == sections(lap + 1) + 2
+}
+
+test "the tortoise is out of the street once he has crossed it" {
+  expect not is_tortoise_in_street(when(:thing(:tortoise), "has crossed the street"))
+}
+
+test "the raised stone, the daisies in the paving and the letterbox are there to be seen" {
+  (street, trestle) = (Subject.thing(:street), Subject.thing(:trestle))
+  expect appears(street, "One stone sticks up", "#c98a6c")
+  daisies = when(:thing(:meadow), "come up through the paving")
+  for lap in 0..=last_lap {
+    expect colored(street, lap, "#ffc233").is_empty() == (lap > daisies)
+  }
+
+  expect colored(trestle, when(trestle, "The letterbox"), colors.ink).size == 1
 }
