@@ -209,17 +209,25 @@ fn is_tortoise_in_street(lap: Lap) -> Bool {
   picking.pick([Layer { ..layer, figures: street }], feet) is not none
 }
 
-test "your house has no front door in 1967, when its only one is the table" {
-  expect not has_front_door(6)
+test "your house has a front door at just the parties since Wilf made another" {
+  made = when(:thing(:trestle), "made another door")
+  for lap in 0..last_lap { expect (lap, has_front_door(lap)) == (lap, lap <= made) }
 }
 
-test "the telescope has changed once Sam has rebuilt it" {
-  lap = when(:thing(:telescope), "rebuilt it twice")
-  expect sections(lap) == sections(lap + 1) + 2
+test "the telescope gains a section each time that it's worked on, and at no other party" {
+  works = ["Lengthened", "A spare lens", "rebuilt it twice", "rebuilt it twice"]
+  for lap in 0..last_lap {
+    done = works.count(words => when(:thing(:telescope), words) == lap)
+    expect (lap, sections(lap)) == (lap, sections(lap + 1) + done)
+  }
 }
 
-test "the tortoise is out of the street once he has crossed it" {
-  expect not is_tortoise_in_street(when(:thing(:tortoise), "has crossed the street"))
+test "the tortoise is in the street from the crash until he has crossed it, and at no other party" {
+  tortoise = Subject.thing(:tortoise)
+  (first, across) = (when(tortoise, "some sort of crash"), when(tortoise, "has crossed the street"))
+  for lap in 0..=last_lap {
+    expect (lap, is_tortoise_in_street(lap)) == (lap, across < lap <= first)
+  }
 }
 
 test "the raised stone, the daisies in the paving and the letterbox are there to be seen" {
