@@ -169,8 +169,16 @@ pub fn lifter(person: Person, age: Age) -> Piece {
 pub fn telescope(age: Age) -> Piece {
   var sketch = Sketch {}
   for foot in [24.0, 40.0, 53.0] { sketch.line(timber, 3, [(39, -124), (foot, -5)]) }
-  sketch.add(tube(2 + age / 20), at: head_center + Point(11, -5), angle: -0.42)
+  sketch.add(tube(sections_at(age)), at: head_center + Point(11, -5), angle: -0.42)
   on_balcony(:thing(:telescope), sketch, Point(39, -130))
+}
+
+// It gains a cocoa tin, then a lens, and then Sam rebuilds it twice.
+table sections_at(age: Age) -> Int {
+  0..=19 => 2
+  20..=29 => 3
+  30..=49 => 4
+  else => 6
 }
 
 // Each section is wider than the one before, and the first two are the spyglass from the picnic.

@@ -23,6 +23,7 @@ pub fn trestle(age: Age) -> Piece {
 
   sketch.polygon("#4fb3cc", [(-half, -30), (7 - half, -46), (half - 7, -46), (half, -30)])
   sketch.box("#2f8fa8", -half, -30, half * 2, 8)
+  sketch.box(ink, -10, -43, 4, 10)
   sketch.disc(lamplight, 0, -26, 3.5)
   Piece(:thing(:trestle), sketch, table_stance, knot: Point(0, -26))
 }
@@ -94,7 +95,7 @@ pub fn tortoise(age: Age) -> Piece {
     sketch.disc("#ffc400", 38, -20, 6)
   }
 
-  stance = Stance { ..in_street(F64(age - 40) * 8.2, 520), scale: 0.65 + F64(age) / 180 }
+  stance = Stance { ..in_street(F64(age - 40) * 10.6, 520), scale: 0.65 + F64(age) / 180 }
   Piece(:thing(:tortoise), sketch, stance, knot: Point(-26, -12))
 }
 

@@ -84,14 +84,29 @@ const rows = 44
 const stones_in_a_row = 12
 
 pub fn street(age: Age) -> Piece {
-  sketch = match age {
+  var sketch = match age {
     0 => footprints()
     10 => track()
     20 => paved(0.8)
     else => paved(1)
   }
 
+  if age == 20 { sketch.add(raised_stone(), at: Point(48, 494)) }
+  if age >= 70 {
+    for at in [Point(-310, 425), Point(-140, 505), Point(150, 400)] {
+      sketch.add(daisy(0), at: at, scale: 0.7)
+    }
+  }
+
   Piece(:thing(:street), sketch, whole_stage, knot: Point(-10, 215))
+}
+
+// The one that Otto trips on.
+fn raised_stone() -> Sketch {
+  var sketch = Sketch {}
+  sketch.polygon("#c98a6c", [(-20, 0), (20, -7), (20, 2)])
+  sketch.polygon("#ffe9c4", [(-20, 0), (-19, -20), (18, -26), (20, -7)])
+  sketch
 }
 
 // `across` runs from -1 at the left curb to 1 at the right. The street swells into a square.

@@ -82,7 +82,9 @@ fn finished(building: Building, plan: Plan, floors: Int, age: Age) -> Sketch {
     }
   }
 
-  sketch.add(door(plan.roof), at: Point(plan.half * 0.45, 0), scale: min(plan.storey / 62, 1.25))
+  // Your first front door is in use as the long table.
+  entrance = if building == :home and age < 20 { doorway() } else { door(plan.roof) }
+  sketch.add(entrance, at: Point(plan.half * 0.45, 0), scale: min(plan.storey / 62, 1.25))
   if building == :bakery {
     sketch.add(shop_front())
   } else {
@@ -149,10 +151,18 @@ fn curtains() -> Sketch {
   sketch
 }
 
-fn door(color: Str) -> Sketch {
+const door_corners: List<(F64, F64)> = [(-12, 0), (-12, -39), (-6, -46), (6, -46), (12, -39), (12, 0)]
+
+fn doorway() -> Sketch {
   var sketch = Sketch {}
   sketch.polygon(cream, [(-15, 0), (-15, -40), (-7, -49), (7, -49), (15, -40), (15, 0)])
-  sketch.polygon(color, [(-12, 0), (-12, -39), (-6, -46), (6, -46), (12, -39), (12, 0)])
+  sketch.polygon(ink, door_corners)
+  sketch
+}
+
+fn door(color: Str) -> Sketch {
+  var sketch = doorway()
+  sketch.polygon(color, door_corners)
   sketch.disc(lamplight, 6, -20, 2.2)
   sketch
 }
