@@ -1,5 +1,8 @@
-import test_tabs { BrowserTab, TestColor, becomes_true, css, open_blank_tab, wait }
-import ../helpers { open_party, year }
+import test_tabs { BoundingBox, BrowserTab, TestColor, becomes_true, css, open_blank_tab, wait }
+import ../art/stage
+import ../helpers { open_party, open_still_party, year }
+import ../history/streamers { thread }
+import ../telescope/optics { Eye, Screen }
 
 with test_tabs
 
@@ -102,4 +105,26 @@ test "steering by hand ends a glide at once" {
   expect tab.is_visible("Stop gliding")
   tab.click("1987")
   expect not tab.is_visible("Stop gliding")
+}
+
+// Those whose knot is within ten pixels of a control or the card, at any of their parties.
+fn covered(tab: BrowserTab, width: Int, height: Int) -> List<Subject> {
+  tab.resize(width, height)
+  eye = Eye(Screen(F64(width), F64(height)), 0)
+  controls = tab.bounding_boxes(css("section, nav, .tools button"))
+  cast.subjects.filter(subject => thread(subject).any(lap => {
+    piece = stage.piece_of(subject, lap, 0)
+    knot = eye.project(piece.stance.place(piece.knot), 0)
+    around = BoundingBox { x: knot.x - 10, y: knot.y - 10, width: 20, height: 20 }
+    controls.any(control => control.overlaps(around))
+  }))
+}
+
+test "on an upright phone, a tablet or a desktop, no control hides where a streamer is tied" {
+  set_time_limit(120s)
+  tab = open_still_party(500, 400)
+  tab.click("the old couple")
+  for (width, height) in [(360, 640), (390, 800), (768, 1024), (1024, 768), (1320, 820)] {
+    expect (width, covered(tab, width, height)) == (width, [])
+  }
 }
