@@ -95,15 +95,10 @@ canvas.pointing { cursor: pointer }
     background: linear-gradient(var(--glass), transparent);
   }
 
-  .words header { margin-bottom: auto; padding-right: 2.75rem }
+  .words header { margin-bottom: auto }
   .year { font-size: 2.6rem }
   .words .caption { padding: 0.6rem 0.75rem 0; border-radius: 10px 10px 0 0; background: var(--glass); font-size: 1rem }
   .words .hint { margin: 0; border-radius: 0 0 10px 10px }
-}
-
-/* In a small window, the column of tools reaches down as far as the card. */
-@media (max-height: 38rem) and (max-aspect-ratio: 1) {
-  .words { right: 3.5rem }
 }
 
 @media ((max-height: 32rem) or (max-width: 66rem)) and (orientation: landscape) {

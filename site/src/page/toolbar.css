@@ -10,8 +10,9 @@ h2 { margin: 0; font: 1.5rem var(--font-heading) }
 h3 { color: var(--brass); font: 600 0.75rem var(--font-sans); letter-spacing: 0.15em; text-transform: uppercase }
 .choices { display: flex; flex-wrap: wrap; gap: 0.4rem }
 
+/* On a tall screen the tools go beside the year, above the party's sky. */
 @media (max-aspect-ratio: 1) {
-  .tools { top: 0.6rem; right: 0.6rem; flex-direction: column }
+  .tools { top: 2rem; right: 0.6rem; gap: 0.2rem }
   .tools button { width: 2.4rem; height: 2.4rem; min-height: 0; padding: 0 }
   .tools span { display: none }
 }
