@@ -175,10 +175,10 @@ pub fn telescope(age: Age) -> Piece {
 
 // It gains a cocoa tin, then a lens, and then Sam rebuilds it twice.
 table sections_at(age: Age) -> Int {
-  0..=19 => 2
+  0..=19  => 2
   20..=29 => 3
   30..=49 => 4
-  else => 6
+  else    => 6
 }
 
 // Each section is wider than the one before, and the first two are the spyglass from the picnic.

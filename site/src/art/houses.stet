@@ -151,7 +151,9 @@ fn curtains() -> Sketch {
   sketch
 }
 
-const door_corners: List<(F64, F64)> = [(-12, 0), (-12, -39), (-6, -46), (6, -46), (12, -39), (12, 0)]
+const door_corners: List<(F64, F64)> = [
+  (-12, 0), (-12, -39), (-6, -46), (6, -46), (12, -39), (12, 0),
+]
 
 fn doorway() -> Sketch {
   var sketch = Sketch {}
