@@ -14,6 +14,7 @@ import ./telescope/zoom { Zoom }
 // The zoom is one unbroken movement. There's one Zoom, which is made as the page opens, and only
 // the loop that draws the frames moves it.
 claim never uses Zoom.new except [focus.opening]
+claim never uses focus.opening except [focus.zoom]
 claim never uses Zoom.advance except [eyepiece.animate]
 
 view Page() {

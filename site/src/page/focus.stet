@@ -16,10 +16,6 @@ fn opening() -> Zoom {
   drift
 }
 
-pub fn steer(steering: Steering) {
-  claim opening never called
-
-  @zoom.steer(steering)
-}
+pub fn steer(steering: Steering) { @zoom.steer(steering) }
 
 pub fn advance(ms: FrameTime) { @zoom.advance(ms) }
