@@ -27,6 +27,17 @@ pub type Tied { pub readonly subjects: List<Subject> }
 
 pub fn Tied.new() -> Tied { Tied { subjects: [] } }
 
+// Nothing has changed places, so the first is still the one that was chosen longest ago.
+spec fn keeps_order(now: [Subject], before: [Subject]) -> Bool {
+  every later in 0..now.size {
+    every earlier in 0..later {
+      every i in 0..before.size {
+        every j in 0..i { before[i] != now[earlier] or before[j] != now[later] }
+      }
+    }
+  }
+}
+
 // If there are too many already, the oldest comes undone.
 pub fn Tied.tie(edit self, subject: Subject) {
   claim @subjects.last() == subject
@@ -34,6 +45,8 @@ pub fn Tied.tie(edit self, subject: Subject) {
   claim every i, other in old @subjects {
     @subjects.has(other) or (i == 0 and old @subjects.size == 3 and not old @subjects.has(subject))
   }
+
+  claim keeps_order(@subjects[..@subjects.size - 1], old @subjects)
 
   @untie(subject)
   if @subjects.size == most_tied { @subjects.remove(0) }
@@ -44,6 +57,7 @@ pub fn Tied.untie(edit self, subject: Subject) {
   claim not @subjects.has(subject)
   claim every other in old @subjects { other == subject or @subjects.has(other) }
   claim every other in @subjects { (old @subjects).has(other) }
+  claim keeps_order(@subjects, old @subjects)
 
   if @subjects.find(subject) is some(at) { @subjects.remove(at) }
 }
