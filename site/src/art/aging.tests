@@ -3,7 +3,7 @@
 import ../drawn { colored, height_of, largest_area, shapes_of }
 import ../history/cast { Building, Person, Subject }
 import ../history/growth
-import ../history/laps { Lap }
+import ../history/laps { Lap, last_lap }
 import ./colors
 import ./looks { look_of }
 import ./stage
@@ -113,4 +113,12 @@ test "the trees and the tortoise are taller at every party" {
 test "the great tree is taller than your house tonight, and a sapling shorter than Wilf in 1957" {
   expect height_of(shapes_of(:thing(:tree), 0)) > height_of(shapes_of(:building(:home), 0))
   expect height_of(shapes_of(:thing(:tree), 7)) < height_of(shapes_of(:person(:wilf), 7))
+}
+
+test "the meadow only ever loses daisies, and the street never narrows" {
+  lap: Lap = each(0..last_lap)
+  (meadow, street) = (Subject.thing(:meadow), Subject.thing(:street))
+  (now, before) = (shapes_of(meadow, lap), shapes_of(meadow, lap + 1))
+  expect now == before[..now.size] and before[now.size..].all(shape => shape.size < 40)
+  expect largest_area(shapes_of(street, lap)) >= largest_area(shapes_of(street, lap + 1))
 }

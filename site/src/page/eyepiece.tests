@@ -1,9 +1,10 @@
 import test_tabs { BrowserTab, TestColor, css, wait }
+import ../art/colors { dusk }
 import ../helpers { laps_in, open_still_party }
 import ../history/cast { Subject }
 import ../history/laps { Lap, last_lap }
 import ../telescope/zoom { Depth, one_lap }
-import ./plain_painter { expected_color }
+import ./plain_painter { expected_color, opaque }
 
 with test_tabs
 
@@ -44,6 +45,21 @@ fn expect_frame(colors: [TestColor], depth: Depth) {
   expect compared > 150
 }
 
+// The plain painter leaves out the sky. These points are high enough for it to be one flat color.
+fn expect_skies(tab: BrowserTab, lap: Lap) {
+  expect_overhead(tab.color_at(css("canvas"), 0, 0), lap)
+  if lap < last_lap {
+    expect_overhead(tab.color_at(css("canvas"), 400, 60), lap + 1)
+  }
+}
+
+// A gradient is dithered, so it can be a level or two out.
+fn expect_overhead(seen: TestColor, lap: Lap) {
+  sky = opaque(dusk(lap).overhead) else panic("a sky isn't see-through")
+  miss = [seen.r - sky.r, seen.g - sky.g, seen.b - sky.b]
+  expect (lap, miss.all(level => level.abs() <= 2)) == (lap, true)
+}
+
 fn go_next_door(tab: BrowserTab, lap: Lap) {
   tab.click("{year_of(lap)}")
   wait(2.8s)
@@ -59,6 +75,7 @@ test "every year is painted as it should be, streamers and all, and is the same 
     if lap > 0 { go_next_door(tab, lap) }
     first_sights.push(sample(tab))
     expect_frame(first_sights[lap], lap * one_lap)
+    expect_skies(tab, lap)
   }
 
   go_next_door(tab, last_lap - 1)

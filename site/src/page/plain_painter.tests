@@ -28,7 +28,7 @@ pub fn expected_color(layers: [Layer], point: Point) -> TestColor? {
   none
 }
 
-fn opaque(color: Str) -> TestColor? {
+pub fn opaque(color: Str) -> TestColor? {
   if color.size != 7 { return none }
   level = try color[1..].parse_digits(16)
   TestColor { r: level / 0x10000, g: level / 0x100 % 0x100, b: level % 0x100, a: 255 }
