@@ -105,14 +105,42 @@ test "a push against a long journey takes over from where the zoom is" {
 }
 
 test "a lap starts and ends gently" {
-  var zoom = Zoom(0), steps = List<Int>()
+  var zoom = Zoom(0)
   zoom.steer(:step_in)
+  steps = strides(edit zoom)
+  expect steps[0] < 1000 and steps[steps.size - 1] < 1000
+  expect steps.all(step => step > 0)
+}
+
+// How far each frame of 16 ms moves it, until it has arrived.
+fn strides(edit zoom: Zoom) -> List<Int> {
+  var moved = List<Int>()
   while not zoom.has_arrived() {
     before = zoom.depth
     zoom.advance(16)
-    steps.push(zoom.depth - before)
+    moved.push(zoom.depth - before)
   }
 
-  expect steps[0] < 1000 and steps[steps.size - 1] < 1000
-  expect steps.all(step => step > 0)
+  moved
+}
+
+// How long it goes on inward, and slows in every frame.
+fn slowing_ms(moved: [Int]) -> Int {
+  var frames = 0, before = top_speed * 16
+  while frames < moved.size and 0 < moved[frames] < before {
+    before = moved[frames]
+    frames += 1
+  }
+
+  frames * 16
+}
+
+test "choosing 2007 just before getting there at full speed runs a little past, and comes back" {
+  var zoom = after(0, [:steer(:aim(deepest, :brisk))])
+  while 2 * one_lap - zoom.depth > one_lap / 50 { zoom.advance(16) }
+  zoom.steer(:aim(2 * one_lap, :brisk))
+  moved = strides(edit zoom)
+  expect slowing_ms(moved) >= 200
+  expect moved.sum(stride => max(stride, 0)) < one_lap / 8
+  expect zoom.depth == 2 * one_lap
 }
