@@ -138,6 +138,15 @@ pub fn Zoom.advance(edit self, ms: FrameTime) {
   claim (@depth - old @depth).abs() * 1000 <= one_lap * ms
   claim @goal == old @goal
 
+  // It never stops dead or turns on the spot. Its speed changes no faster than from full to nothing
+  // in a quarter of a second, apart from the crawl that it drops as it arrives.
+  claim (@speed - old @speed).abs() * 250 <= top_speed * ms
+    or (@has_arrived() and (old @speed.abs() - top_speed / 40) * 250 <= top_speed * ms)
+
+  // That speed is the one that's seen, so nothing above a crawl is cut short, even at either end.
+  claim @depth - old @depth == @speed * ms
+    or (@speed.abs() * 40 <= top_speed and (@depth - old @depth).abs() * 40 <= top_speed * ms)
+
   // From rest, it sets off toward the goal, or else is there and stays there.
   claim if old @speed == 0 and ms > 0 {
     @depth == @goal or (@goal - @depth).abs() < (@goal - old @depth).abs()
@@ -159,4 +168,33 @@ pub fn Zoom.advance(edit self, ms: FrameTime) {
   } else {
     @depth = (@depth + step).clamp(widest, deepest)
   }
+}
+
+type Move = steer(Steering) | frame(FrameTime)
+
+fn Move.ms(self) -> Int {
+  if self is :frame(ms) { ms } else { 0 }
+}
+
+spec fn played(start: Zoom, moves: [Move]) -> Zoom {
+  last = moves.last() else return start
+  var zoom = played(start, moves[..moves.size - 1])
+  match last {
+    :steer(steering) => zoom.steer(steering)
+    :frame(ms) => zoom.advance(ms)
+  }
+
+  zoom
+}
+
+// A fifth of a second after full speed, it's still going the same way, whatever has been pressed
+// and however the frames were timed.
+pub proof fn never_stops_or_turns_sharply(start: Zoom, moves: [Move]) {
+  require start.speed.abs() == top_speed and moves.sum(move => move.ms()) <= 200
+
+  spec speed = played(start, moves).speed
+  claim (speed - start.speed).abs() * 250 <= top_speed * moves.sum(move => move.ms())
+  claim if start.speed > 0 { speed > 0 } else { speed < 0 }
+
+  if moves.size > 0 { never_stops_or_turns_sharply(start, moves[..moves.size - 1]) }
 }

@@ -1,5 +1,3 @@
-type Move = steer(Steering) | frame(FrameTime)
-
 fn after(start: Depth, moves: [Move]) -> Zoom {
   var zoom = Zoom(start)
   for move in moves {
