@@ -17,6 +17,9 @@ const creeping_speed = 12
 const acceleration = 3
 const braking_ms = 320
 
+// If it reaches its goal any faster than this, it runs past and comes back.
+const crawling_speed = 20
+
 // A push of less than this, which is 20 pixels of a drag, may be just an unsteady hand.
 const tremor = one_lap / 20
 
@@ -40,7 +43,13 @@ pub type Zoom {
   helm: Helm = :journey,
 }
   claim @speed.abs() <= top_speed
+  claim can_stop(@speed, deepest - @depth) and can_stop(-@speed, @depth - widest)
   claim every method except [advance] { @depth == old @depth and @speed == old @speed }
+
+// Whether hard braking gets from this speed down to a crawl within this distance.
+spec fn can_stop(speed: Int, distance: Int) -> Bool {
+  speed <= crawling_speed or speed * speed <= 2 * acceleration * distance
+}
 
 pub fn Zoom.new(depth: Depth) -> Zoom { Zoom { depth, goal: depth } }
 
@@ -116,20 +125,28 @@ pub fn Zoom.steer(edit self, steering: Steering) {
   }
 }
 
-// A bound on the frames that are left. It has to lose any speed that's taking it the wrong way, and
-// then close the gap.
+// A bound on the frames that are left. It has to lose any speed that's taking it the wrong way or
+// past the goal, and then close the gap.
 spec fn still_to_do(zoom: Zoom) -> Int {
   claim result >= 0
   claim (result == 0) == (zoom.depth == zoom.goal and zoom.speed == 0)
 
   gap = zoom.goal - zoom.depth
-  wrong_speed = if gap == 0 {
-    zoom.speed.abs()
-  } else {
-    max(if gap > 0 { -zoom.speed } else { zoom.speed }, 0)
-  }
-
+  approach = if gap < 0 { -zoom.speed } else { zoom.speed }
+  is_on_course = gap != 0 and approach >= 0 and can_stop(approach, gap.abs())
+  wrong_speed = if is_on_course { 0 } else { zoom.speed.abs() }
   wrong_speed * one_lap + gap.abs()
+}
+
+// A frame that brakes hard, or keeps to its cruising speed, leaves room to stop.
+proof fn keeps_room_to_stop(before: Int, after: Int, distance: Int, ms: FrameTime) {
+  require distance >= 0 and before <= top_speed and after <= top_speed
+
+  spec cruising = distance / braking_ms + creeping_speed
+  claim if after <= cruising
+      or (can_stop(before, distance) and after == before - acceleration * ms) {
+    can_stop(after, distance - after * ms) and (after <= crawling_speed or after * ms < distance)
+  }
 }
 
 pub fn Zoom.advance(edit self, ms: FrameTime) {
@@ -160,9 +177,14 @@ pub fn Zoom.advance(edit self, ms: FrameTime) {
   cruising = min(gap.abs() / braking_ms + creeping_speed, @pace.speed)
   wanted = if gap < 0 { -cruising } else { cruising }
   @speed += (wanted - @speed).clamp(-acceleration * ms, acceleration * ms)
+  proof if gap < 0 {
+    keeps_room_to_stop(-old @speed, -@speed, -gap, ms)
+  } else {
+    keeps_room_to_stop(old @speed, @speed, gap, ms)
+  }
 
   step = @speed * ms
-  if min(step, 0) <= gap <= max(step, 0) {
+  if @speed.abs() <= crawling_speed and min(step, 0) <= gap <= max(step, 0) {
     @depth = @goal
     @speed = 0
   } else {
