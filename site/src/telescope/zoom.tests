@@ -142,3 +142,11 @@ test "choosing 2007 just before getting there at full speed runs a little past, 
   expect moved.sum(stride => max(stride, 0)) < one_lap / 8
   expect zoom.depth == 2 * one_lap
 }
+
+test "choosing 2027 on the way to 1947 goes on inward while it slows, and then returns" {
+  var zoom = after(0, [:steer(:aim(deepest, :brisk))])
+  for _ in 0..2000 / 16 { zoom.advance(16) }
+  zoom.steer(:aim(0, :brisk))
+  expect slowing_ms(strides(edit zoom)) >= 200
+  expect zoom.depth == 0
+}
