@@ -1,4 +1,4 @@
-import test_tabs { BrowserTab, css, wait }
+import test_tabs { BrowserTab, becomes_true, css, wait }
 import ../helpers { laps_in, open_still_party, year }
 
 with test_tabs
@@ -53,6 +53,42 @@ test "nor does it jump for a wild spin of the wheel, a glide, a streamer or a ne
   }
 
   _ = watch(tab, 3, () => tab.resize(400, 700))
+}
+
+test "after following Otto to 1967, “Back to tonight” shows each year between, and never jumps" {
+  set_time_limit(180s)
+  tab = open_still_party(500, 400)
+  tab.click("the old couple")
+  tab.click("Follow the streamer")
+  expect becomes_true(60s, () => tab.is_visible("Back to tonight"))
+  var seen: List<Text> = [year(tab)]
+  _ = watch(tab, 1, () => tab.click("Back to tonight"))
+  for _ in 0..18 {
+    _ = watch(tab, 5, () => if seen.last() != year(tab) { seen.push(year(tab)) })
+  }
+
+  expect seen.join(" ") == "1967 1977 1987 1997 2007 2017 2027" and laps_in(tab) == 0
+}
+
+// No two are pressed at the same depth, so it shows if one puts back a zoom that another has kept.
+test "none of the card's buttons makes it jump, whichever of them were pressed before" {
+  set_time_limit(5m)
+  tab = open_still_party(500, 400)
+  tab.click("the old couple")
+  for _ in 0..2 {
+    for (control, frames) in [
+      ("Follow the streamer", 10),
+      ("Stop here", 2),
+      ("1967", 5),
+      ("The bench", 70),
+      ("Go to the beginning", 14),
+      ("Back to tonight", 5),
+      ("Untie The bench", 20),
+    ] {
+      before = laps_in(tab)
+      expect watch(tab, frames, () => tab.click(control)) != before
+    }
+  }
 }
 
 test "a journey waits while the tab is hidden, and goes on from where it was" {

@@ -14,8 +14,13 @@ pub var tied = Tied()
 
 pub live lap = nearest_lap(focus.depth)
 
+// Only a frame moves the zoom. Each test of the page checks this after every event.
+var depth_at_last_frame = focus.depth
+tested claim focus.depth == @depth_at_last_frame
+
 pub fn tick(ms: FrameTime) {
   focus.advance(ms)
+  @depth_at_last_frame = focus.depth
   if not @is_still { @beat_ms = (@beat_ms + ms) % bar_ms }
 }
 
