@@ -1,6 +1,6 @@
 import test_tabs { BoundingBox, BrowserTab, TestColor, becomes_true, css, open_blank_tab, wait }
 import ../art/stage
-import ../helpers { open_party, open_still_party, year }
+import ../helpers { laps_in, open_party, open_still_party, year }
 import ../history/streamers { thread }
 import ../telescope/optics { Eye, Screen }
 
@@ -71,6 +71,23 @@ test "anyone can be chosen from a list, and closing a dialog leaves their stream
   expect tab.is_visible("How to look")
   tab.press("escape")
   expect not tab.is_visible("How to look") and tab.count(css(".thread")) == 1
+}
+
+test "“Who's here” keeps to 2017 if it's opened there on the way to 1947" {
+  set_time_limit(120s)
+  tab = open_still_party(500, 400)
+  tab.click("1947")
+  wait(1.8s)
+  tab.set_frame_rate(60)
+  while laps_in(tab) < 1.4 { wait(10ms) }
+  tab.click("Who's here")
+  for _ in 0..12 {
+    expect tab.texts(css("dialog h2")) == ["Who's here in 2017"]
+    wait(250ms)
+    tab.set_frame_rate(10)
+  }
+
+  expect laps_in(tab).is_near(1, 1e-5)
 }
 
 test "on a phone, the card, the years and the tools keep out of each other's way" {
