@@ -3,14 +3,15 @@ import icons { Icon }
 import widgets/dialog { Dialog }
 import widgets/shortcuts
 import ../history/cast { Subject, present_at }
-import ../history/laps { last_lap, year_of }
+import ../history/laps { Lap, last_lap, year_of }
 import ./card { Chip }
 import ./commands
 import ./music
 import ./visit
 
 pub view Toolbar() {
-  var shows_guests = false
+  // The list keeps the year that it was opened in, though the zoom may run past that as it settles.
+  var listed_lap: Lap? = none
   var shows_help = false
   live glide_label = if visit.glide.running {
     "Stop gliding"
@@ -30,8 +31,8 @@ pub view Toolbar() {
       aria-label="Who's here"
       data-tip="Who's here"
       on.click={
-        visit.stop()
-        @shows_guests = true
+        visit.settle()
+        @listed_lap = visit.lap
       }
     >
       <Icon name={icons.users}/>
@@ -58,15 +59,15 @@ pub view Toolbar() {
       <Icon name={icons.info}/>
     </button>
   </div>
-  if @shows_guests { <Guests on.close={@shows_guests = false}/> }
+  if @listed_lap is some(lap) { <Guests lap={lap} on.close={@listed_lap = none}/> }
   if @shows_help { <Help on.close={@shows_help = false}/> }
 }
 
 // This reaches everything in the picture without a pointer, and whatever a narrow screen cuts off.
-view Guests(on.close) {
-  live present = present_at(visit.lap)
+view Guests(lap: Lap, on.close) {
+  live present = present_at(lap)
 
-  <Panel title="Who's here in {year_of(visit.lap)}" on.close={on.close()}>
+  <Panel title="Who's here in {year_of(lap)}" on.close={on.close()}>
     <h3>"People"</h3>
     <Choices subjects={@present.filter(subject => subject is :person(_))} on.choose={on.close()}/>
     <h3>"Places and things"</h3>

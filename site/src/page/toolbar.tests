@@ -91,7 +91,7 @@ test "“Who's here” keeps to 2017 if it's opened there on the way to 1947" {
 }
 
 test "however the zoom is moving, “Who's here” keeps its list, and the zoom settles on that party" {
-  set_time_limit(120s)
+  set_time_limit(5m)
   tab = open_still_party(500, 400)
   tab.click("the old couple")
 

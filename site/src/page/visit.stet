@@ -58,6 +58,11 @@ pub fn stop() {
   focus.steer(:coast)
 }
 
+pub fn settle() {
+  take_over()
+  focus.steer(:settle)
+}
+
 pub fn toggle_glide() {
   if glide.running { stop() } else { glide() }
 }

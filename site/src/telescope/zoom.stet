@@ -94,7 +94,13 @@ fn Zoom.step(edit self, laps: Int) {
 fn Zoom.coast(edit self) { @aim(@depth + @speed * braking_ms, pace: @pace) }
 
 // All that a control can do to the zoom.
-pub type Steering = aim(goal: Depth, pace: Pace) | push(distance: i32) | step_in | step_out | coast
+pub type Steering =
+  | aim(goal: Depth, pace: Pace)
+  | push(distance: i32)
+  | step_in
+  | step_out
+  | coast
+  | settle
 
 pub fn Zoom.steer(edit self, steering: Steering) {
   claim if steering is :aim(goal, _) { @goal == goal }
@@ -113,6 +119,11 @@ pub fn Zoom.steer(edit self, steering: Steering) {
     (distance <= 0 or @goal >= @depth) and (distance >= 0 or @goal <= @depth)
   }
 
+  // A zoom that's moving settles on the party that's shown, and one that's at rest stays there.
+  claim if steering is :settle {
+    if old @has_arrived() { @has_arrived() } else { @goal == nearest_lap(@depth) * one_lap }
+  }
+
   match steering {
     // Choosing the year next door is a step like any other.
     :aim(goal, :brisk) if (nearest_lap(goal) - nearest_lap(@depth)).abs() <= 1 =>
@@ -122,6 +133,7 @@ pub fn Zoom.steer(edit self, steering: Steering) {
     :step_in => @step(1)
     :step_out => @step(-1)
     :coast => @coast()
+    :settle => if not @has_arrived() { @aim(nearest_lap(@depth) * one_lap, pace: @pace) }
   }
 }
 
