@@ -1,5 +1,5 @@
 import test_tabs { TestColor, css, wait }
-import ./helpers { click_at, open_party, year }
+import ./helpers { click_at, open_party, open_still_party, year }
 
 with test_tabs
 
@@ -31,6 +31,26 @@ test "clicking the tree ties a knot of its color in its crown" {
   click_at(tab, 1000, 230)
   wait(200ms)
   expect tab.color_at(css("canvas"), 935, 191) == lime
+}
+
+test "a click on Mabel's ribbon brings up her story, and makes hers the newest streamer" {
+  set_time_limit(120s)
+  tab = open_still_party(1280, 800)
+  tab.click("the old couple")
+  click_at(tab, 500, 570)
+  expect tab.texts(css(".title h3")) == ["Mabel"] and tab.count(css(".thread")) == 2
+  tab.point_at(css("canvas"), 501, 571)
+  wait(200ms)
+  expect tab.texts(css(".name-tag")) == ["Mabel, 2027"]
+
+  // These are the moon and the ferry.
+  (pink, blue) = (tab.color_at(css("canvas"), 500, 570), tab.color_at(css("canvas"), 670, 562))
+  click_at(tab, 1147, 112)
+  click_at(tab, 1195, 320)
+  wait(200ms)
+  expect tab.texts(css(".title h3")) == ["The ferry"] and tab.count(css(".thread")) == 3
+  expect tab.color_at(css("canvas"), 500, 570) == pink
+  expect tab.color_at(css("canvas"), 670, 562) != blue
 }
 
 test "spreading two fingers zooms in" {
