@@ -1,10 +1,13 @@
 import ../art/piece { Stance }
 import ../art/sketch { Sketch }
 import ../art/stage
+import ../drawn
 import ../history/cast { present_at }
 import ../history/laps { last_lap }
+import ../page/plain_painter { expected_color }
 import ./frame { Shot }
 import ./optics { Screen }
+import ./ribbons
 import ./zoom { one_lap }
 
 // On this screen a unit is a pixel, and the stage's origin is at (660, 205).
@@ -70,4 +73,46 @@ test "on every side of every form, a click counts from four pixels off, and not 
   outward = each(Point(1, 0), Point(0, 1), Point(-1, 0), Point(0, -1))
   expect pick(layers, stance.place(outward * (20 + 4 / stance.scale))) is not none
   expect pick(layers, stance.place(outward * (20 + 6 / stance.scale))) is none
+}
+
+// The frame with one subject's streamer, which is tied between two others that may cross it.
+// `recolored` is the same frame with that streamer in black, which shows where it's on top.
+data Tangle { layers: List<Layer>, recolored: List<Layer>, paper: List<Shape> }
+
+fn tangle(scenery: [stage.Scenery], shot: Shot, subject: Subject) -> Tangle {
+  bare = frame.compose(scenery, shot)
+  var alone = copy bare, layers = copy bare
+  ribbons.tie(edit alone, scenery, shot, subject)
+  others = [Subject.person(:mabel), :person(:otto), :thing(:bench)].filter(it => it != subject)
+  for tied in [others[0], subject, others[1]] { ribbons.tie(edit layers, scenery, shot, tied) }
+
+  var recolored = copy layers, paper = List<Shape>()
+  for i in 0..bare.size {
+    for edit figure in recolored[i].figures {
+      if not alone[i].figures[bare[i].figures.size..].has(figure) { continue }
+      paper.extend(figure.shapes.value)
+      figure.shapes = Frozen.of(figure.shapes.value.map(it => Shape { ..it, color: "#000000" }))
+    }
+  }
+
+  Tangle { layers, recolored, paper }
+}
+
+test "wherever a ribbon, a knot or a star is painted on top, a click finds its subject" {
+  set_time_limit(180s)
+  scenery = stage.all_scenery()
+  for subject in cast.subjects {
+    var tried = 0
+    for depth in [subject.latest() * one_lap, subject.beginning() * one_lap - 150_000] {
+      tied = tangle(scenery, Shot { screen: desktop, depth, beat_ms: 700 }, subject)
+      for shape in tied.paper.filter(it => it.size > 6) {
+        point = drawn.middle_of([shape]).toward(drawn.points_of(shape)[0], 0.45)
+        if expected_color(tied.layers, point) == expected_color(tied.recolored, point) { continue }
+        expect (depth, point, pick(tied.layers, point)?.subject) == (depth, point, some(subject))
+        tried += 1
+      }
+    }
+
+    expect (subject, tried > 10) == (subject, true)
+  }
 }
