@@ -9,6 +9,8 @@ import ./page/focus
 import ./page/timeline { Timeline }
 import ./page/toolbar { Toolbar }
 import ./page/visit
+import ./telescope/frame
+import ./telescope/ribbons
 import ./telescope/zoom { Zoom }
 
 // The zoom is one unbroken movement. There's one Zoom, which is made as the page opens, and only
@@ -16,6 +18,10 @@ import ./telescope/zoom { Zoom }
 claim never uses Zoom.new except [focus.opening]
 claim never uses focus.opening except [focus.zoom]
 claim never uses Zoom.advance except [eyepiece.animate]
+
+// What's clicked is what's painted, streamers and all, since both come from one function.
+claim never uses frame.compose except [eyepiece.picture]
+claim never uses ribbons.tie except [eyepiece.picture]
 
 view Page() {
   var keys = shortcuts.Listener()

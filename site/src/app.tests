@@ -37,20 +37,36 @@ test "a click on Mabel's ribbon brings up her story, and makes hers the newest s
   set_time_limit(120s)
   tab = open_still_party(1280, 800)
   tab.click("the old couple")
-  click_at(tab, 500, 570)
+  wait(200ms)
+  pink = TestColor { r: 0xff, g: 0xaf, b: 0xd1, a: 255 }
+  blue = TestColor { r: 0x9f, g: 0xcd, b: 0xff, a: 255 }
+  expect tab.color_at(css("canvas"), 500, 578) == pink
+  expect tab.color_at(css("canvas"), 670, 562) == blue
+  click_at(tab, 500, 578)
   expect tab.texts(css(".title h3")) == ["Mabel"] and tab.count(css(".thread")) == 2
-  tab.point_at(css("canvas"), 501, 571)
+  tab.point_at(css("canvas"), 500, 578)
   wait(200ms)
   expect tab.texts(css(".name-tag")) == ["Mabel, 2027"]
 
   // These are the moon and the ferry.
-  (pink, blue) = (tab.color_at(css("canvas"), 500, 570), tab.color_at(css("canvas"), 670, 562))
   click_at(tab, 1147, 112)
   click_at(tab, 1195, 320)
   wait(200ms)
   expect tab.texts(css(".title h3")) == ["The ferry"] and tab.count(css(".thread")) == 3
-  expect tab.color_at(css("canvas"), 500, 570) == pink
+  expect tab.color_at(css("canvas"), 500, 578) == pink
   expect tab.color_at(css("canvas"), 670, 562) != blue
+}
+
+test "the street isn't named under the mouse, but its streamer is" {
+  set_time_limit(120s)
+  tab = open_still_party(1320, 820)
+  tab.point_at(css("canvas"), 650, 420)
+  wait(200ms)
+  expect tab.count(css(".name-tag")) == 0
+  click_at(tab, 650, 700)
+  tab.point_at(css("canvas"), 650, 420)
+  wait(200ms)
+  expect tab.texts(css(".name-tag")) == ["The street, 2027"]
 }
 
 test "spreading two fingers zooms in" {

@@ -63,7 +63,7 @@ fn move_pointer(event: PointerEvent) {
 }
 
 fn click(event: PointerEvent) {
-  layers = frame.compose(@scenery, current_shot(Screen(event.width, event.height)))
+  layers = picture(current_shot(Screen(event.width, event.height)))
   if pick(layers, Point(event.x, event.y)) is some(hit) { visit.tie(hit.subject) }
 }
 
@@ -84,18 +84,23 @@ fn animate(canvas: HTMLCanvasElement) {
   }
 }
 
-fn draw(pen: CanvasRenderingContext2D, shot: Shot) {
+fn picture(shot: Shot) -> List<Layer> {
   var layers = frame.compose(@scenery, shot)
+  for subject in visit.tied.subjects { ribbons.tie(edit layers, @scenery, shot, subject) }
+  layers
+}
+
+fn draw(pen: CanvasRenderingContext2D, shot: Shot) {
+  var layers = picture(shot)
   @hovered = under_mouse(layers)
   if @hovered is some(hit) { frame.outline(edit layers, hit.subject) }
-  for subject in visit.tied.subjects { ribbons.tie(edit layers, @scenery, shot, subject) }
   paint.layers(pen, shot.screen, layers)
 }
 
 // The ground can be clicked too, but it would be tiresome to have it named wherever the mouse went.
 fn under_mouse(layers: [Layer]) -> Hit? {
   hit = try pick(layers, try @mouse)
-  if stage.is_ground(hit.subject) { none } else { hit }
+  if hit.is_on_ground() { none } else { hit }
 }
 
 // More than two pixels to a point would cost frames, and flat shapes hardly show the difference.

@@ -35,7 +35,7 @@ pub fn opaque(color: Str) -> TestColor? {
 }
 
 // This is negative inside the shape. For an oval, it may be nearer to zero than the truth.
-fn distance_outside(part: Shape, point: Point) -> F64 {
+pub fn distance_outside(part: Shape, point: Point) -> F64 {
   match part.form {
     :line(points, width) => distance_to_path(points, point) - width / 2
     :oval(center, radii, angle) => {

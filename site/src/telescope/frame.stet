@@ -12,13 +12,17 @@ import ./zoom { Depth, one_lap }
 
 pub data Circle { center: Point, radius: F64 }
 
-// A length of streamer has no subject, and is `tied_in` the lap that it starts from.
+// A ribbon or a knot, which stands for its subject's self in `lap`. It's part of the length of
+// streamer that starts from the lap `tied_in`.
+pub data Paper { subject: Subject, lap: Lap, tied_in: Lap }
+
+// A part of a streamer has `paper` in place of a subject.
 pub data Figure {
   subject: Subject?,
   shapes: Frozen<List<Shape>>,
   stance: Stance,
   is_outlined: Bool = false,
-  tied_in: Lap? = none,
+  paper: Paper? = none,
 }
 
 // What shows of one lap. Its figures are in order from the back to the front.

@@ -1,6 +1,6 @@
 // Finds who or what is at a point of a frame.
 import ../art/sketch { Shape }
-import ../art/stage { is_ground }
+import ../art/stage
 import ../history/cast { Subject }
 import ../history/laps { Lap }
 import ./frame { Figure, Layer, is_too_small }
@@ -9,18 +9,25 @@ import ./optics { Point }
 // A click that misses by this many pixels still counts, or thin things would be too hard to hit.
 const slack = 5.0
 
-pub data Hit { subject: Subject, lap: Lap }
+pub data Hit { subject: Subject, lap: Lap, is_on_streamer: Bool = false }
+
+pub fn Hit.is_on_ground(self) -> Bool { stage.is_ground(@subject) and not @is_on_streamer }
 
 pub fn pick(layers: [Layer], point: Point) -> Hit? {
   exact = frontmost(layers, point, 0)
-  if exact is some(hit) and not is_ground(hit.subject) { return hit }
+  if exact is some(hit) and not hit.is_on_ground() { return hit }
   near = frontmost(layers, point, slack)
-  if near is some(hit) and not is_ground(hit.subject) { hit } else { exact }
+  if near is some(hit) and not hit.is_on_ground() { hit } else { exact }
 }
 
 fn frontmost(layers: [Layer], point: Point, margin: F64) -> Hit? {
   for layer in layers {
     for figure in reverse layer.figures {
+      // A near miss doesn't count for a streamer, so that people beside one stay easy to hit.
+      if margin == 0 and figure.paper is some(paper) and is_on_figure(figure, point, 0) {
+        return Hit { subject: paper.subject, lap: paper.lap, is_on_streamer: true }
+      }
+
       subject = figure.subject else continue
       if is_on_figure(figure, point, margin) { return Hit { subject, lap: layer.lap } }
     }

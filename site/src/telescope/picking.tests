@@ -116,3 +116,39 @@ test "wherever a ribbon, a knot or a star is painted on top, a click finds its s
     expect (subject, tried > 10) == (subject, true)
   }
 }
+
+test "a click that's just beside a streamer finds what it would if there were none" {
+  set_time_limit(120s)
+  (scenery, shot) = (stage.all_scenery(), Shot { screen: desktop, depth: 0 })
+  bare = frame.compose(scenery, shot)
+  var tied = copy bare, beside_people = 0
+  ribbons.tie(edit tied, scenery, shot, :person(:otto))
+  paper = tied[0].figures[bare[0].figures.size..].flat_map(figure => figure.shapes.value)
+  for x in 620..780 by 3 {
+    for y in 380..660 by 7 {
+      point = Point(F64(x), F64(y))
+      gaps = paper.map(shape => plain_painter.distance_outside(shape, point))
+      if gaps.any(gap => gap < 0.1) or gaps.all(gap => gap > 5) { continue }
+      expect (point, pick(tied, point)) == (point, pick(bare, point))
+      if pick(tied, point)?.subject is some(:person(_)) { beside_people += 1 }
+    }
+  }
+
+  expect beside_people > 20
+}
+
+test "a knot is of the year that it's tied in, and a ribbon from behind is of the year that shows" {
+  (scenery, otto) = (stage.all_scenery(), Subject.person(:otto))
+  shot = Shot { screen: desktop, depth: 5 * one_lap }
+  var layers = frame.compose(scenery, shot)
+  ribbons.tie(edit layers, scenery, shot, otto)
+  for lap in 5..=6 {
+    drawing = stage.piece_of(otto, lap, 0)
+    knot = shot.eye(lap).project(drawing.stance.place(drawing.knot), drawing.nearness)
+    expect pick(layers, knot) == Hit { subject: otto, lap, is_on_streamer: true }
+  }
+
+  along_bottom = List.filled_by(1320, x => pick(layers, Point(F64(x), 810)))
+  years = along_bottom.filter_map(hit => if hit?.subject == otto { hit?.lap } else { none })
+  expect Set.of(years) == Set.of([5])
+}

@@ -9,7 +9,7 @@ import ../art/stage { Scenery }
 import ../history/cast { Subject }
 import ../history/laps { Lap }
 import ../history/streamers { thread }
-import ./frame { Figure, Layer, Shot }
+import ./frame { Figure, Layer, Paper, Shot }
 import ./optics { Eye, Point, lap_ratio }
 
 const strips = 72
@@ -34,19 +34,23 @@ pub fn tie(edit layers: List<Layer>, scenery: [Scenery], shot: Shot, subject: Su
       add_ribbon(edit sketch, subject.color(), eye.reaching_in(), span(knot, next, shot.bars()), 9)
     }
 
-    // A knot is drawn with the length that arrives at it, which would otherwise cover it.
     if i == 0 { add_rosette(edit sketch, subject, shot, knot, lap) }
-    if knots.get(i + 1) is some(next) { add_rosette(edit sketch, subject, shot, next, laps[i + 1]) }
-    add_length(edit layers[at], lap, sketch)
+    add_paper(edit layers[at], Paper { subject, lap: layers[at].lap, tied_in: lap }, sketch)
+
+    // A knot is drawn after the length that arrives at it, which would otherwise cover it.
+    next = knots.get(i + 1) else break
+    var rosette = Sketch {}
+    add_rosette(edit rosette, subject, shot, next, laps[i + 1])
+    add_paper(edit layers[at], Paper { subject, lap: laps[i + 1], tied_in: lap }, rosette)
   }
 }
 
 // A length from a lap that's behind the eye stays in front, as it was while that lap had a layer.
-fn add_length(edit layer: Layer, lap: Lap, take sketch: Sketch) {
-  nearer = layer.figures.find_where(figure => figure.tied_in is some(other) and other < lap)
+fn add_paper(edit layer: Layer, paper: Paper, take sketch: Sketch) {
+  nearer = layer.figures.find_where(it => it.paper is some(other) and other.tied_in < paper.tied_in)
   shapes = Frozen.of(take sketch.shapes)
-  length = Figure { subject: none, shapes, stance: Stance { at: Point(0, 0) }, tied_in: lap }
-  layer.figures.insert(nearer else layer.figures.size, length)
+  figure = Figure { subject: none, shapes, stance: Stance { at: Point(0, 0) }, paper }
+  layer.figures.insert(nearer else layer.figures.size, figure)
 }
 
 fn knot_on(scenery: Scenery, subject: Subject, lap: Lap, bars: F64) -> Knot {

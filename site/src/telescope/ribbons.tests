@@ -35,7 +35,7 @@ test "the ribbon that's drawn in a lap reaches the self in the next" {
   tie(edit layers, scenery, shot, :person(:pip))
   younger = knot_on(scenery[1], :person(:pip), 1, 0)
   target = shot.eye(1).project(younger.at, younger.nearness)
-  ribbon = layers[0].figures.last() else panic("the lap is empty")
+  ribbon = layers[0].figures.first_where(it => it.paper is not none) else panic("there's no ribbon")
   tip = ribbon.shapes.value.last_where(shape => shape.form is :polygon(_))
   expect tip?.form is some(:polygon(corners))
     and corners.any(corner => (corner - target).length() < 1)
@@ -126,7 +126,9 @@ fn nearest_paper(scenery: [Scenery], subject: Subject, shot: Shot) -> List<Shape
 }
 
 fn near_to_far(bare: Layer, tied: Layer) -> List<Shape> {
-  tied.figures[bare.figures.size..].reversed().flat_map(figure => figure.shapes.value)
+  tied.figures[bare.figures.size..]
+    .sorted_by(figure => figure.paper?.tied_in else panic("this isn't part of a streamer"))
+    .flat_map(figure => figure.shapes.value)
 }
 
 fn added(bare: Layer, tied: Layer) -> List<Shape> {
