@@ -240,3 +240,11 @@ test "the raised stone, the daisies in the paving and the letterbox are there to
 
   expect colored(trestle, when(trestle, "The letterbox"), colors.ink).size == 1
 }
+
+const scorched = "#d9962b"
+const open_air = "#4a2350"
+
+test "the shed's first roof and Mr Grimsby's open window are there to be seen" {
+  expect appears(:building(:workshop), "The first roof can be seen", scorched)
+  expect appears(:building(:quiet_house), "seen open", open_air)
+}

@@ -201,3 +201,14 @@ test "no line, title or caption names anyone before their first party" {
     expect not "{stories.night_title(lap)} {stories.night_caption(lap)}".contains(name)
   }
 }
+
+// The colors of someone's two lowest solid ovals.
+fn shoes(person: Person, lap: Lap) -> List<Text> {
+  ovals = shapes_of(:person(person), lap).filter(it => it.is_solid and it.form is :oval(_, _, _))
+  ovals.sorted_by(oval => -top_of([oval]))[..2].map(oval => oval.color)
+}
+
+test "Mr Grimsby's new shoes aren't his old ones" {
+  bought = when(:person(:grimsby), "bought new shoes")
+  expect shoes(:grimsby, bought) != shoes(:grimsby, bought + 1)
+}
