@@ -244,7 +244,26 @@ test "the raised stone, the daisies in the paving and the letterbox are there to
 const scorched = "#d9962b"
 const open_air = "#4a2350"
 
-test "the shed's first roof and Mr Grimsby's open window are there to be seen" {
-  expect appears(:building(:workshop), "The first roof can be seen", scorched)
-  expect appears(:building(:quiet_house), "seen open", open_air)
+test "the shed's first roof is in the open sky ever since it was seen, and is part of the shed" {
+  (shed, screen) = (Subject.building(:workshop), Screen(1280, 820))
+  for lap in 0..=shed.beginning() {
+    roof = colored(shed, lap, scorched)
+    expect (lap, roof.is_empty()) == (lap, lap > when(shed, "The first roof can be seen"))
+    if roof.is_empty() { continue }
+
+    layer = frame.compose(stage.all_scenery(), Shot { screen, depth: lap * one_lap })[0]
+    expect picking.pick([layer], screen.origin + middle_of(roof))?.subject == shed
+    behind = Layer { ..layer, figures: layer.figures.filter(figure => figure.subject != shed) }
+    for corner in roof.flat_map(drawn.points_of).map(point => screen.origin + point) {
+      expect screen.shows(corner, 0) and picking.pick([behind], corner) is none
+    }
+  }
+}
+
+test "Mr Grimsby has had one window open since it was seen, and no other house has any" {
+  (house, his) = (Subject.building(each(Building.all)), Subject.building(:quiet_house))
+  for lap in 0..=house.beginning() {
+    open = if house == his and lap <= when(his, "seen open") { 1 } else { 0 }
+    expect (lap, colored(house, lap, open_air).size) == (lap, open)
+  }
 }

@@ -208,7 +208,11 @@ fn shoes(person: Person, lap: Lap) -> List<Text> {
   ovals.sorted_by(oval => -top_of([oval]))[..2].map(oval => oval.color)
 }
 
-test "Mr Grimsby's new shoes aren't his old ones" {
-  bought = when(:person(:grimsby), "bought new shoes")
-  expect shoes(:grimsby, bought) != shoes(:grimsby, bought + 1)
+test "Mr Grimsby's shoes are black until he buys new ones, and red ever after" {
+  grimsby = Subject.person(:grimsby)
+  for lap in 0..=grimsby.beginning() {
+    color = if lap <= when(grimsby, "bought new shoes") { colors.red } else { colors.ink }
+    expect (lap, shoes(:grimsby, lap)) == (lap, [color, color])
+    expect (lap, shoes(:abena, lap)) == (lap, [colors.ink, colors.ink])
+  }
 }
