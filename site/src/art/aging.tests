@@ -77,6 +77,16 @@ test "once it's made, nothing loses a window, a leaf, a flag or any other part a
   }
 }
 
+// How far a building reaches from its door, leaving out the shed's first roof, far up in the sky.
+fn reach(building: Building, lap: Lap) -> F64 {
+  var farthest = 0.0
+  for shape in stage.piece_of(:building(building), lap, 0).shapes.value {
+    if building != :workshop or shape.reach() < 300 { farthest = max(farthest, shape.reach()) }
+  }
+
+  farthest
+}
+
 test "a building is bare timber at its first party, and is taller whenever it gains a floor" {
   building = each(Building.all)
   subject = Subject.building(building)
@@ -88,7 +98,7 @@ test "a building is bare timber at its first party, and is taller whenever it ga
   for lap in 1..subject.beginning() {
     gains_floor =
       growth.floors(building, subject.age(lap - 1)) > growth.floors(building, subject.age(lap))
-    rise = stage.piece_of(subject, lap - 1, 0).reach - stage.piece_of(subject, lap, 0).reach
+    rise = reach(building, lap - 1) - reach(building, lap)
     expect if gains_floor { rise > 30 } else { rise == 0 }
   }
 }

@@ -24,6 +24,9 @@ table plan_of(building: Building) -> Plan {
 const side_width = 26.0
 const side_rise = 12.0
 
+// Where the firework shed's first roof has got to, in the sky above it.
+const first_roof_spot = Point(596, 236)
+
 // Houses fan out round the world, apart from yours, whose balcony has to be level.
 pub fn stance(building: Building) -> Stance {
   plan = plan_of(building)
@@ -43,6 +46,10 @@ pub fn house(building: Building, age: Age) -> Piece {
   }
 
   if building == :home { sketch.add(balcony.deck(), at: balcony.spot) }
+  if building == :workshop and age >= 20 {
+    sketch.add(first_roof(), at: stance(building).unplace(first_roof_spot), angle: 1.2)
+  }
+
   placed =
     Piece(:building(building), sketch, stance(building), knot: Point(0, -plan.storey * F64(floors)))
 
@@ -79,6 +86,11 @@ fn finished(building: Building, plan: Plan, floors: Int, age: Age) -> Sketch {
       at = Point(plan.half * x, y - plan.storey * 0.52)
       sketch.add(window(plan.roof, age), at: at)
       if building == :dance_hall { sketch.add(curtains(), at: at) }
+
+      // Mr Grimsby opens the one that has a view of the doctor's.
+      if building == :quiet_house and age >= 40 and floor == 2 and x > 0 {
+        sketch.add(open_casements(), at: at)
+      }
     }
   }
 
@@ -148,6 +160,27 @@ fn curtains() -> Sketch {
     sketch.polygon("#8c2257", [(0, -14), (side * 10, -14), (side * 10, 8), (side * 3, 8)])
   }
 
+  sketch
+}
+
+fn open_casements() -> Sketch {
+  var sketch = Sketch {}
+  sketch.box("#4a2350", -10, -14, 20, 22)
+  for side in [-1.0, 1.0] {
+    sketch.polygon(cream, [(side * 10, -15), (side * 24, -22), (side * 24, 15), (side * 10, 8)])
+    sketch.polygon("#bfe9ff", [(side * 12, -13), (side * 22, -18), (side * 22, 11), (side * 12, 6)])
+  }
+
+  sketch
+}
+
+// It's a scorched copy of the second, and a long way off.
+fn first_roof() -> Sketch {
+  var sketch = Sketch {}
+  sketch.polygon(Building.workshop.color, [(-28, 9), (-8, -13), (12, 9), (0, 6), (-12, 11)])
+  sketch.polygon("#d9962b", [(-8, -15), (10, -22), (35, 5), (16, 14)])
+  sketch.polygon("#6b3f45", [(16, 14), (17, 4), (22, 6), (24, -3), (29, 2), (35, 5)])
+  sketch.line("#f5b942", 5, [(-31, 12), (-8, -13), (15, 12)])
   sketch
 }
 

@@ -45,6 +45,11 @@ pub fn Look.hair_at(self, age: Age) -> Text {
   colors.mix(@hair, "#e4e2f5", F64(growth.whiteness(age)) / 100)
 }
 
+// Mr Grimsby buys a pair that he can dance in.
+pub fn shoe_color(person: Person, age: Age) -> Str {
+  if person == :grimsby and age >= 72 { colors.red } else { ink }
+}
+
 pub const head_radius = 14.0
 
 // A head that's turned a little to the right, with its center at the origin.

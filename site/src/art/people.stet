@@ -40,7 +40,7 @@ fn reveler(who: Person, lap: Lap, place: Place) -> Piece {
   (age, posture) = (Subject.person(who).age(lap), place.posture)
   size = F64(growth.height(age)) / 100
   var figure = Sketch {}, sketch = Sketch {}
-  figure.add(body(who, posture), scale: size)
+  figure.add(body(who, age, posture), scale: size)
   face = Point(1, neck(posture).y * size - 11)
   figure.add(looks.head(look_of(who), age, posture.mood), at: face, scale: 0.7 + size * 0.3)
   add_prop(edit figure, place.pose, size)
@@ -59,16 +59,18 @@ fn neck(posture: Posture) -> Point {
   Point(0, if posture.is_seated { -56.0 } else { -66.0 })
 }
 
-fn body(who: Person, posture: Posture) -> Sketch {
+fn body(who: Person, age: Age, posture: Posture) -> Sketch {
   var sketch = Sketch {}
   (look, top) = (look_of(who), neck(posture).y)
   (hip, dark) = (top + 35, shaded(who.color, share: 0.2))
   back_lift = if posture.is_seated { posture.kick } else { 0.0 }
   back_x = if posture.is_seated { posture.stride } else { -6 - posture.stride }
-  add_leg(edit sketch, look, Point(-5, hip), Point(back_x, -3 - back_lift))
+  shoe = looks.shoe_color(who, age)
+  add_leg(edit sketch, look, shoe, Point(-5, hip), Point(back_x, -3 - back_lift))
   add_leg(
     edit sketch,
     look,
+    shoe,
     Point(5, hip),
     Point(7 + posture.stride + posture.kick, -3 - posture.kick),
   )
@@ -99,14 +101,14 @@ fn body(who: Person, posture: Posture) -> Sketch {
   sketch
 }
 
-fn add_leg(edit sketch: Sketch, look: looks.Look, hip: Point, foot: Point) {
+fn add_leg(edit sketch: Sketch, look: looks.Look, shoe: Str, hip: Point, foot: Point) {
   if look.clothes == :dress {
     sketch.line_through(look.skin, 6, [hip, foot])
   } else {
     sketch.line_through("#44488f", 9, [hip, foot - Point(0, 2)])
   }
 
-  sketch.oval(ink, foot.x + 2, foot.y + 0.5, 6.5, 3.2)
+  sketch.oval(shoe, foot.x + 2, foot.y + 0.5, 6.5, 3.2)
 }
 
 fn add_arm(edit sketch: Sketch, sleeve: Str, skin: Str, shoulder: Point, hand: Point) {
