@@ -1,4 +1,5 @@
 import test_tabs { BrowserTab, css, open_blank_tab, wait }
+import ./history/cast { Subject }
 
 // The window is 1320 by 820, where a stage's unit is a pixel and its origin is at (660, 205).
 pub fn open_party() -> BrowserTab {
@@ -25,6 +26,11 @@ pub fn click_at(tab: BrowserTab, x: F64, y: F64) {
   tab.point_at(css("canvas"), x, y)
   tab.pointer_down()
   tab.pointer_up()
+}
+
+pub fn choose(tab: BrowserTab, subject: Subject) {
+  tab.click("Who's here")
+  tab.click(css("dialog button", text: subject.title()))
 }
 
 pub fn year(tab: BrowserTab) -> Text { tab.texts(css(".year")).join("") }

@@ -1,6 +1,6 @@
 import test_tabs { BrowserTab, TestColor, css, wait }
 import ../art/colors { dusk }
-import ../helpers { laps_in, open_still_party }
+import ../helpers { choose, laps_in, open_still_party }
 import ../history/cast { Subject }
 import ../history/laps { Lap, last_lap }
 import ../telescope/zoom { Depth, one_lap }
@@ -23,10 +23,7 @@ fn sample(tab: BrowserTab) -> List<TestColor> {
 const followed = [Subject.person(:mabel), Subject.person(:otto), Subject.thing(:tree)]
 
 fn tie_streamers(tab: BrowserTab) {
-  for subject in followed {
-    tab.click("Who's here")
-    tab.click(css("dialog button", text: subject.title()))
-  }
+  for subject in followed { choose(tab, subject) }
 }
 
 // Checks the canvas against a frame that's made afresh, and so knows nothing of the visit so far.

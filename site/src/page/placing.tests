@@ -1,0 +1,53 @@
+// The card and the controls keep clear of the streamers' knots.
+import test_tabs { BoundingBox, BrowserTab, becomes_true, css, wait }
+import ../art/stage
+import ../helpers { choose, laps_in, open_still_party }
+import ../history/cast { Subject }
+import ../history/laps { Lap }
+import ../history/stories
+import ../telescope/optics { Eye, Point, Screen }
+
+with test_tabs
+
+// Where a knot is on its party's stage, all through a bar of the waltz.
+fn sway_of(subject: Subject, lap: Lap) -> List<Point> {
+  List.filled_by(19, beat => {
+    piece = stage.piece_of(subject, lap, F64(beat) / 19)
+    piece.stance.place(piece.knot)
+  })
+}
+
+fn obstacles(tab: BrowserTab) -> List<BoundingBox> {
+  tab.bounding_boxes(css("section, nav, .thread, .tools button"))
+}
+
+fn is_ten_pixels_clear(sway: [Point], boxes: [BoundingBox], window: (Int, Int)) -> Bool {
+  eye = Eye(Screen(F64(window.0), F64(window.1)), 0)
+  sway.all(point => {
+    knot = eye.project(point, 0)
+    around = BoundingBox { x: knot.x - 10, y: knot.y - 10, width: 20, height: 20 }
+    not boxes.any(obstacle => obstacle.overlaps(around))
+  })
+}
+
+test "on a sideways phone, the bakery's line can be read and its knot is clear, at every party" {
+  set_time_limit(5m)
+  (tab, bakery) = (open_still_party(640, 360), Subject.building(:bakery))
+  choose(tab, bakery)
+  tab.click("Follow the streamer")
+  for lap in 0..=7 {
+    for _ in 0..8 {
+      if laps_in(tab) < F64(lap) - 1e-4 { wait(1s) }
+    }
+
+    expect laps_in(tab).is_near(F64(lap), 1e-4)
+    expect tab.texts(css(".line")).first() == stories.line(bakery, lap)
+    line = tab.bounding_box(css(".line"))
+    expect 0 < line.x < 640 - line.width and 0 < line.y < 360 - line.height
+    expect not tab.bounding_boxes(css("header, nav, .tools")).any(other => other.overlaps(line))
+    expect (lap, is_ten_pixels_clear(sway_of(bakery, lap), obstacles(tab), (640, 360)))
+      == (lap, true)
+  }
+
+  expect tab.is_visible("It begins here")
+}
