@@ -2,8 +2,8 @@
 import test_tabs { BoundingBox, BrowserTab, becomes_true, css, wait }
 import ../art/stage
 import ../helpers { choose, laps_in, open_still_party }
-import ../history/cast { Subject }
-import ../history/laps { Lap }
+import ../history/cast { Subject, present_at }
+import ../history/laps { Lap, year_of }
 import ../history/stories
 import ../telescope/optics { Eye, Point, Screen }
 
@@ -50,4 +50,39 @@ test "on a sideways phone, the bakery's line can be read and its knot is clear, 
   }
 
   expect tab.is_visible("It begins here")
+}
+
+const windows = [
+  (640, 360), (800, 360), (844, 390), (375, 553), (1280, 600), (1366, 650),
+  (360, 640), (390, 800), (768, 1024), (1024, 768), (1320, 820), (400, 400),
+]
+
+// Those at a party whose own open card, or a control, comes too near their knot.
+fn covered_at(lap: Lap) -> List<(Subject, (Int, Int))> {
+  tab = open_still_party(500, 400)
+  tab.click(css("nav button", text: "{year_of(lap)}"))
+  wait(2s + 1.3s * lap)
+  expect laps_in(tab).is_near(F64(lap), 1e-4)
+  var covered = List<(Subject, (Int, Int))>()
+  for subject in present_at(lap) {
+    choose(tab, subject)
+    sway = sway_of(subject, lap)
+
+    // A hidden tab is still laid out, and is resized far sooner for not being painted.
+    tab.hide()
+    for window in windows {
+      tab.resize(window.0, window.1)
+      if not is_ten_pixels_clear(sway, obstacles(tab), window) { covered.push((subject, window)) }
+    }
+
+    tab.show()
+  }
+
+  covered
+}
+
+// slow/knots.sh tries every party.
+test "each open card and the controls leave its own subject's knot clear" {
+  set_time_limit(10m)
+  expect covered_at(each(0, 5)) == []
 }
