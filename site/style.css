@@ -30,14 +30,17 @@ canvas {
 
 /* The words float over the sky, and let the pointer through to it. */
 .words {
+  --column: min(18.5rem, 52vw);
   position: absolute;
-  top: 1.25rem;
-  left: 1.5rem;
-  width: 18.5rem;
+  inset: 1.25rem 1.5rem auto;
+  display: flex;
+  flex-direction: column;
   outline: none;
   isolation: isolate;
   pointer-events: none;
 }
+
+.words header, .caption, .hint { width: var(--column) }
 
 .words header, .caption {
   font-family: var(--font-heading);
@@ -85,7 +88,7 @@ canvas.pointing { cursor: pointer }
 
 /* On a tall screen the story goes below the party, over the underside of the world. */
 @media (max-aspect-ratio: 1) {
-  .words { inset: 0.9rem 0.9rem 5.4rem; display: flex; flex-direction: column; width: auto; max-width: 26rem }
+  .words { --column: min(26rem, 100%); inset: 0.9rem 0.9rem 5.4rem }
   .words::before {
     content: "";
     position: fixed;
@@ -95,13 +98,21 @@ canvas.pointing { cursor: pointer }
     background: linear-gradient(var(--glass), transparent);
   }
 
-  .words header { margin-bottom: auto }
   .year { font-size: 2.6rem }
-  .words .caption { padding: 0.6rem 0.75rem 0; border-radius: 10px 10px 0 0; background: var(--glass); font-size: 1rem }
+  .words .caption { margin-top: auto; padding: 0.6rem 0.75rem 0; border-radius: 10px 10px 0 0; background: var(--glass); font-size: 1rem }
   .words .hint { margin: 0; border-radius: 0 0 10px 10px }
 }
 
+/* A short one has a slimmer bar of years, so the story can go lower. */
+@media (max-height: 43rem) and (3 / 5 <= aspect-ratio <= 1) {
+  .words { bottom: 2.4rem }
+}
+
+@media (max-height: 32rem) and (3 / 5 <= aspect-ratio <= 1) {
+  .words { bottom: 2.9rem; zoom: 0.78 }
+}
+
 @media ((max-height: 32rem) or (max-width: 66rem)) and (orientation: landscape) {
-  .words { top: 0.6rem; left: 0.8rem; zoom: 0.78 }
+  .words { inset: 0.6rem 0.8rem auto; zoom: 0.78 }
   .year { font-size: 2.4rem }
 }

@@ -2,6 +2,7 @@
 // music, so a year is the same whenever you return to it.
 import ../history/cast { Subject, Thing, present_at }
 import ../history/laps { Lap, last_lap }
+import ../telescope/optics { Point }
 import ./balcony
 import ./furniture
 import ./ground
@@ -50,6 +51,15 @@ pub fn movers(lap: Lap, bars: F64) -> List<Piece> {
 pub fn Scenery.find(self, subject: Subject, lap: Lap, bars: F64) -> Piece {
   built = if is_ground(subject) { @ground } else { @standing }
   built.first_where(piece => piece.subject == subject) else piece_of(subject, lap, bars)
+}
+
+// The places on its stage that a subject's knot passes through in a bar.
+pub fn knot_sway(subject: Subject, lap: Lap) -> List<Point> {
+  moments = if role_of(subject) == :moving { 12 } else { 1 }
+  List.filled_by(moments, i => {
+    drawing = piece_of(subject, lap, F64(i) / F64(moments))
+    drawing.stance.place(drawing.knot)
+  })
 }
 
 fn pieces(role: Role, lap: Lap, bars: F64) -> List<Piece> {

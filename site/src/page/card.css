@@ -1,6 +1,7 @@
 section {
   display: grid;
   gap: 0.55rem;
+  width: var(--column);
   margin-top: 0.75rem;
   padding: 0.55rem 0.85rem 0.8rem;
   border-top: 5px solid;
@@ -8,6 +9,9 @@ section {
   background: var(--glass);
   pointer-events: auto;
 }
+
+/* placing.stet moves the card to one of these if its usual place would hide its subject. */
+section.across { align-self: end }
 
 .title { display: flex; align-items: center; gap: 0.5rem }
 .title button { flex: none; margin: 0 -0.4rem 0 auto; color: var(--cream) }
@@ -37,7 +41,8 @@ strong { display: flex; align-items: center; gap: 0.3rem; color: var(--brass); f
 
 /* A phone's card has to be short, or it hides the front row of dancers. */
 @media (max-aspect-ratio: 1) {
-  section { gap: 0.35rem; padding-block: 0.3rem 0.6rem }
+  section { gap: 0.35rem; margin-top: auto; padding-block: 0.3rem 0.6rem }
+  section.above { margin-top: 0.2rem }
   .line { min-height: 2lh; font-size: 1rem }
   .others { flex-wrap: nowrap; overflow-x: auto; scrollbar-width: none }
   .subject { flex: none }

@@ -3,10 +3,18 @@ import icons { Icon }
 import ../history/cast { Subject }
 import ../history/laps { Lap, year_of }
 import ../history/stories
+import ./placing { placer }
 import ./visit
 
 pub view Card(subject: Subject) {
-  <section aria-label="Story" style.border-color={subject.color()}>
+  live placed = placer(subject)
+
+  <section
+    id="story"
+    class={@placed.place.name}
+    aria-label="Story"
+    style.border-color={subject.color()}
+  >
     <div class="title">
       <h3>{subject.title()}</h3>
       <span class="age">{stories.age_in_words(subject, visit.lap)}</span>

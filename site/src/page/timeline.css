@@ -36,9 +36,25 @@ button { border-radius: 2rem; color: var(--cream) }
   background: rgb(255 216 121 / 0.14);
 }
 
-.thread { position: absolute; height: 4px; border-radius: 2px; box-shadow: 0 0 0 1px var(--ink) }
+.thread {
+  position: absolute;
+  top: calc(-7px - var(--row) * 5px);
+  height: 4px;
+  border-radius: 2px;
+  box-shadow: 0 0 0 1px var(--ink);
+}
 
-@media (max-height: 32rem) {
+/* In a short window the bar is slim and holds its threads, to keep below the tortoise. */
+@media (max-height: 43rem) and (min-aspect-ratio: 3 / 5) {
   nav { bottom: 0.15rem; padding: 0 }
+  nav, .marker, .years button { border-radius: 0.5rem }
   .years button { height: 1.9rem; min-height: 0 }
+  .thread { top: auto; bottom: calc(2px + var(--row) * 2.5px); height: 2px; box-shadow: none; pointer-events: none }
+}
+
+/* In a wide one it fits between the knots of the shed and Mr Grimsby's house, which are 530 of the
+   stage's units each way from the middle. A unit is as in Screen.new. */
+@media (orientation: landscape) {
+  nav { --unit: min(100vw / 1280, 100dvh / 820); max-width: clamp(19rem, 1060 * var(--unit) - 24px, 42rem) }
+  .years button { font-size: clamp(0.75rem, 30 * var(--unit), 0.95rem) }
 }

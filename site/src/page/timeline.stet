@@ -37,7 +37,7 @@ pub view Timeline() {
           class="thread"
           style.left="{along(F64(subject.latest()))}%"
           style.width="{along(F64(subject.beginning() - subject.latest() + 1))}%"
-          style.top="{-7 - i * 5}px"
+          style.--row={i}
           style.background-color={subject.color()}
         ></div>
       }

@@ -13,6 +13,7 @@ import ./frame { Figure, Layer, Paper, Shot }
 import ./optics { Eye, Point, lap_ratio }
 
 const strips = 72
+pub const knot_radius = 6.5
 
 // A place on a lap's stage. `side` is -1 if the streamer swings left from there, and 1 if right.
 data Knot { at: Point, nearness: F64, side: F64 = 1 }
@@ -131,7 +132,7 @@ fn add_rosette(edit sketch: Sketch, subject: Subject, shot: Shot, knot: Knot, la
     rosette.add(sky.sparkle("#ffffff"), scale: 1.7, angle: pi / 4)
   }
 
-  rosette.disc("#ffffff", 0, 0, 6.5)
+  rosette.disc("#ffffff", 0, 0, knot_radius)
   rosette.disc(subject.color(), 0, 0, 4.5)
   scale = min(eye.scale(knot.nearness), eye.screen.unit * 2.5)
   sketch.add(rosette, at: eye.project(knot.at, knot.nearness), scale: scale)
