@@ -13,8 +13,13 @@ section {
 /* placing.stet moves the card to one of these if its usual place would hide its subject. */
 section.across { align-self: end }
 
+/* A folded card stops short of the knot on your house. */
+section.folded { width: fit-content; max-width: calc(37.5vw - 1.75rem); padding-block: 0.2rem 0.3rem }
+.folded h3 { font-size: 1.05rem }
+
 .title { display: flex; align-items: center; gap: 0.5rem }
 .title button { flex: none; margin: 0 -0.4rem 0 auto; color: var(--cream) }
+.title .fold { margin: 0 -0.4rem 0 -0.55rem }
 h3 { font: 600 1.2rem / 1.1 var(--font-heading) }
 .age, .others { color: #cfc6ee; font-size: 0.78rem; white-space: nowrap }
 
@@ -42,6 +47,7 @@ strong { display: flex; align-items: center; gap: 0.3rem; color: var(--brass); f
 /* A phone's card has to be short, or it hides the front row of dancers. */
 @media (max-aspect-ratio: 1) {
   section { gap: 0.35rem; margin-top: auto; padding-block: 0.3rem 0.6rem }
+  section.folded { max-width: none }
   section.above { margin-top: 0.2rem }
   .line { min-height: 2lh; font-size: 1rem }
   .others { flex-wrap: nowrap; overflow-x: auto; scrollbar-width: none }

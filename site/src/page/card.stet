@@ -12,28 +12,41 @@ pub view Card(subject: Subject) {
   <section
     id="story"
     class={@placed.place.name}
+    class.folded={visit.is_card_folded}
     aria-label="Story"
     style.border-color={subject.color()}
   >
     <div class="title">
-      <h3>{subject.title()}</h3>
-      <span class="age">{stories.age_in_words(subject, visit.lap)}</span>
       <button
-        class="ghost icon small"
-        aria-label="Untie {subject.title()}"
-        on.click={visit.untie(subject)}
+        class="ghost icon small fold"
+        aria-label={if visit.is_card_folded { "Open the card" } else { "Fold the card" }}
+        aria-expanded={not visit.is_card_folded}
+        on.click={visit.toggle_fold()}
       >
-        <Icon name={icons.x}/>
+        <Icon name={if visit.is_card_folded { icons.chevron_right } else { icons.chevron_down }}/>
       </button>
-    </div>
-    <p class="line" aria-live="polite">{told(subject, visit.lap)}</p>
-    <Onward subject={subject}/>
-    <div class="others">
-      "Tangled with"
-      for i, other in stories.tangled_with(subject) key i {
-        <Chip subject={other} on.choose={visit.tie(other)}/>
+      <h3>{subject.title()}</h3>
+      if not visit.is_card_folded {
+        <span class="age">{stories.age_in_words(subject, visit.lap)}</span>
+        <button
+          class="ghost icon small"
+          aria-label="Untie {subject.title()}"
+          on.click={visit.untie(subject)}
+        >
+          <Icon name={icons.x}/>
+        </button>
       }
     </div>
+    if not visit.is_card_folded {
+      <p class="line" aria-live="polite">{told(subject, visit.lap)}</p>
+      <Onward subject={subject}/>
+      <div class="others">
+        "Tangled with"
+        for i, other in stories.tangled_with(subject) key i {
+          <Chip subject={other} on.choose={visit.tie(other)}/>
+        }
+      </div>
+    }
   </section>
 }
 

@@ -1,6 +1,6 @@
-import test_tabs { BoundingBox, BrowserTab, becomes_true, css, wait }
+import test_tabs { BoundingBox, BrowserTab, TestColor, becomes_true, css, wait }
 import ../drawn
-import ../helpers { click_at, open_party, open_still_party, year }
+import ../helpers { choose, click_at, laps_in, open_party, open_still_party, year }
 import ../telescope/optics { Eye, Screen }
 
 with test_tabs
@@ -83,6 +83,33 @@ test "someone who has died can still be found further in" {
   tab.click("Ida")
   expect tab.texts(css(".title")) == ["Ida died in 2011"]
   expect tab.has_text(css(".line"), "Look in 2007.")
+}
+
+test "the card folds to its name, and stays as it was left for another year or subject" {
+  set_time_limit(120s)
+  tab = open_still_party(640, 360)
+  tab.click("the old couple")
+  wait(200ms)
+  picture = across_the_street(tab)
+  expect tab.attribute("Fold the card", "aria-expanded") == "true"
+  tab.click("Fold the card")
+  wait(200ms)
+  expect tab.texts(css("section")) == ["Otto"] and tab.count(css(".thread")) == 2
+  expect across_the_street(tab) == picture and laps_in(tab) == 0
+
+  tab.click("2017")
+  wait(3s)
+  tab.press("escape")
+  choose(tab, :person(:pip))
+  expect tab.texts(css("section")) == ["Pip"]
+  expect tab.attribute("Open the card", "aria-expanded") == "false"
+  tab.click("Open the card")
+  choose(tab, :thing(:bench))
+  expect tab.texts(css(".line")) == ["Reserved."]
+}
+
+fn across_the_street(tab: BrowserTab) -> List<TestColor> {
+  List.filled_by(64, i => tab.color_at(css("canvas"), F64(i) * 10, 260))
 }
 
 // Whether the card is clear of the middle of your head, in a window of this size.

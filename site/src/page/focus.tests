@@ -77,7 +77,9 @@ test "none of the card's buttons makes it jump, whichever of them were pressed b
   tab.click("the old couple")
   for _ in 0..2 {
     for (control, frames) in [
-      ("Follow the streamer", 10),
+      ("Follow the streamer", 4),
+      ("Fold the card", 3),
+      ("Open the card", 3),
       ("Stop here", 2),
       ("1967", 5),
       ("The bench", 70),

@@ -24,7 +24,11 @@ pub helper placer(subject: Subject) {
   live sways = thread(subject).map(lap => (lap, stage.knot_sway(subject, lap)))
 
   task keep_clear {
-    restart on subject, visit.lap, viewport.width, viewport.height
+    restart on subject, visit.lap, visit.is_card_folded, viewport.width, viewport.height
+
+    // A folded card has to leave every knot clear, and it does in its usual place.
+    @place = :usual
+    if visit.is_card_folded { return }
 
     screen = Screen(F64(viewport.width), F64(viewport.height))
     var trials = List<Trial>()

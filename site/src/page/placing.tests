@@ -5,6 +5,7 @@ import ../helpers { choose, laps_in, open_still_party }
 import ../history/cast { Subject, present_at }
 import ../history/laps { Lap, year_of }
 import ../history/stories
+import ../history/streamers { thread }
 import ../telescope/optics { Eye, Point, Screen }
 
 with test_tabs
@@ -85,4 +86,49 @@ fn covered_at(lap: Lap) -> List<(Subject, (Int, Int))> {
 test "each open card and the controls leave its own subject's knot clear" {
   set_time_limit(10m)
   expect covered_at(each(0, 5)) == []
+}
+
+test "the orchard's card is folded from the keyboard along the way, and leaves all of 1977 clear" {
+  set_time_limit(5m)
+  tab = open_still_party(800, 360)
+  choose(tab, :thing(:orchard))
+  tab.click("Follow the streamer")
+  wait(1s)
+  tab.press_in("Fold the card", "enter")
+  expect tab.is_focused("Open the card") and tab.texts(css("section")) == ["The orchard"]
+  wait(32s)
+  expect laps_in(tab).is_near(5, 1e-4)
+  for subject in present_at(5) {
+    is_clear = is_ten_pixels_clear(sway_of(subject, 5), obstacles(tab), (800, 360))
+    expect (subject, is_clear) == (subject, true)
+  }
+
+  choose(tab, :person(:mabel))
+  expect tab.texts(css("section")) == ["Mabel"]
+  tab.press_in("Open the card", "space")
+  expect tab.texts(css(".line")).first() == stories.line(:person(:mabel), 5)
+}
+
+test "whoever's name it has, a folded card and the controls leave every knot of every party clear" {
+  set_time_limit(10m)
+  sways = cast.subjects.map(it => (it, thread(it).flat_map(lap => sway_of(it, lap))))
+  tab = open_still_party(500, 400)
+  tab.click("the old couple")
+  tab.click("Fold the card")
+
+  // This party has the longest title, and all the longest names.
+  tab.click("2007")
+  wait(4s)
+  for subject in present_at(2) {
+    choose(tab, subject)
+    tab.hide()
+    for window in windows {
+      tab.resize(window.0, window.1)
+      boxes = obstacles(tab)
+      covered = sways.filter(((_, sway)) => not is_ten_pixels_clear(sway, boxes, window))
+      expect (subject, window, covered.map(((whose, _)) => whose)) == (subject, window, [])
+    }
+
+    tab.show()
+  }
 }

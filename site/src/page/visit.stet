@@ -11,6 +11,7 @@ const reading_time = 2.5s
 pub var beat_ms = 0
 pub var is_still = focus.wants_less_motion()
 pub var tied = Tied()
+pub var is_card_folded = false
 
 pub live lap = nearest_lap(focus.depth)
 
@@ -25,6 +26,8 @@ pub fn tick(ms: FrameTime) {
 }
 
 pub fn toggle_stillness() { @is_still = not @is_still }
+
+pub fn toggle_fold() { @is_card_folded = not @is_card_folded }
 
 // Steering by hand takes over from any journey that the page is making by itself.
 fn take_over() {
