@@ -55,7 +55,7 @@ test "on a sideways phone, the bakery's line can be read and its knot is clear, 
 
 const windows = [
   (640, 360), (800, 360), (844, 390), (375, 553), (1280, 600), (1366, 650),
-  (360, 640), (390, 800), (768, 1024), (1024, 768), (1320, 820), (400, 400),
+  (360, 640), (390, 800), (768, 1024), (1024, 768), (1320, 820), (400, 400), (568, 320),
 ]
 
 // Those at a party whose own open card, or a control, comes too near their knot.

@@ -48,7 +48,7 @@ button { border-radius: 2rem; color: var(--cream) }
 @media (max-height: 43rem) and (min-aspect-ratio: 3 / 5) {
   nav { bottom: 0.15rem; padding: 0 }
   nav, .marker, .years button { border-radius: 0.5rem }
-  button, .years button { height: 1.9rem; min-height: 0 }
+  button, .years button { height: clamp(1.5rem, 12dvh - 12.5px, 1.9rem); min-height: 0 }
   .thread { top: auto; bottom: calc(2px + var(--row) * 2.5px); height: 2px; box-shadow: none; pointer-events: none }
 }
 
