@@ -67,7 +67,7 @@ fn outline(pen: CanvasRenderingContext2D, figure: Figure) {
   for part in figure.shapes.value {
     if not part.is_solid or is_too_small(part, scale) { continue }
     trace_path(pen, part)
-    pen.line_width = 7 / scale.sqrt() + (if part.form is :line(_, width) { width } else { 0.0 })
+    pen.line_width = figure.outline_width + (if part.form is :line(_, width) { width } else { 0.0 })
     pen.stroke()
   }
 }

@@ -10,18 +10,21 @@ import ../history/laps { Lap, last_lap }
 import ./optics { Eye, Point, Screen }
 import ./zoom { Depth, one_lap }
 
+const usual_outline = 7.0
+
 pub data Circle { center: Point, radius: F64 }
 
 // A ribbon or a knot, which stands for its subject's self in `lap`. It's part of the length of
 // streamer that starts from the lap `tied_in`.
 pub data Paper { subject: Subject, lap: Lap, tied_in: Lap }
 
-// A part of a streamer has `paper` in place of a subject.
+// A part of a streamer has `paper` in place of a subject. `outline_width` is in the shapes' units.
 pub data Figure {
   subject: Subject?,
   shapes: Frozen<List<Shape>>,
   stance: Stance,
   is_outlined: Bool = false,
+  outline_width: F64 = usual_outline,
   paper: Paper? = none,
 }
 
@@ -43,7 +46,9 @@ pub fn compose(scenery: [Scenery], shot: Shot) -> List<Layer> {
     sky_eye = Eye(shot.screen, min(shot.progress(lap), 0.8))
     lens = circle(sky_eye, sky.lens_center, sky.lens_radius)
     if lens.radius < 1 { break }
-    if lens.covers(shot.screen) { layers.clear() }
+
+    // In a close-up, a lens can fill the window while the lap before it still stands in front.
+    if lens.covers(shot.screen) and layers.all(layer => layer.figures.is_empty()) { layers.clear() }
     world = circle(sky_eye, world_center, world_radius)
     layers.push(Layer { lap, lens, world, figures: figures(scenery[lap], lap, shot) })
   }
@@ -86,7 +91,8 @@ fn draped(piece: Piece, eye: Eye) -> Figure {
     shape.moved(scale, 0, point => eye.project(point, ground_nearness(point)))
   })
 
-  Figure { subject: piece.subject, shapes: Frozen.of(shapes), stance: piece.stance }
+  outline_width = usual_outline * eye.screen.thickening()
+  Figure { subject: piece.subject, shapes: Frozen.of(shapes), stance: piece.stance, outline_width }
 }
 
 fn upright(piece: Piece, eye: Eye) -> Figure? {
@@ -97,6 +103,7 @@ fn upright(piece: Piece, eye: Eye) -> Figure? {
     subject: piece.subject,
     shapes: piece.shapes,
     stance: Stance { ..piece.stance, at, scale },
+    outline_width: usual_outline * eye.screen.thickening() / (scale * eye.screen.power).sqrt(),
   }
 }
 

@@ -230,3 +230,62 @@ fn drift(shape: Shape, other: Shape) -> F64 {
   for i, corner in drawn.points_of(shape) { most = max(most, (corner - corners[i]).length()) }
   most
 }
+
+// The part of a 1320 by 820 window that's round one point of the stage, enlarged.
+fn enlarged_at(point: Point, power: F64) -> Screen {
+  Screen(1320, 820).framed(optics.Framing { power, aim: (point - Point(0, 205)) / 1320.0 })
+}
+
+test "enlarging by one gives back exactly the whole street" {
+  screen = each(Screen(1320, 820), Screen(375, 553), Screen(844, 390))
+  expect screen.framed(optics.whole_street) == screen
+}
+
+// The points are your head, which is in front of the next lens, the bench and past the left edge.
+test "an enlarged frame has all that the whole street has there, in the same places and order" {
+  set_time_limit(120s)
+  (point, power) = (each(Point(-140, -20), Point(-65, 420), Point(-700, 520)), each(2.0, 9.0))
+  (scenery, screen) = (stage.all_scenery(), enlarged_at(point, power))
+
+  // This is the whole street at its usual size, with room all round it.
+  roomy = Screen { width: 4000, height: 4000, origin: Point(2000, 2000), unit: 1 }
+  for lap in 0..=last_lap {
+    shot = Shot { screen, depth: lap * one_lap, beat_ms: 700 }
+    shown = compose(scenery, shot).filter(layer => lap <= layer.lap <= lap + 1)
+    usual = compose(scenery, Shot { ..shot, screen: roomy }).filter(it => lap <= it.lap <= lap + 1)
+    expected = usual
+      .flat_map(layer => layer.figures.flat_map(on_screen))
+      .map(
+        shape => shape.moved(power, 0, at => (at - roomy.origin - point) * power + Point(660, 410))
+      )
+    seen = large_ones(shown.flat_map(layer => layer.figures.flat_map(on_screen)), screen)
+    wanted = large_ones(expected, screen)
+    expect (lap, seen.map(shape => shape.color)) == (lap, wanted.map(shape => shape.color))
+    for i, shape in seen { expect drift(shape, wanted[i]) < 1e-6 }
+  }
+}
+
+// Those that are in the window, and weren't too small to paint before they were enlarged.
+fn large_ones(shapes: [Shape], screen: Screen) -> List<Shape> {
+  shapes.filter(shape => shape.size > 1.0001 * screen.power and is_over_edge(screen, shape))
+}
+
+test "your head stays in the picture when the lens behind it fills the window" {
+  screen = enlarged_at(Point(-140, 0), 20)
+  layers = compose(stage.all_scenery(), Shot { screen, depth: 0 })
+  expect has_all_corners(layers[1].lens, screen)
+  expect picking.pick(layers, Point(660, 200)) == picking.Hit { subject: :person(:you), lap: 0 }
+}
+
+test "an outline is from once to twice as thick as usual, however much it's enlarged" {
+  (scenery, power) = (stage.all_scenery(), each(1.1, 2.0, 5.0, 30.0))
+  for subject in [Subject.person(:otto), :thing(:street)] {
+    widths = [1.0, power].map(times => {
+      layers = compose(scenery, Shot { screen: enlarged_at(Point(-42, 420), times), depth: 0 })
+      figure = layers[0].figures.first_where(it => it.subject == subject) else panic("it's missing")
+      figure.outline_width * figure.stance.scale
+    })
+
+    expect widths[0] <= widths[1] <= widths[0] * 2
+  }
+}

@@ -31,7 +31,8 @@ const closest = 0.012
 const swerve = Point(-135, -40)
 
 // Where the resting stage's origin is in the window, and how many pixels there are to a unit.
-pub data Screen { width: F64, height: F64, origin: Point, unit: F64 }
+// `power` is how many times larger that makes the picture than the whole street.
+pub data Screen { width: F64, height: F64, origin: Point, unit: F64, power: F64 = 1 }
 
 // The whole street fits in any window, or some streamers would lead off its edge.
 pub fn Screen.new(width: F64, height: F64) -> Screen {
@@ -43,6 +44,26 @@ pub fn Screen.new(width: F64, height: F64) -> Screen {
 pub fn Screen.shows(self, center: Point, radius: F64) -> Bool {
   -radius < center.x < @width + radius and -radius < center.y < @height + radius
 }
+
+// Which part of the picture fills the window. `aim` is the point of the whole street that's in the
+// middle, as a share of the window's longer side from there.
+pub data Framing { power: F64, aim: Point }
+
+pub const whole_street = Framing { power: 1, aim: Point(0, 0) }
+
+// This enlarges the flat picture and leaves the eye where it is, so nothing moves past anything.
+pub fn Screen.framed(self, framing: Framing) -> Screen {
+  (power, shift) = (framing.power, framing.aim * @longer_side())
+  origin = @origin + (@origin - @middle()) * (power - 1) - shift * power
+  Screen { ..self, origin, unit: @unit * power, power }
+}
+
+pub fn Screen.middle(self) -> Point { Point(@width, @height) / 2.0 }
+pub fn Screen.longer_side(self) -> F64 { max(@width, @height) }
+
+// How many times their usual thickness the streamers and outlines are. If they grew as much as the
+// picture does, they'd hide a baby.
+pub fn Screen.thickening(self) -> F64 { min(@power.sqrt(), 1.8) }
 
 // The eye, as one lap's stage sees it.
 pub type Eye {

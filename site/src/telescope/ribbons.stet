@@ -88,6 +88,9 @@ fn loose_end(from: Knot, bars: F64) -> List<Knot> {
   })
 }
 
+// A close-up enlarges a streamer's path along with the picture, but not all of its thickness.
+fn slimming(eye: Eye) -> F64 { eye.screen.thickening() / eye.screen.power }
+
 // The paper turns over `twists` times, is paler on its back, and is pinched where it's tied.
 fn add_ribbon(edit sketch: Sketch, color: Str, eye: Eye, path: [Knot], twists: F64) {
   var edges = List<(Point, Point, F64)>()
@@ -98,7 +101,7 @@ fn add_ribbon(edit sketch: Sketch, color: Str, eye: Eye, path: [Knot], twists: F
     share = F64(i) / F64(path.size - 1)
     (twist, taper) = ((share * twists * pi).cos(), min(0.3 + (share * pi).sin() * 4, 1.0))
     widest = min(eye.scale(knot.nearness) * knot.nearness * 20, eye.screen.unit * 15)
-    width = widest * taper * (twist.abs() * 0.8 + 0.2)
+    width = widest * slimming(eye) * taper * (twist.abs() * 0.8 + 0.2)
     across = Point(-along.y, along.x) * (width / max(along.length(), 1e-9))
     edges.push((points[i] + across, points[i] - across, twist))
   }
@@ -134,6 +137,6 @@ fn add_rosette(edit sketch: Sketch, subject: Subject, shot: Shot, knot: Knot, la
 
   rosette.disc("#ffffff", 0, 0, knot_radius)
   rosette.disc(subject.color(), 0, 0, 4.5)
-  scale = min(eye.scale(knot.nearness), eye.screen.unit * 2.5)
+  scale = min(eye.scale(knot.nearness), eye.screen.unit * 2.5) * slimming(eye)
   sketch.add(rosette, at: eye.project(knot.at, knot.nearness), scale: scale)
 }

@@ -283,3 +283,24 @@ fn last_depth_with(scenery: [Scenery], screen: Screen, lap: Lap) -> Int {
 
   depth
 }
+
+test "enlarged, a streamer keeps to its path, and no part of it is over twice as thick" {
+  set_time_limit(120s)
+  (scenery, screen, power) = (stage.all_scenery(), Screen(1320, 820), each(1.1, 2.0, 5.0, 30.0))
+  enlarged = screen.framed(optics.Framing { power, aim: Point(0, 0) })
+  for subject in cast.subjects {
+    depth = subject.beginning() * one_lap
+    usual = painted(scenery, Shot { screen, depth }, [subject])
+    close = painted(scenery, Shot { screen: enlarged, depth }, [subject])
+    expect close.size == usual.size
+    for i, shape in usual {
+      expect thickness(shape) * 0.999 <= thickness(close[i]) <= thickness(shape) * 2
+      moved = (drawn.middle_of([shape]) - Point(660, 410)) * power + Point(660, 410)
+      expect (drawn.middle_of([close[i]]) - moved).length() < 1e-3
+    }
+  }
+}
+
+fn thickness(shape: Shape) -> F64 {
+  if shape.form is :line(_, width) { width } else { strip_width(shape) else shape.size }
+}
