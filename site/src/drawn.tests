@@ -1,5 +1,6 @@
 // Helpers that measure what's drawn from its shapes alone, and not from the figures that it was
 // drawn from.
+import math
 import ./art/looks { look_of }
 import ./art/sketch { Shape }
 import ./art/stage
@@ -86,6 +87,50 @@ pub fn hands_of(person: Person, lap: Lap) -> List<Shape> {
 
 pub fn width_of(shapes: [Shape]) -> F64 {
   height_of(shapes.map(shape => shape.moved(1, 0, point => Point(point.y, point.x))))
+}
+
+pub const sprawling: List<Subject> =
+  [:thing(:meadow), :thing(:street), :thing(:orchard), :thing(:bunting), :thing(:fireworks)]
+
+// The top left and bottom right of a subject on its stage, at 19 moments of a bar. Glows, shadows
+// and the shed's first roof don't count, and only the knot does of something that sprawls.
+pub fn spans_of(subject: Subject, lap: Lap) -> List<(Point, Point)> {
+  List.filled_by(19, beat => {
+    piece = stage.piece_of(subject, lap, F64(beat) / 19)
+    edge = if sprawling.has(subject) {
+      [piece.knot]
+    } else {
+      piece.shapes.value.filter(shape => shape.is_solid).flat_map(edge_of)
+    }
+
+    placed = edge.map(point => piece.stance.place(point))
+    corners_of(placed.filter(point => subject != :building(:workshop) or point.y > 350))
+  })
+}
+
+fn edge_of(shape: Shape) -> List<Point> {
+  match shape.form {
+    :polygon(corners) => corners
+    :line(points, width) => points.flat_map(point => ring(point, Point(width, width) / 2.0, 0))
+    :oval(center, radii, angle) => ring(center, radii, angle)
+  }
+}
+
+fn ring(center: Point, radii: Point, angle: F64) -> List<Point> {
+  List.filled_by(16, i => {
+    turn = F64(i) * math.tau / 16
+    center + Point(radii.x * turn.cos(), radii.y * turn.sin()).turned(angle)
+  })
+}
+
+fn corners_of(points: [Point]) -> (Point, Point) {
+  var first = points[0], last = points[0]
+  for point in points {
+    first = Point(min(first.x, point.x), min(first.y, point.y))
+    last = Point(max(last.x, point.x), max(last.y, point.y))
+  }
+
+  (first, last)
 }
 
 // The one lap whose line of a subject's story has these words. A test that finds its lap this way

@@ -46,15 +46,13 @@ pub fn house(building: Building, age: Age) -> Piece {
   }
 
   if building == :home { sketch.add(balcony.deck(), at: balcony.spot) }
-  if building == :workshop and age >= 20 {
-    sketch.add(first_roof(), at: stance(building).unplace(first_roof_spot), angle: 1.2)
-  }
-
+  flown = if building == :workshop and age >= 20 { first_roof() } else { Sketch {} }
+  sketch.add(flown, at: stance(building).unplace(first_roof_spot), angle: 1.2)
   placed =
     Piece(:building(building), sketch, stance(building), knot: Point(0, -plan.storey * F64(floors)))
 
   // The houses stand round the edge, so even the nearest is behind everything in the square.
-  Piece { ..placed, row: placed.row / 3 }
+  Piece { ..placed, row: placed.row / 3, strays: flown.shapes.size }
 }
 
 fn timber_frame(plan: Plan, floors: Int) -> Sketch {

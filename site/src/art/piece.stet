@@ -49,7 +49,8 @@ pub fn at_picnic(x: F64, y: F64, facing: Facing = :right) -> Stance {
 }
 
 // `knot` is the point of the drawing where a streamer is tied. Pieces are painted in order of
-// `row`, which is usually where their feet are. Only stars and fireflies have no subject.
+// `row`, which is usually where their feet are. Only stars and fireflies have no subject. The last
+// `strays` of its shapes have come off it, and are somewhere else.
 pub data Piece {
   subject: Subject?,
   shapes: Frozen<List<Shape>>,
@@ -58,6 +59,15 @@ pub data Piece {
   nearness: F64,
   row: F64,
   knot: Point,
+  strays: Size = 0,
+}
+
+// Points of the stage that reach as far each way as its solid parts do, leaving out any strays.
+pub fn Piece.extremes(self) -> List<Point> {
+  turn = @stance.lean * @stance.facing.sign
+  @shapes.value[..@shapes.value.size - @strays]
+    .filter(shape => shape.is_solid)
+    .flat_map(shape => shape.moved(@stance.scale, turn, point => @stance.place(point)).extremes())
 }
 
 pub fn Piece.new(

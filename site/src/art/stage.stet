@@ -62,6 +62,17 @@ pub fn knot_sway(subject: Subject, lap: Lap) -> List<Point> {
   })
 }
 
+// The same for the edges of the subject itself, whose hands and feet move faster than any knot.
+pub fn body_sway(subject: Subject, lap: Lap) -> List<Point> {
+  moments = if role_of(subject) == :moving { 36 } else { 1 }
+  var points = List<Point>()
+  for i in 0..moments {
+    points.append(piece_of(subject, lap, F64(i) / F64(moments)).extremes())
+  }
+
+  points
+}
+
 fn pieces(role: Role, lap: Lap, bars: F64) -> List<Piece> {
   present_at(lap)
     .filter(subject => role_of(subject) == role)
