@@ -23,6 +23,9 @@ const crawling_speed = 20
 // A push of less than this, which is 20 pixels of a drag, may be just an unsteady hand.
 const tremor = one_lap / 20
 
+// During a close look, a gesture that ends this near a party settles on it.
+const near_enough = one_lap / 20
+
 pub table Pace | speed: Int {
   stroll       | 300
   brisk        | top_speed
@@ -33,14 +36,20 @@ pub const longest_frame_ms = 100
 pub type FrameTime = Int where 0 <= it <= longest_frame_ms
 
 // What last set the goal. Steps add up, and so do pushes, but each takes over from anything else.
-type Helm = journey | steps | pushes
+// `carried` is a gesture's carrying on to a party, and has where it would otherwise have stopped.
+type Helm = journey | steps | pushes | carried(Depth)
 
+// `is_held` is true until a scroll, pinch or drag is over. `drift` is how far inward that has gone
+// lately, so that a tremor doesn't count as turning round.
 pub type Zoom {
   pub readonly depth: Depth,
   pub readonly goal: Depth,
   speed: Int = 0,
   pace: Pace = :brisk,
   helm: Helm = :journey,
+  pub readonly is_looking_closer: Bool = false,
+  is_held: Bool = false,
+  drift: Int = 0,
 }
   claim @speed.abs() <= top_speed
   claim can_stop(@speed, deepest - @depth) and can_stop(-@speed, @depth - widest)
@@ -65,6 +74,8 @@ pub fn nearest_lap(depth: Depth) -> Lap {
   (max(depth, 0) + one_lap / 2) / one_lap
 }
 
+fn is_party(depth: Depth) -> Bool { depth == nearest_lap(depth) * one_lap }
+
 // A goal that's past either end stands for that end.
 fn Zoom.aim(edit self, goal: Int, pace: Pace = :brisk, helm: Helm = :journey) {
   claim if widest <= goal <= deepest { @goal == goal }
@@ -72,16 +83,40 @@ fn Zoom.aim(edit self, goal: Int, pace: Pace = :brisk, helm: Helm = :journey) {
   @goal = goal.clamp(widest, deepest)
   @pace = pace
   @helm = helm
+  @is_held = helm == :pushes
 }
 
 // Moves the goal, as a wheel or a finger does. A push against the movement turns it round at once,
 // unless it's only a tremor, and a wild spin can't send it more than a lap ahead.
 fn Zoom.push(edit self, distance: Int) {
+  is_tremor = @helm == :pushes and distance.abs() < tremor
+  if not is_tremor { @drift = (@goal - @depth).sign() }
+
+  // Slow notches of a wheel add up to a scroll, and not to a lap each.
+  if @helm is :carried(end) { @goal = end.clamp(min(@depth, @goal), max(@depth, @goal)) }
+
   if @helm != :pushes and (@goal - @depth).abs() > one_lap { @coast() }
   is_reversal = (distance > 0 and @goal < @depth) or (distance < 0 and @goal > @depth)
-  is_tremor = @helm == :pushes and distance.abs() < tremor
   start = if is_reversal and not is_tremor { @depth } else { @goal }
   @aim((start + distance).clamp(@depth - one_lap, @depth + one_lap), helm: :pushes)
+  @drift = (@drift + distance).clamp(-tremor, tremor)
+  if distance < 0 and @goal < -near_enough { @is_looking_closer = false }
+}
+
+fn Zoom.let_go(edit self) {
+  if not @is_held { return }
+  @is_held = false
+  if not @is_looking_closer { return }
+  (end, nearest) = (@goal, nearest_lap(@goal) * one_lap)
+  onward = if @drift > 0 { end.ceil_div(one_lap) } else { end.floor_div(one_lap) }
+  party = if (end - nearest).abs() <= near_enough { nearest } else { max(onward, 0) * one_lap }
+  @aim(party, helm: :carried(end))
+}
+
+// A journey to a party goes on as it was, and a gesture is left until it's over.
+fn Zoom.look_closer(edit self) {
+  if not @is_held and not is_party(@goal) { @aim(nearest_lap(@goal) * one_lap, pace: @pace) }
+  @is_looking_closer = true
 }
 
 // Counts from the nearest lap, or from where the last step is heading, so that two quick presses go
@@ -93,6 +128,8 @@ fn Zoom.step(edit self, laps: Int) {
 
 fn Zoom.coast(edit self) { @aim(@depth + @speed * braking_ms, pace: @pace) }
 
+fn Zoom.settle(edit self) { @aim(nearest_lap(@depth) * one_lap, pace: @pace) }
+
 // All that a control can do to the zoom.
 pub type Steering =
   | aim(goal: Depth, pace: Pace)
@@ -101,6 +138,9 @@ pub type Steering =
   | step_out
   | coast
   | settle
+  | let_go
+  | look_closer
+  | whole_street
 
 pub fn Zoom.steer(edit self, steering: Steering) {
   claim if steering is :aim(goal, _) { @goal == goal }
@@ -132,9 +172,15 @@ pub fn Zoom.steer(edit self, steering: Steering) {
     :push(distance) => @push(distance)
     :step_in => @step(1)
     :step_out => @step(-1)
-    :coast => @coast()
-    :settle => if not @has_arrived() { @aim(nearest_lap(@depth) * one_lap, pace: @pace) }
+    :coast => if @is_looking_closer { @settle() } else { @coast() }
+    :settle => if not @has_arrived() { @settle() }
+    :let_go => @let_go()
+    :look_closer => @look_closer()
+    :whole_street => @is_looking_closer = false
   }
+
+  // This is how a step out beyond tonight ends a close look.
+  if not @is_held and not is_party(@goal) { @is_looking_closer = false }
 }
 
 // A bound on the frames that are left. It has to lose any speed that's taking it the wrong way or

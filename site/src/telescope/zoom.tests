@@ -22,7 +22,8 @@ test "whatever else it interrupts, a step goes ten years from the year that's sh
   interrupted: Steering,
   frames: List<FrameTime>,
 ) {
-  if interrupted is :step_in | :step_out { return }
+  // The last three don't take over the steering.
+  if interrupted is :step_in | :step_out | :let_go | :look_closer | :whole_street { return }
   for (step, laps) in [(Steering.step_in, 1), (Steering.step_out, -1)] {
     var zoom = after(start, moves)
     is_next_door =
@@ -149,4 +150,90 @@ test "choosing 2027 on the way to 1947 goes on inward while it slows, and then r
   zoom.steer(:aim(0, :brisk))
   expect slowing_ms(strides(edit zoom)) >= 200
   expect zoom.depth == 0
+}
+
+const closer = Move.steer(:look_closer)
+const let_go = Move.steer(:let_go)
+
+fn pushed(thousandths: i32) -> Move { :steer(:push(thousandths * 1000)) }
+
+fn waiting(tenths: Int) -> List<Move> { List.filled(tenths, Move.frame(100)) }
+
+test "during a close look, the zoom comes to rest on a party once it's let go" (
+  start: Depth,
+  moves: List<Move>,
+) {
+  zoom = after(start, [closer] + moves + [let_go] + waiting(400))
+  expect zoom.has_arrived()
+  expect not zoom.is_looking_closer or (zoom.depth >= 0 and zoom.depth % one_lap == 0)
+}
+
+test "until a close look, letting go changes nothing that the zoom does" (
+  start: Depth,
+  moves: List<Move>,
+) {
+  plain = moves.filter(move => move != closer and move != let_go)
+  (one, other) = (after(start, plain), after(start, plain.flat_map(move => [move, let_go])))
+  expect (one.depth, one.goal, one.speed) == (other.depth, other.goal, other.speed)
+}
+
+test "a gesture settles on a party within a twentieth of a lap, or else carries on to the next" {
+  (thousandths, party) = each(
+    (0, 4),
+    (25, 4),
+    (50, 4),
+    (51, 5),
+    (500, 5),
+    (949, 5),
+    (1000, 5),
+    (-50, 4),
+    (-51, 3),
+    (-111, 3),
+    (-990, 3),
+  )
+
+  // It makes no difference whether the zoom has caught up with the hand.
+  held = waiting(each(0, 2, 50))
+  zoom = after(4 * one_lap, [closer, pushed(i32(thousandths))] + held + [let_go])
+  expect zoom.goal == party * one_lap and zoom.is_looking_closer
+}
+
+test "a drag goes on the way that it was last going, which a slip of the finger doesn't change" {
+  (pixels_back, party) = each((1, 5), (15, 5), (25, 4), (100, 4))
+  back = List.filled(pixels_back, Move.steer(:push(-2500)))
+  zoom = after(4 * one_lap, [closer, pushed(600)] + waiting(50) + back + [let_go])
+  expect zoom.goal == party * one_lap
+}
+
+test "slow notches of the wheel go to the next party, and not one party each" {
+  notch = [pushed(111)] + waiting(3) + [let_go] + waiting(1)
+  expect after(one_lap, [closer] + notch + notch + notch).goal == 2 * one_lap
+}
+
+test "a push against the way that it's carrying on takes it back" {
+  zoom = after(one_lap, [closer, pushed(111), let_go] + waiting(6) + [pushed(-25), let_go])
+  expect zoom.depth > 1_200_000 and zoom.goal == one_lap
+}
+
+test "zooming out more than a twentieth of a lap beyond tonight ends the close look" {
+  for (move, goal) in [(pushed(-51), -51_000), (Move.steer(:step_out), widest)] {
+    zoom = after(0, [closer, move, let_go])
+    expect zoom.goal == goal and not zoom.is_looking_closer
+  }
+
+  zoom = after(0, [closer, pushed(-50), let_go])
+  expect zoom.goal == 0 and zoom.is_looking_closer
+}
+
+test "looking closer from rest settles on the year that's shown" {
+  (start, party) = each((1_400_000, 1), (1_600_000, 2), (widest, 0), (3 * one_lap, 3))
+  zoom = after(start, [closer])
+  expect zoom.goal == party * one_lap and zoom.is_looking_closer
+}
+
+test "during a close look, a stop settles on the year that's shown" {
+  (waited, party) = each((15, 0), (20, 1))
+  glide = [Move.steer(:aim(deepest, :stroll))] + waiting(waited)
+  expect after(0, glide + [closer]).goal == deepest
+  expect after(0, glide + [closer, Move.steer(:coast)]).goal == party * one_lap
 }
