@@ -3,6 +3,7 @@ import widgets/tooltips
 import ./history/laps { last_lap, year_of }
 import ./history/stories
 import ./page/card { Card }
+import ./page/closer
 import ./page/commands
 import ./page/eyepiece { Eyepiece }
 import ./page/focus
@@ -10,6 +11,7 @@ import ./page/timeline { Timeline }
 import ./page/toolbar { Toolbar }
 import ./page/visit
 import ./telescope/frame
+import ./telescope/gaze { Gaze }
 import ./telescope/ribbons
 import ./telescope/zoom { Zoom }
 
@@ -18,6 +20,10 @@ import ./telescope/zoom { Zoom }
 claim never uses Zoom.new except [focus.opening]
 claim never uses focus.opening except [focus.zoom]
 claim never uses Zoom.advance except [eyepiece.animate]
+
+// The same goes for the view, so no control can make the picture jump.
+claim never uses Gaze.new except [closer.gaze]
+claim never uses Gaze.advance except [eyepiece.animate]
 
 // What's clicked is what's painted, streamers and all, since both come from one function.
 claim never uses frame.compose except [eyepiece.picture]

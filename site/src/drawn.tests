@@ -89,8 +89,9 @@ pub fn width_of(shapes: [Shape]) -> F64 {
   height_of(shapes.map(shape => shape.moved(1, 0, point => Point(point.y, point.x))))
 }
 
-pub const sprawling: List<Subject> =
-  [:thing(:meadow), :thing(:street), :thing(:orchard), :thing(:bunting), :thing(:fireworks)]
+pub const sprawling: List<Subject> = [
+  :thing(:meadow), :thing(:street), :thing(:orchard), :thing(:bunting), :thing(:fireworks),
+]
 
 // The top left and bottom right of a subject on its stage, at 19 moments of a bar. Glows, shadows
 // and the shed's first roof don't count, and only the knot does of something that sprawls.

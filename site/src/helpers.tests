@@ -1,5 +1,6 @@
 import test_tabs { BrowserTab, css, open_blank_tab, wait }
 import ./history/cast { Subject }
+import ./telescope/optics { Framing, Point }
 
 // The window is 1320 by 820, where a stage's unit is a pixel and its origin is at (660, 205).
 pub fn open_party() -> BrowserTab {
@@ -40,4 +41,12 @@ pub fn laps_in(tab: BrowserTab) -> F64 {
   style = tab.attribute(css(".marker"), "style") else panic("the marker isn't placed")
   percent = style.strip_prefix("left: ")?.strip_suffix("%;")?.to_float()
   (percent else panic("the marker's place isn't a percentage")) * 9 / 100
+}
+
+// Which part of the picture the canvas says that it shows.
+pub fn framing_of(tab: BrowserTab) -> Framing {
+  said = tab.attribute(css("canvas"), "data-framing") else panic("the canvas has no framing")
+  [power, x, y] = said.words().list().filter_map(word => word.to_float())
+    else panic("a framing has three numbers")
+  Framing { power, aim: Point(x, y) }
 }

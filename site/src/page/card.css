@@ -28,6 +28,13 @@ h3 { font: 600 1.2rem / 1.1 var(--font-heading) }
 
 .onward, .others { display: flex; flex-wrap: wrap; align-items: center; gap: 0.3rem }
 .onward { justify-content: space-between }
+
+/* A close-up goes by the card's size, so that mustn't depend on what these buttons say just now. */
+.onward button { flex: none; width: 10.4em; padding-inline: 0; white-space: nowrap }
+.onward strong + .primary { width: 8.4em }
+.onward .closer { width: 7.2em; margin-left: auto; border: 1px solid var(--brass); background: none; color: var(--brass) }
+.onward .closer:hover { background: rgb(255 255 255 / 0.14) }
+
 strong { display: flex; align-items: center; gap: 0.3rem; color: var(--brass); font-size: 0.85rem }
 
 .subject {

@@ -3,16 +3,18 @@ import icons { Icon }
 import ../history/cast { Subject }
 import ../history/laps { Lap, year_of }
 import ../history/stories
+import ./focus
 import ./placing { placer }
 import ./visit
 
 pub view Card(subject: Subject) {
   live placed = placer(subject)
+  live is_open = not visit.is_card_folded or @placed.is_measuring
 
   <section
     id="story"
     class={@placed.place.name}
-    class.folded={visit.is_card_folded}
+    class.folded={not @is_open}
     aria-label="Story"
     style.border-color={subject.color()}
   >
@@ -26,7 +28,7 @@ pub view Card(subject: Subject) {
         <Icon name={if visit.is_card_folded { icons.chevron_right } else { icons.chevron_down }}/>
       </button>
       <h3>{subject.title()}</h3>
-      if not visit.is_card_folded {
+      if @is_open {
         <span class="age">{stories.age_in_words(subject, visit.lap)}</span>
         <button
           class="ghost icon small"
@@ -37,7 +39,7 @@ pub view Card(subject: Subject) {
         </button>
       }
     </div>
-    if not visit.is_card_folded {
+    if @is_open {
       <p class="line" aria-live="polite">{told(subject, visit.lap)}</p>
       <Onward subject={subject}/>
       <div class="others">
@@ -95,6 +97,9 @@ view Onward(subject: Subject) {
         {@offer.label}
       </button>
     }
+    <button class="small closer" on.click={visit.toggle_close_look()}>
+      if focus.is_looking_closer { "Whole street" } else { "Look closer" }
+    </button>
   </div>
 }
 

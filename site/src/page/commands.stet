@@ -3,7 +3,7 @@ import widgets/shortcuts { Command }
 import ../history/laps { last_lap }
 import ./visit
 
-pub type Action = zoom_in | zoom_out | tonight | picnic | glide | untie
+pub type Action = zoom_in | zoom_out | tonight | picnic | glide | look_closer | untie
 
 pub const all: List<Command<Action>> = [
   Command { id: :zoom_in, label: "Ten years earlier", keys: "right" },
@@ -11,6 +11,7 @@ pub const all: List<Command<Action>> = [
   Command { id: :tonight, label: "Back to tonight", keys: "home" },
   Command { id: :picnic, label: "All the way in", keys: "end" },
   Command { id: :glide, label: "Glide, or stop gliding", keys: "g" },
+  Command { id: :look_closer, label: "Look closer, or see the whole street", keys: "c" },
   Command { id: :untie, label: "Untie the streamers", keys: "escape" },
 ]
 
@@ -29,6 +30,7 @@ pub fn run(action: Action) {
     :tonight => visit.go_to(0)
     :picnic => visit.go_to(last_lap)
     :glide => visit.toggle_glide()
+    :look_closer => visit.toggle_close_look()
     :untie => visit.untie_all()
   }
 }

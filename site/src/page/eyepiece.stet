@@ -8,6 +8,7 @@ import ../telescope/optics { Point, Screen, lap_ratio }
 import ../telescope/picking { Hit, pick }
 import ../telescope/ribbons
 import ../telescope/zoom { longest_frame_ms }
+import ./closer
 import ./focus
 import ./paint
 import ./visit
@@ -21,10 +22,12 @@ var pointers = gestures.Pointers.new()
 var mouse: Point? = none
 var hovered: Hit? = none
 
+// Tests read `data-framing` to learn which part of the picture shows.
 pub view Eyepiece() {
   <canvas
     role="img"
     aria-label="The party of {year_of(visit.lap)}, on top of a tiny round world"
+    data-framing="{closer.framing.power} {closer.framing.aim.x} {closer.framing.aim.y}"
     class.pointing={@hovered is not none}
     on.mount={await animate(element)}
     on.wheel.prevent={turn_wheel(event)}
@@ -68,7 +71,7 @@ fn click(event: PointerEvent) {
 }
 
 fn current_shot(screen: Screen) -> Shot {
-  Shot { screen, depth: focus.depth, beat_ms: visit.beat_ms }
+  Shot { screen: screen.framed(closer.framing), depth: focus.depth, beat_ms: visit.beat_ms }
 }
 
 fn animate(canvas: HTMLCanvasElement) {

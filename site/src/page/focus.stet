@@ -1,11 +1,13 @@
 // The page's one Zoom. Only a var's own file can change it, so this one is kept apart from the
 // controls, which can steer it but can't put another in its place.
-import ../telescope/zoom { FrameTime, Steering, Zoom, widest }
+import ../telescope/zoom { FrameTime, Steering, Zoom, is_party, widest }
 
 var zoom = opening()
 
 pub live depth = @zoom.depth
 pub live has_arrived = @zoom.has_arrived()
+pub live is_at_party = @has_arrived and is_party(@depth)
+pub live is_looking_closer = @zoom.is_looking_closer
 
 pub fn wants_less_motion() -> Bool { Window.matches_media("(prefers-reduced-motion: reduce)") }
 

@@ -100,6 +100,9 @@ view Help(on.close) {
     <p>
       "Scroll, pinch or drag upward to zoom. Click anyone or anything, and a streamer threads through its earlier selves. You can have three streamers at once."
     </p>
+    <p>
+      "“Look closer”, on the card, aims the telescope at whoever the card is about, in each year that you stop at. “Whole street” draws back."
+    </p>
     <shortcuts.Sheet commands={commands.all}/>
   </Panel>
 }

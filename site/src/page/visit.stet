@@ -4,6 +4,7 @@ import ../history/cast { Subject }
 import ../history/laps { Lap, last_lap }
 import ../history/streamers { Tied }
 import ../telescope/zoom { FrameTime, deepest, nearest_lap, one_lap }
+import ./closer
 import ./focus
 
 const reading_time = 2.5s
@@ -19,15 +20,24 @@ pub live lap = nearest_lap(focus.depth)
 var depth_at_last_frame = focus.depth
 tested claim focus.depth == @depth_at_last_frame
 
+// There's always someone to look closer at, and so a button that goes back.
+tested claim not focus.is_looking_closer or not @tied.subjects.is_empty()
+
 pub fn tick(ms: FrameTime) {
   focus.advance(ms)
   @depth_at_last_frame = focus.depth
+  closer.advance(ms)
   if not @is_still { @beat_ms = (@beat_ms + ms) % bar_ms }
 }
 
 pub fn toggle_stillness() { @is_still = not @is_still }
 
 pub fn toggle_fold() { @is_card_folded = not @is_card_folded }
+
+pub fn toggle_close_look() {
+  if @tied.subjects.is_empty() { return }
+  focus.steer(if focus.is_looking_closer { :whole_street } else { :look_closer })
+}
 
 // Steering by hand takes over from any journey that the page is making by itself.
 fn take_over() {
@@ -100,9 +110,11 @@ pub fn tie(subject: Subject) { @tied.tie(subject) }
 pub fn untie(subject: Subject) {
   follow.stop()
   @tied.untie(subject)
+  if @tied.subjects.is_empty() { focus.steer(:whole_street) }
 }
 
 pub fn untie_all() {
   follow.stop()
   @tied = Tied()
+  focus.steer(:whole_street)
 }

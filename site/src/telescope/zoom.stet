@@ -74,7 +74,7 @@ pub fn nearest_lap(depth: Depth) -> Lap {
   (max(depth, 0) + one_lap / 2) / one_lap
 }
 
-fn is_party(depth: Depth) -> Bool { depth == nearest_lap(depth) * one_lap }
+pub fn is_party(depth: Depth) -> Bool { depth == nearest_lap(depth) * one_lap }
 
 // A goal that's past either end stands for that end.
 fn Zoom.aim(edit self, goal: Int, pace: Pace = :brisk, helm: Helm = :journey) {

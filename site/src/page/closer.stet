@@ -1,0 +1,19 @@
+// The page's one Gaze. No control touches it: each frame turns it toward whatever is wanted then.
+import ../telescope/close_up { CloseUp }
+import ../telescope/gaze { Gaze }
+import ../telescope/zoom { FrameTime }
+import ./focus
+
+var gaze = Gaze()
+
+// The card works this out for its own subject and party, since it depends on where the card is.
+var prepared: CloseUp? = none
+
+pub live framing = @gaze.framing()
+pub live is_whole_street = @gaze.is_steady() and @gaze.goal() is none
+
+live wanted = if focus.is_looking_closer and focus.is_at_party { @prepared } else { none }
+
+pub fn prepare(close_up: CloseUp?) { @prepared = close_up }
+
+pub fn advance(ms: FrameTime) { @gaze.advance(@wanted, ms) }

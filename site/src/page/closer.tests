@@ -1,0 +1,241 @@
+// Looking closer, in Chromium.
+import test_tabs { BrowserTab, TestColor, css, wait }
+import ../art/looks { look_of }
+import ../art/sketch { Bounds }
+import ../art/stage
+import ../drawn
+import ../helpers { choose, click_at, framing_of, laps_in, open_still_party, year }
+import ../history/cast { Person, Subject }
+import ../history/laps { Lap }
+import ../telescope/close_up
+import ../telescope/frame { Shot }
+import ../telescope/optics { Point, Screen, whole_street }
+import ../telescope/ribbons
+import ../telescope/zoom { one_lap }
+import ./plain_painter { expected_color, opaque }
+
+with test_tabs
+
+const otto = Subject.person(:otto)
+
+fn screen_of(tab: BrowserTab) -> Screen {
+  canvas = tab.bounding_box(css("canvas"))
+  Screen(canvas.width, canvas.height).framed(framing_of(tab))
+}
+
+fn covered(tab: BrowserTab) -> List<Bounds> {
+  tab.bounding_boxes(css("header, section, nav, .thread, .tools button")).map(box => {
+    Bounds { left: box.x, top: box.y, right: box.x + box.width, bottom: box.y + box.height }
+  })
+}
+
+fn expect_close_on(tab: BrowserTab, subject: Subject, lap: Lap) {
+  expect laps_in(tab).is_near(F64(lap), 1e-5)
+  faults = close_up.faults(subject, drawn.spans_of(subject, lap), screen_of(tab), covered(tab))
+  expect (subject, lap, faults) == (subject, lap, [])
+}
+
+fn grid(screen: Screen) -> List<Point> {
+  List.filled_by(200, i => {
+    Point((F64(i % 20) / 19 * (screen.width - 1)).floor(), (F64(i) / 200 * screen.height).floor())
+  })
+}
+
+fn sample(tab: BrowserTab) -> List<TestColor> {
+  grid(screen_of(tab)).map(point => tab.color_at(css("canvas"), point.x, point.y))
+}
+
+// The other tests go by the framing that the canvas reports, and this ties that to its pixels.
+fn expect_painted(tab: BrowserTab, lap: Lap, tied: [Subject]) {
+  (scenery, shot) = (stage.all_scenery(), Shot { screen: screen_of(tab), depth: lap * one_lap })
+  var layers = frame.compose(scenery, shot), compared = 0
+  for subject in tied { ribbons.tie(edit layers, scenery, shot, subject) }
+  colors = sample(tab)
+  expect colors.all(color => color.a == 255)
+  for i, point in grid(shot.screen) {
+    expected = expected_color(layers, point + Point(0.5, 0.5)) else continue
+    expect (point, colors[i]) == (point, expected)
+    compared += 1
+  }
+
+  expect compared > 40
+}
+
+// A point between someone's eyes and their mouth, in the window.
+fn face_of(tab: BrowserTab, person: Person, lap: Lap) -> Point {
+  head = drawn.colored(:person(person), lap, look_of(person).skin).last() else panic("no head")
+  screen = screen_of(tab)
+  screen.origin + (drawn.middle_of([head]) + Point(0, head.size / 7)) * screen.unit
+}
+
+fn shows_face(tab: BrowserTab, person: Person, lap: Lap) -> Bool {
+  face = face_of(tab, person, lap)
+  tab.color_at(css("canvas"), face.x, face.y) == opaque(look_of(person).skin)
+}
+
+test "on a phone, Dot is large and clear within two seconds, and the view holds while they dance" {
+  set_time_limit(120s)
+  tab = open_still_party(390, 800)
+  choose(tab, :person(:dot))
+  tab.click("Hold still")
+  tab.click("Look closer")
+  wait(1.8s)
+  expect_close_on(tab, :person(:dot), 0)
+  expect shows_face(tab, :dot, 0) and shows_face(tab, :wren, 0)
+  (first, paving) = (framing_of(tab), pavement(tab))
+  for _ in 0..18 {
+    wait(100ms)
+    expect framing_of(tab) == first and pavement(tab) == paving
+  }
+}
+
+fn pavement(tab: BrowserTab) -> List<TestColor> {
+  List.filled_by(8, i => tab.color_at(css("canvas"), 260 + F64(i) * 16, 520))
+}
+
+test "the tag and clicks go by the close-up, which swings to each new subject and back" {
+  set_time_limit(180s)
+  tab = open_still_party(1320, 820)
+  choose(tab, otto)
+  tab.click("Look closer")
+  wait(2s)
+  expect_painted(tab, 0, [otto])
+  (on_otto, mabel) = (sample(tab), face_of(tab, :mabel, 0))
+  tab.point_at(css("canvas"), mabel.x, mabel.y)
+  wait(200ms)
+  expect tab.texts(css(".name-tag")) == ["Mabel, 2027"]
+  click_at(tab, mabel.x, mabel.y)
+  wait(2s)
+  expect_close_on(tab, :person(:mabel), 0)
+  expect sample(tab) != on_otto
+  tab.click("Untie Mabel")
+  wait(2s)
+  expect sample(tab) == on_otto
+  tab.press("escape")
+  wait(300ms)
+  expect framing_of(tab).power > 1
+  wait(1s)
+  choose(tab, :thing(:moon))
+  wait(500ms)
+  expect tab.is_visible("Look closer") and framing_of(tab) == whole_street
+}
+
+test "C does nothing without a card, and untying the last streamer ends a close look" {
+  set_time_limit(120s)
+  tab = open_still_party(500, 400)
+  tab.press("c")
+  choose(tab, otto)
+  wait(500ms)
+  expect framing_of(tab) == whole_street
+  tab.press("c")
+  expect tab.is_visible("Whole street") and not tab.is_visible("Look closer")
+  wait(2s)
+  tab.click("Untie Otto")
+  choose(tab, otto)
+  wait(1s)
+  expect tab.is_visible("Look closer") and framing_of(tab) == whole_street
+  tab.click("Help")
+  expect tab.has_text(css("dialog"), "“Look closer”, on the card")
+  expect tab.has_text(css("dialog"), "Look closer, or see the whole street")
+}
+
+test "a close look at Ida waits through parties that she's not at, or that the zoom only passes" {
+  set_time_limit(180s)
+  (tab, ida) = (open_still_party(500, 400), Subject.person(:ida))
+  tab.click("2007")
+  wait(4s)
+  choose(tab, ida)
+  tab.click("Look closer")
+  wait(2s)
+  expect_close_on(tab, ida, 2)
+  tab.click("2027")
+  wait(6s)
+  expect laps_in(tab) == 0 and framing_of(tab) == whole_street and tab.is_visible("Whole street")
+  tab.click("1947")
+  while laps_in(tab) < 7.99 {
+    expect framing_of(tab) == whole_street
+    wait(100ms)
+  }
+
+  wait(3s)
+  expect_close_on(tab, ida, 8)
+  expect_painted(tab, 8, [ida])
+}
+
+test "Mr Grimsby's house is framed from beyond the street's edge, and the orchard is doubled" {
+  set_time_limit(120s)
+  (tab, house) = (open_still_party(640, 360), Subject.building(:quiet_house))
+  choose(tab, house)
+  tab.click("Look closer")
+  wait(2s)
+  expect_close_on(tab, house, 0)
+  expect_painted(tab, 0, [house])
+  picture = sample(tab)
+  tab.click("Fold the card")
+  for _ in 0..3 {
+    wait(100ms)
+    expect sample(tab) == picture and tab.texts(css("section")) == ["Mr Grimsby's house"]
+  }
+
+  expect_close_on(tab, house, 0)
+  choose(tab, :thing(:orchard))
+  wait(2s)
+  expect_close_on(tab, :thing(:orchard), 0)
+  expect_painted(tab, 0, [house, :thing(:orchard)])
+}
+
+fn with_the_tortoise(width: Int, height: Int, year: Str) -> BrowserTab {
+  tab = open_still_party(width, height)
+  choose(tab, :thing(:tortoise))
+  tab.click(year)
+  wait(12s)
+  tab.press("c")
+  wait(2s)
+  tab
+}
+
+test "the tortoise's close-up of 1987 is the same, however it's reached" {
+  set_time_limit(5m)
+  direct = with_the_tortoise(640, 360, "1987")
+  expect_close_on(direct, :thing(:tortoise), 4)
+  picture = (framing_of(direct), sample(direct))
+  direct.close()
+
+  chosen = with_the_tortoise(640, 360, "2027")
+  chosen.click("1987")
+  wait(9s)
+  expect (framing_of(chosen), sample(chosen)) == picture
+  chosen.close()
+
+  resized = with_the_tortoise(375, 553, "1947")
+  for _ in 0..4 { resized.press("left") }
+  wait(9s)
+  resized.resize(640, 360)
+  wait(200ms)
+  expect year(resized) == "1987" and (framing_of(resized), sample(resized)) == picture
+}
+
+test "nor does a close-up depend on a folded card, other streamers or what the buttons say" {
+  set_time_limit(180s)
+  (width, height) = each((568, 320), (375, 553))
+  tab = open_still_party(width, height)
+  choose(tab, :person(:pip))
+  tab.click("2007")
+  wait(4s)
+  tab.press("c")
+  wait(2s)
+  first = framing_of(tab)
+  for subject in [otto, :thing(:moon), :person(:pip)] { choose(tab, subject) }
+  tab.click("2017")
+  wait(3s)
+  tab.click("Follow the streamer")
+  wait(6s)
+  expect framing_of(tab) == first
+  tab.click("Fold the card")
+  for _ in 0..2 {
+    tab.press("c")
+    wait(2s)
+  }
+
+  expect framing_of(tab) == first
+}
