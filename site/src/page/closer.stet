@@ -14,6 +14,8 @@ pub live is_whole_street = @gaze.is_steady() and @gaze.goal() is none
 
 live wanted = if focus.is_looking_closer and focus.is_at_party { @prepared } else { none }
 
+pub live is_closing_in = @wanted is not none and (@gaze.goal() != @wanted or not @gaze.is_steady())
+
 pub fn prepare(close_up: CloseUp?) { @prepared = close_up }
 
 pub fn advance(ms: FrameTime) { @gaze.advance(@wanted, ms) }

@@ -239,3 +239,161 @@ test "nor does a close-up depend on a folded card, other streamers or what the b
 
   expect framing_of(tab) == first
 }
+
+fn close_on_mabel_in_2017() -> BrowserTab {
+  tab = open_still_party(500, 400)
+  choose(tab, :person(:mabel))
+  tab.click("2017")
+  tab.click("Look closer")
+  wait(4s)
+  expect_close_on(tab, :person(:mabel), 1)
+  tab
+}
+
+test "a scroll carries on to the next party or settles back, and beyond tonight ends the look" {
+  set_time_limit(180s)
+  tab = close_on_mabel_in_2017()
+  for pixels in [100.0, 22.5] {
+    tab.scroll_by(css("canvas"), 0, pixels)
+    wait(4.5s)
+    expect_close_on(tab, :person(:mabel), 2)
+  }
+
+  tab.click("2027")
+  wait(5s)
+  tab.scroll_by(css("canvas"), 0, -100)
+  wait(3s)
+  expect tab.is_visible("Look closer") and framing_of(tab) == whole_street
+
+  // The marker stops at tonight, so this finds how far out it was by going back in.
+  tab.scroll_by(css("canvas"), 0, 400)
+  wait(3s)
+  expect laps_in(tab).is_near(1.0 / 3, 1e-4)
+}
+
+test "a drag or a pinch stays where it's held, and carries on once it's over" {
+  set_time_limit(180s)
+  (tab, ending) = (close_on_mabel_in_2017(), each("lift", "cancel", "pinch"))
+  tab.finger_down(css("canvas"), 100, 200)
+  if ending == "pinch" {
+    tab.finger_down(css("canvas"), 200, 200, finger: 2)
+    tab.finger_move(css("canvas"), 170, 200, finger: 2)
+    tab.finger_up(finger: 2)
+  } else {
+    tab.finger_move(css("canvas"), 100, 320)
+    tab.finger_move(css("canvas"), 100, 319)
+  }
+
+  wait(2.5s)
+  expect laps_in(tab).is_near(0.7, 0.03) and framing_of(tab) == whole_street
+  if ending == "cancel" { tab.cancel_touch() } else { tab.finger_up() }
+  wait(4s)
+  expect_close_on(tab, :person(:mabel), 0)
+}
+
+test "C from between two years settles on the one that's shown, and pressing it never jumps" {
+  set_time_limit(180s)
+  tab = open_still_party(500, 400)
+  choose(tab, otto)
+  for _ in 0..2 {
+    tab.scroll_by(css("canvas"), 0, 630)
+    wait(2.5s)
+  }
+
+  expect laps_in(tab).is_near(1.4, 1e-4)
+  tab.press("c")
+  wait(4s)
+  expect_close_on(tab, otto, 1)
+  picture = sample(tab)
+  var last = framing_of(tab), widest = last.power
+  tab.set_frame_rate(50)
+  for count in 0..130 {
+    if count < 60 and count % 15 == 0 { tab.press("c") }
+    expect framing_of(tab) == last
+    wait(20ms)
+    next = framing_of(tab)
+    expect (next.power / last.power).is_near(1, 0.08) and (next.aim - last.aim).length() < 0.01
+    last = next
+    widest = min(widest, next.power)
+  }
+
+  expect widest < last.power / 2 and sample(tab) == picture
+}
+
+test "C doesn't stop a glide or a follow, and stopping one settles on the year that's shown" {
+  set_time_limit(180s)
+  tab = open_still_party(500, 400)
+  choose(tab, otto)
+  (start, stop) = each(("Glide", "Stop gliding"), ("Follow the streamer", "Stop here"))
+  tab.click(start)
+  for _ in 0..3 {
+    wait(500ms)
+    tab.press("c")
+  }
+
+  expect 0.4 < laps_in(tab) < 0.5
+  tab.click(stop)
+  wait(4.5s)
+  expect_close_on(tab, otto, 0)
+}
+
+test "following Otto closely frames him for each pause, and passes your ear between" {
+  set_time_limit(10m)
+  tab = open_still_party(1320, 820)
+  tab.click("the old couple")
+  tab.click("Look closer")
+  wait(2s)
+  expect_close_on(tab, otto, 0)
+  tab.click("Follow the streamer")
+  for lap in 1..=6 {
+    // Your head is alongside at 0.65 of a lap.
+    while laps_in(tab) < F64(lap) - 0.5 { wait(100ms) }
+    while laps_in(tab) < F64(lap) - 1e-5 {
+      expect framing_of(tab) == whole_street
+      wait(100ms)
+    }
+
+    wait_until_steady(tab)
+    expect_close_on(tab, otto, lap)
+    if lap < 6 { expect (lap, 2400 <= steady_ms(tab) <= 2500) == (lap, true) }
+  }
+
+  tab.click("Whole street")
+  wait(1s)
+  expect framing_of(tab) == whole_street and tab.is_visible("Back to tonight")
+  expect_painted(tab, 6, [:person(:mabel), otto])
+}
+
+// This returns one frame after the view has closed in.
+fn wait_until_steady(tab: BrowserTab) {
+  loop {
+    before = framing_of(tab)
+    wait(100ms)
+    if before != whole_street and framing_of(tab) == before { return }
+  }
+}
+
+// How much longer it is until a frame shows that the view has moved.
+fn steady_ms(tab: BrowserTab) -> Int {
+  var ms = 0
+  before = framing_of(tab)
+  while framing_of(tab) == before {
+    wait(100ms)
+    ms += 100
+  }
+
+  ms
+}
+
+test "looking closer late in a follow's pause gives the close-up a whole pause of its own" {
+  set_time_limit(120s)
+  tab = open_still_party(500, 400)
+  choose(tab, otto)
+  tab.click("Follow the streamer")
+  while laps_in(tab) < 1 - 1e-5 { wait(100ms) }
+  wait(2s)
+  tab.press("c")
+  wait_until_steady(tab)
+  expect_close_on(tab, otto, 1)
+  expect 2400 <= steady_ms(tab) <= 2500
+}

@@ -16,6 +16,9 @@ import ./visit
 const wheel_pixels_per_lap = 900.0
 const dragged_pixels_per_lap = 400.0
 
+// Nothing says when a scroll is over, so it's over once the wheel has been still for this long.
+const wheel_pause = 300ms
+
 // This is a var so that it's worked out in the browser. A constant would have to be downloaded.
 var scenery = stage.all_scenery()
 var pointers = gestures.Pointers.new()
@@ -33,8 +36,14 @@ pub view Eyepiece() {
     on.wheel.prevent={turn_wheel(event)}
     on.pointerdown={if event.button == 0 { @pointers.press(event) }}
     on.pointermove={move_pointer(event)}
-    on.pointerup={if @pointers.lift(event) { click(event) }}
-    on.pointercancel={@pointers.cancel(event)}
+    on.pointerup={
+      if @pointers.lift(event) { click(event) }
+      let_go()
+    }
+    on.pointercancel={
+      @pointers.cancel(event)
+      let_go()
+    }
     on.pointerleave={@mouse = none}
   ></canvas>
   if @hovered is some(hit) and @mouse is some(mouse) {
@@ -51,6 +60,19 @@ fn turn_wheel(event: PointerEvent) {
   } else {
     visit.push(event.dy / wheel_pixels_per_lap)
   }
+
+  let_go_of_wheel()
+}
+
+action let_go_of_wheel() {
+  restart if running
+
+  await sleep(wheel_pause)
+  let_go()
+}
+
+fn let_go() {
+  if @pointers.count() == 0 { visit.let_go() }
 }
 
 fn pinch(motion: gestures.Motion) { visit.push(motion.scale.ln() / lap_ratio.ln()) }

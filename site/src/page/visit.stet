@@ -51,6 +51,8 @@ pub fn push(laps: F64) {
   focus.steer(:push(i32(distance)))
 }
 
+pub fn let_go() { focus.steer(:let_go) }
+
 pub fn step_in() {
   take_over()
   focus.steer(:step_in)
@@ -97,8 +99,24 @@ pub action follow() {
   while has_further_to_follow() {
     focus.steer(:aim((@lap + 1) * one_lap, :stroll))
     await until focus.has_arrived
-    if has_further_to_follow() { await sleep(reading_time) }
+    if has_further_to_follow() { await pause_for_reading() }
   }
+}
+
+// The pause begins once the view has closed in, and begins again if it has to close in anew.
+fn pause_for_reading() {
+  loop {
+    await until not closer.is_closing_in
+    time_the_reading()
+    await until closer.is_closing_in or not time_the_reading.running
+    if not closer.is_closing_in { return }
+  }
+}
+
+action time_the_reading() {
+  restart if running
+
+  await sleep(reading_time)
 }
 
 fn has_further_to_follow() -> Bool {

@@ -63,7 +63,7 @@ fn between(from: Framing, to: Framing, share: F64) -> Framing {
   gap = (to.aim - from.aim).length().powi(2) + (1 / to.power - 1 / from.power).powi(2)
   length = 2 * ((gap * from.power * to.power).sqrt() / 2).asinh()
   if length == 0 { return to }
-  early = from.power * ((1 - share) * length).sinh() / length.sinh()
-  late = to.power * (share * length).sinh() / length.sinh()
+  early = from.power * (((1 - share) * length).sinh() / length.sinh())
+  late = to.power * ((share * length).sinh() / length.sinh())
   Framing { power: early + late, aim: from.aim.toward(to.aim, late / (early + late)) }
 }

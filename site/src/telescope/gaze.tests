@@ -56,7 +56,9 @@ test "however it's interrupted, it goes on from where it is, and ends on the sam
 ) {
   var gaze = Gaze()
   for (sight, ms) in frames {
-    expect step(edit gaze, sight, 0) < 1e-6
+    before = gaze.framing()
+    gaze.advance(goal_of(sight), 0)
+    expect gaze.framing() == before
     for _ in 0..ms { expect step(edit gaze, sight, 1) < 8 }
   }
 
