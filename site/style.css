@@ -47,6 +47,22 @@ canvas {
   text-shadow: 0 1px 2px rgb(20 10 50 / 0.7), 0 0 14px rgb(20 10 50 / 0.7);
 }
 
+/* A close-up can put anything behind the heading, such as pale paving or white hair. */
+.words header { position: relative }
+
+.words header::before {
+  content: "";
+  position: absolute;
+  inset: -2rem 0 -0.2rem -2rem;
+  z-index: -1;
+  border-radius: 0 0 14px;
+  background: var(--glass);
+  opacity: 0;
+  transition: opacity 0.25s;
+}
+
+.words header.backed::before { opacity: 1 }
+
 .words :is(h1, h2, h3, p) { margin: 0 }
 
 h1 {
@@ -98,6 +114,7 @@ canvas.pointing { cursor: pointer }
     background: linear-gradient(var(--glass), transparent);
   }
 
+  .words header::before { right: -100vw }
   .year { font-size: 2.6rem }
   .words .caption { margin-top: auto; padding: 0.6rem 0.75rem 0; border-radius: 10px 10px 0 0; background: var(--glass); font-size: 1rem }
   .words .hint { margin: 0; border-radius: 0 0 10px 10px }

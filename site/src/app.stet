@@ -41,7 +41,7 @@ view Page() {
   >
     <Eyepiece/>
     <div class="words" tabindex="-1">
-      <header>
+      <header class.backed={not closer.is_whole_street}>
         <h1>"The Back of Your Head"</h1>
         <p class="year">"{year_of(visit.lap)}"</p>
         <h2>{stories.night_title(visit.lap)}</h2>

@@ -240,6 +240,20 @@ test "nor does a close-up depend on a folded card, other streamers or what the b
   expect framing_of(tab) == first
 }
 
+test "the heading has a backing for just as long as the picture is enlarged" {
+  set_time_limit(120s)
+  tab = open_still_party(500, 400)
+  choose(tab, otto)
+  for _ in 0..2 {
+    tab.press("c")
+    for _ in 0..15 {
+      wait(100ms)
+      expect tab.count(css("header.backed"))
+        == (if framing_of(tab) == whole_street { 0 } else { 1 })
+    }
+  }
+}
+
 fn close_on_mabel_in_2017() -> BrowserTab {
   tab = open_still_party(500, 400)
   choose(tab, :person(:mabel))

@@ -11,7 +11,7 @@ pub data CloseUp { subject: Subject, lap: Lap, framing: Framing }
 // How much of the window's shorter side a subject takes up, if there's room.
 const share_of_window = 0.6
 
-// This is ten pixels, and a few more for an outline.
+// This is ten pixels, and a few more for an outline or the heading's backing.
 const clearance = 14.0
 
 // `covered` has the parts of the window that the heading, the card and the controls take up.
