@@ -2,6 +2,12 @@ import test_tabs { BrowserTab, css, open_blank_tab, wait }
 import ./history/cast { Subject }
 import ./telescope/optics { Framing, Point }
 
+// The sizes in which nothing may hide what you're tracing.
+pub const windows = [
+  (640, 360), (800, 360), (844, 390), (375, 553), (1280, 600), (1366, 650),
+  (360, 640), (390, 800), (768, 1024), (1024, 768), (1320, 820), (400, 400), (568, 320),
+]
+
 // The window is 1320 by 820, where a stage's unit is a pixel and its origin is at (660, 205).
 pub fn open_party() -> BrowserTab {
   tab = open_blank_tab()

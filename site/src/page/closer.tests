@@ -4,9 +4,9 @@ import ../art/looks { look_of }
 import ../art/sketch { Bounds }
 import ../art/stage
 import ../drawn
-import ../helpers { choose, click_at, framing_of, laps_in, open_still_party, year }
-import ../history/cast { Person, Subject }
-import ../history/laps { Lap }
+import ../helpers { choose, click_at, framing_of, laps_in, open_still_party, windows, year }
+import ../history/cast { Person, Subject, present_at }
+import ../history/laps { Lap, year_of }
 import ../telescope/close_up
 import ../telescope/frame { Shot }
 import ../telescope/optics { Point, Screen, whole_street }
@@ -410,4 +410,48 @@ test "looking closer late in a follow's pause gives the close-up a whole pause o
   wait_until_steady(tab)
   expect_close_on(tab, otto, 1)
   expect 2400 <= steady_ms(tab) <= 2500
+}
+
+// What's wrong with the close-ups at a party, in any of the windows, with the card open or folded.
+fn faults_at(lap: Lap) -> List<(Subject, (Int, Int), List<Text>)> {
+  tab = open_still_party(400, 400)
+  tab.click("the old couple")
+  tab.click(css("nav button", text: "{year_of(lap)}"))
+  tab.press("c")
+  wait(2s + 1.3s * lap)
+  expect laps_in(tab).is_near(F64(lap), 1e-4)
+  var found = List<(Subject, (Int, Int), List<Text>)>()
+  for subject in present_at(lap) {
+    choose(tab, subject)
+    wait(1.3s)
+    spans = drawn.spans_of(subject, lap)
+    var screens = List<Screen>()
+    for window in windows {
+      tab.resize(window.0, window.1)
+      wait(100ms)
+      screens.push(screen_of(tab))
+      found.push((subject, window, close_up.faults(subject, spans, screen_of(tab), covered(tab))))
+    }
+
+    // A hidden tab is still laid out, and is resized far sooner for not being painted.
+    tab.click("Fold the card")
+    tab.hide()
+    for i, window in windows {
+      tab.resize(window.0, window.1)
+      found.push((subject, window, close_up.faults(subject, spans, screens[i], covered(tab))))
+    }
+
+    tab.show()
+    wait(100ms)
+    expect screens.last() == screen_of(tab)
+    tab.click("Open the card")
+  }
+
+  found.filter(((_, _, faults)) => not faults.is_empty())
+}
+
+// slow/close_ups.sh tries every party.
+test "each close-up is large and clear, in every window, whether the card is open or folded" {
+  set_time_limit(15m)
+  expect faults_at(7) == []
 }

@@ -1,7 +1,7 @@
 // The card and the controls keep clear of the streamers' knots.
 import test_tabs { BoundingBox, BrowserTab, becomes_true, css, wait }
 import ../art/stage
-import ../helpers { choose, laps_in, open_still_party }
+import ../helpers { choose, laps_in, open_still_party, windows }
 import ../history/cast { Subject, present_at }
 import ../history/laps { Lap, year_of }
 import ../history/stories
@@ -52,11 +52,6 @@ test "on a sideways phone, the bakery's line can be read and its knot is clear, 
 
   expect tab.is_visible("It begins here")
 }
-
-const windows = [
-  (640, 360), (800, 360), (844, 390), (375, 553), (1280, 600), (1366, 650),
-  (360, 640), (390, 800), (768, 1024), (1024, 768), (1320, 820), (400, 400), (568, 320),
-]
 
 // Those at a party whose own open card, or a control, comes too near their knot.
 fn covered_at(lap: Lap) -> List<(Subject, (Int, Int))> {
