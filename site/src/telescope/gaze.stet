@@ -12,6 +12,7 @@ const drawing_back_ms = 700
 data Move { goal: CloseUp?, ms_left: Int }
 
 pub type Gaze { start: CloseUp? = none, moves: List<Move> = [] }
+  claim every move in @moves { move.ms_left > 0 }
 
 pub fn Gaze.new() -> Gaze { Gaze {} }
 
@@ -19,9 +20,26 @@ pub fn Gaze.goal(self) -> CloseUp? {
   if @moves.last() is some(move) { move.goal } else { @start }
 }
 
-pub fn Gaze.is_steady(self) -> Bool { @moves.is_empty() }
+spec fn time_to_go(gaze: Gaze) -> Int { gaze.moves.last()?.ms_left else 0 }
+
+pub fn Gaze.is_steady(self) -> Bool {
+  claim result == (time_to_go(self) == 0)
+
+  @moves.is_empty()
+}
 
 pub fn Gaze.advance(edit self, goal: CloseUp?, ms: FrameTime) {
+  claim identical(@goal(), goal)
+
+  // A move to someone else, another year or the whole street takes from half a second to two,
+  // whatever it interrupts and however the frames are timed.
+  spec before = old @goal()
+  claim if goal?.subject == before?.subject and goal?.lap == before?.lap {
+    time_to_go(self) == max(time_to_go(old self) - ms, 0)
+  } else {
+    500 <= time_to_go(self) + ms <= 2000
+  }
+
   if not is_same_sight(goal, @goal()) {
     @moves.push(Move { goal, ms_left: duration(goal) })
   } else if @moves.is_empty() {
@@ -48,6 +66,9 @@ fn duration(goal: CloseUp?) -> Int {
 }
 
 pub fn Gaze.framing(self) -> Framing {
+  // Once it's steady, nothing is left of how it got there.
+  claim if @is_steady() { identical(result, @goal()?.framing else whole_street) }
+
   var framing = @start?.framing else whole_street
   for move in @moves {
     done = 1 - F64(move.ms_left) / F64(duration(move.goal))

@@ -39,8 +39,10 @@ pub type FrameTime = Int where 0 <= it <= longest_frame_ms
 // `carried` is a gesture's carrying on to a party, and has where it would otherwise have stopped.
 type Helm = journey | steps | pushes | carried(Depth)
 
-// `is_held` is true until a scroll, pinch or drag is over. `drift` is how far inward that has gone
-// lately, so that a tremor doesn't count as turning round.
+// How far inward a gesture has gone lately, so that a tremor doesn't count as turning round.
+type Drift = Int where -tremor <= it <= tremor
+
+// `is_held` is true until a scroll, pinch or drag is over.
 pub type Zoom {
   pub readonly depth: Depth,
   pub readonly goal: Depth,
@@ -49,11 +51,14 @@ pub type Zoom {
   helm: Helm = :journey,
   pub readonly is_looking_closer: Bool = false,
   is_held: Bool = false,
-  drift: Int = 0,
+  drift: Drift = 0,
 }
   claim @speed.abs() <= top_speed
   claim can_stop(@speed, deepest - @depth) and can_stop(-@speed, @depth - widest)
   claim every method except [advance] { @depth == old @depth and @speed == old @speed }
+
+  // During a close look it can only rest on a party, unless a hand is holding it somewhere else.
+  claim not @is_looking_closer or @is_held or (@goal >= 0 and @goal % one_lap == 0)
 
 // Whether hard braking gets from this speed down to a crawl within this distance.
 spec fn can_stop(speed: Int, distance: Int) -> Bool {
@@ -84,6 +89,9 @@ fn Zoom.aim(edit self, goal: Int, pace: Pace = :brisk, helm: Helm = :journey) {
   @pace = pace
   @helm = helm
   @is_held = helm == :pushes
+
+  // This is how a step out beyond tonight ends a close look.
+  if not @is_held and not is_party(@goal) { @is_looking_closer = false }
 }
 
 // Moves the goal, as a wheel or a finger does. A push against the movement turns it round at once,
@@ -92,21 +100,23 @@ fn Zoom.push(edit self, distance: Int) {
   is_tremor = @helm == :pushes and distance.abs() < tremor
   if not is_tremor { @drift = (@goal - @depth).sign() }
 
-  // Slow notches of a wheel add up to a scroll, and not to a lap each.
-  if @helm is :carried(end) { @goal = end.clamp(min(@depth, @goal), max(@depth, @goal)) }
-
-  if @helm != :pushes and (@goal - @depth).abs() > one_lap { @coast() }
-  is_reversal = (distance > 0 and @goal < @depth) or (distance < 0 and @goal > @depth)
-  start = if is_reversal and not is_tremor { @depth } else { @goal }
+  // Slow notches of a wheel add up to one scroll, and not to a lap each.
+  var heading: Int = @goal
+  if @helm is :carried(end) { heading = end.clamp(min(@depth, @goal), max(@depth, @goal)) }
+  if @helm != :pushes and (heading - @depth).abs() > one_lap { heading = @coasting_end() }
+  is_reversal = (distance > 0 and heading < @depth) or (distance < 0 and heading > @depth)
+  start = if is_reversal and not is_tremor { @depth } else { heading }
   @aim((start + distance).clamp(@depth - one_lap, @depth + one_lap), helm: :pushes)
   @drift = (@drift + distance).clamp(-tremor, tremor)
   if distance < 0 and @goal < -near_enough { @is_looking_closer = false }
 }
 
 fn Zoom.let_go(edit self) {
-  if not @is_held { return }
-  @is_held = false
-  if not @is_looking_closer { return }
+  if not @is_held or not @is_looking_closer {
+    @is_held = false
+    return
+  }
+
   (end, nearest) = (@goal, nearest_lap(@goal) * one_lap)
   onward = if @drift > 0 { end.ceil_div(one_lap) } else { end.floor_div(one_lap) }
   party = if (end - nearest).abs() <= near_enough { nearest } else { max(onward, 0) * one_lap }
@@ -126,7 +136,7 @@ fn Zoom.step(edit self, laps: Int) {
   @aim(((start + one_lap / 2).floor_div(one_lap) + laps) * one_lap, helm: :steps)
 }
 
-fn Zoom.coast(edit self) { @aim(@depth + @speed * braking_ms, pace: @pace) }
+fn Zoom.coasting_end(self) -> Depth { (@depth + @speed * braking_ms).clamp(widest, deepest) }
 
 fn Zoom.settle(edit self) { @aim(nearest_lap(@depth) * one_lap, pace: @pace) }
 
@@ -164,6 +174,45 @@ pub fn Zoom.steer(edit self, steering: Steering) {
     if old @has_arrived() { @has_arrived() } else { @goal == nearest_lap(@depth) * one_lap }
   }
 
+  // A close look begins when it's asked for, and only then. It lasts until the whole street is
+  // asked for, or the zoom is sent over a twentieth of a lap beyond tonight.
+  claim match steering {
+    :look_closer => @is_looking_closer
+    :whole_street => not @is_looking_closer
+    :aim(goal, _) => @is_looking_closer == (old @is_looking_closer and is_party(goal))
+    :push(distance) =>
+      @is_looking_closer == (old @is_looking_closer and (distance >= 0 or @goal * 20 >= -one_lap))
+    :step_in | :step_out => @is_looking_closer == (old @is_looking_closer and @goal >= 0)
+    :coast | :settle | :let_go => @is_looking_closer == old @is_looking_closer
+  }
+
+  // Neither asking for it nor ending it stops a journey, and without it, letting go does nothing.
+  claim if steering is :whole_street
+      or (steering is :look_closer and is_party(old @goal))
+      or (steering is :let_go and not @is_looking_closer) {
+    @goal == old @goal and @pace == old @pace and @helm == old @helm
+  }
+
+  // Looking closer from rest settles on the year that's shown, and so does a stop while looking.
+  claim if (steering is :look_closer and old @has_arrived() and not @is_held)
+      or (steering is :coast and @is_looking_closer) {
+    @goal == nearest_lap(@depth) * one_lap
+  }
+
+  // Only a push takes hold of it. Letting go settles on a party within a twentieth of a lap of
+  // where it would have stopped, or else on the next one the way that it was going.
+  claim not @is_held or steering is :push(_) or (old @is_held and steering is not :let_go)
+  claim if steering is :let_go
+      and old @is_held
+      and @is_looking_closer
+      and old @goal * 20 >= -one_lap {
+    if any lap: Lap { (lap * one_lap - old @goal).abs() * 20 <= one_lap } {
+      (@goal - old @goal).abs() * 20 <= one_lap
+    } else {
+      (@goal - old @goal).abs() < one_lap and (@goal > old @goal) == (old @drift > 0)
+    }
+  }
+
   match steering {
     // Choosing the year next door is a step like any other.
     :aim(goal, :brisk) if (nearest_lap(goal) - nearest_lap(@depth)).abs() <= 1 =>
@@ -172,15 +221,12 @@ pub fn Zoom.steer(edit self, steering: Steering) {
     :push(distance) => @push(distance)
     :step_in => @step(1)
     :step_out => @step(-1)
-    :coast => if @is_looking_closer { @settle() } else { @coast() }
+    :coast => if @is_looking_closer { @settle() } else { @aim(@coasting_end(), pace: @pace) }
     :settle => if not @has_arrived() { @settle() }
     :let_go => @let_go()
     :look_closer => @look_closer()
     :whole_street => @is_looking_closer = false
   }
-
-  // This is how a step out beyond tonight ends a close look.
-  if not @is_held and not is_party(@goal) { @is_looking_closer = false }
 }
 
 // A bound on the frames that are left. It has to lose any speed that's taking it the wrong way or
@@ -212,6 +258,7 @@ pub fn Zoom.advance(edit self, ms: FrameTime) {
   claim (@depth - old @depth).abs() < one_lap / 10
   claim (@depth - old @depth).abs() * 1000 <= one_lap * ms
   claim @goal == old @goal
+  claim @is_looking_closer == old @is_looking_closer and @is_held == old @is_held
 
   // It never stops dead or turns on the spot. Its speed changes no faster than from full to nothing
   // in a quarter of a second, apart from the crawl that it drops as it arrives.
