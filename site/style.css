@@ -114,7 +114,7 @@ canvas.pointing { cursor: pointer }
     background: linear-gradient(var(--glass), transparent);
   }
 
-  .words header::before { right: -100vw }
+  .words header::before { right: -0.9rem }
   .year { font-size: 2.6rem }
   .words .caption { margin-top: auto; padding: 0.6rem 0.75rem 0; border-radius: 10px 10px 0 0; background: var(--glass); font-size: 1rem }
   .words .hint { margin: 0; border-radius: 0 0 10px 10px }

@@ -8,7 +8,11 @@ import ./history/cast { Person, Subject }
 import ./history/laps { Lap }
 import ./history/stories
 import ./history/streamers { thread }
-import ./telescope/optics { Point }
+import ./telescope/optics { Point, Screen }
+
+// The whole street at its usual size, with all the room round it that a close-up could show.
+// close_up.tests checks that none shows more.
+pub const roomy = Screen { width: 3200, height: 3000, origin: Point(1600, 900), unit: 1 }
 
 // A subject's shapes, where they are on that lap's stage.
 pub fn shapes_of(subject: Subject, lap: Lap) -> List<Shape> {

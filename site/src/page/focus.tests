@@ -78,6 +78,8 @@ test "none of the card's buttons makes it jump, whichever of them were pressed b
   for _ in 0..2 {
     for (control, frames) in [
       ("Follow the streamer", 4),
+      ("Look closer", 2),
+      ("Whole street", 2),
       ("Fold the card", 3),
       ("Open the card", 3),
       ("Stop here", 2),

@@ -13,6 +13,11 @@ pub fn faults(
   var found = Set<Text>()
   shorter = min(screen.width, screen.height)
   is_any_size = screen.width == 400 and screen.height == 400
+  for corner in [Point(0, 0), Point(screen.width, screen.height)] {
+    staged = (corner - screen.origin) / screen.unit
+    if not drawn.roomy.shows(drawn.roomy.origin + staged, 0) { _ = found.add("too far out") }
+  }
+
   for (first, last) in spans {
     (from, to) = (screen.origin + first * screen.unit, screen.origin + last * screen.unit)
     if not screen.shows(from, -10) or not screen.shows(to, -10) { _ = found.add("cut off") }

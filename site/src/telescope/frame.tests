@@ -1,4 +1,4 @@
-import ../drawn
+import ../drawn { roomy }
 import ./picking
 import ./ribbons
 import ./zoom { deepest, widest }
@@ -6,7 +6,7 @@ import ./zoom { deepest, widest }
 // A lap is dropped once the eye has passed it. If any of it still showed, the picture would jump.
 test "nothing is on the screen at the moment that it's passed" {
   set_time_limit(120s)
-  screen = each(Screen(1280, 800), Screen(390, 800), Screen(2560, 700))
+  screen = each(Screen(1280, 800), Screen(390, 800), Screen(2560, 700), roomy)
   scenery = stage.all_scenery()
   for lap in 0..last_lap {
     for piece in scenery[lap].standing + scenery[lap].posed {
@@ -246,9 +246,6 @@ test "an enlarged frame has all that the whole street has there, in the same pla
   set_time_limit(120s)
   (point, power) = (each(Point(-140, -20), Point(-65, 420), Point(-700, 520)), each(2.0, 9.0))
   (scenery, screen) = (stage.all_scenery(), enlarged_at(point, power))
-
-  // This is the whole street at its usual size, with room all round it.
-  roomy = Screen { width: 4000, height: 4000, origin: Point(2000, 2000), unit: 1 }
   for lap in 0..=last_lap {
     shot = Shot { screen, depth: lap * one_lap, beat_ms: 700 }
     shown = compose(scenery, shot).filter(layer => lap <= layer.lap <= lap + 1)

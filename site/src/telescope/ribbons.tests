@@ -178,7 +178,7 @@ fn is_among(point: Point, points: [Point]) -> Bool {
 
 // A ribbon is cut off where the eye passes it, so that mustn't happen anywhere that shows.
 test "no part of a streamer is on the screen at the moment that it's passed" {
-  screen = each(Screen(1280, 800), Screen(390, 800), Screen(2560, 700))
+  screen = each(Screen(1280, 800), Screen(390, 800), Screen(2560, 700), drawn.roomy)
   scenery = stage.all_scenery()
   var cut = Set<(Subject, Lap)>()
   for subject in cast.subjects {
