@@ -2,12 +2,13 @@
 // drawn from.
 import math
 import ./art/looks { look_of }
-import ./art/sketch { Shape }
+import ./art/sketch { Form, Shape }
 import ./art/stage
 import ./history/cast { Person, Subject }
 import ./history/laps { Lap }
 import ./history/stories
 import ./history/streamers { thread }
+import ./page/plain_painter
 import ./telescope/optics { Point, Screen }
 
 // The whole street at its usual size, with all the room round it that a close-up could show.
@@ -111,6 +112,27 @@ pub fn spans_of(subject: Subject, lap: Lap) -> List<(Point, Point)> {
     placed = edge.map(point => piece.stance.place(point))
     corners_of(placed.filter(point => subject != :building(:workshop) or point.y > 350))
   })
+}
+
+pub fn knot_of(subject: Subject, lap: Lap, bars: F64 = 0) -> Point {
+  piece = stage.piece_of(subject, lap, bars)
+  piece.stance.place(piece.knot)
+}
+
+// How far a subject's knot is from the subject, on its stage. Nothing that's see-through counts,
+// such as a shadow or a glow, apart from the heart of a firework.
+pub fn knot_miss(subject: Subject, lap: Lap, bars: F64 = 0) -> F64 {
+  piece = stage.piece_of(subject, lap, bars)
+  var miss = F64.infinity()
+  for shape in piece.shapes.value {
+    if plain_painter.opaque(shape.color) is none and subject != :thing(:fireworks) { continue }
+
+    // The plain painter can make an oval seem nearer than it is.
+    form = if shape.form is :oval(_, _, _) { Form.polygon(edge_of(shape)) } else { shape.form }
+    miss = min(miss, plain_painter.distance_outside(Shape { ..shape, form }, piece.knot))
+  }
+
+  max(miss, 0.0) * piece.stance.scale
 }
 
 fn edge_of(shape: Shape) -> List<Point> {
