@@ -135,7 +135,7 @@ pub fn knot_miss(subject: Subject, lap: Lap, bars: F64 = 0) -> F64 {
   max(miss, 0.0) * piece.stance.scale
 }
 
-fn edge_of(shape: Shape) -> List<Point> {
+pub fn edge_of(shape: Shape) -> List<Point> {
   match shape.form {
     :polygon(corners) => corners
     :line(points, width) => points.flat_map(point => ring(point, Point(width, width) / 2.0, 0))

@@ -1,6 +1,9 @@
 import ../art/sketch { Shape }
 import ../drawn
+import ../history/cast { present_at }
 import ../history/laps { last_lap }
+import ../page/plain_painter { distance_outside }
+import ./close_up { CloseUp }
 import ./optics { Screen }
 import ./picking
 import ./zoom { one_lap }
@@ -39,6 +42,25 @@ test "the ribbon that's drawn in a lap reaches the self in the next" {
   tip = ribbon.shapes.value.last_where(shape => shape.form is :polygon(_))
   expect tip?.form is some(:polygon(corners))
     and corners.any(corner => (corner - target).length() < 1)
+}
+
+// The card and the controls can only make a close-up smaller than it is with nothing in the way.
+test "in every close-up, the knot is within five pixels of its subject, however they dance" {
+  set_time_limit(120s)
+  screen = Screen(1320, 820)
+  var adrift = Set<(Subject, Lap)>()
+  for subject in cast.subjects {
+    for lap in thread(subject) {
+      unit = screen.framed(CloseUp(subject, lap, screen, []).framing).unit
+      for beat in 0..37 {
+        if drawn.knot_miss(subject, lap, bars: F64(beat) / 37) * unit > 5 {
+          _ = adrift.add((subject, lap))
+        }
+      }
+    }
+  }
+
+  expect adrift == Set()
 }
 
 // The rest look only at the shapes that tying a streamer adds to a frame.
@@ -83,6 +105,50 @@ test "from every year, each streamer runs unbroken through each self, and has a 
     expect (subject, stars.size) == (subject, if sees_first { 1 } else { 0 })
     expect not sees_first or is_among(drawn.middle_of(stars), knots[knots.size - 1..])
   }
+}
+
+test "each knot is painted at its place on its subject, at any beat and however it's enlarged" {
+  set_time_limit(120s)
+  (scenery, screen) = (stage.all_scenery(), Screen(1320, 820))
+  lap: Lap = each(0..=last_lap)
+  for i, subject in present_at(lap) {
+    framed = screen.framed(CloseUp(subject, lap, screen, []).framing)
+    shot = Shot { screen: framed, depth: lap * one_lap, beat_ms: i * 40 }
+    place = framed.origin + drawn.knot_of(subject, lap, bars: shot.bars()) * framed.unit
+    knots = knots_in(painted(scenery, shot, [subject]), subject)
+    expect (subject, is_among(place, knots)) == (subject, true)
+  }
+}
+
+test "with the whole street showing, no knot or star covers the core's pip or the tortoise's head" {
+  set_time_limit(120s)
+  (scenery, screen) = (stage.all_scenery(), each(Screen(1320, 820), Screen(390, 800)))
+  lap: Lap = each(0..=last_lap)
+  var small = tortoise_head(lap)
+  if lap == last_lap {
+    small.extend(edges(drawn.colored(:thing(:tree), lap, colors.ink)))
+  }
+
+  paper = painted(scenery, Shot { screen, depth: lap * one_lap }, cast.subjects)
+
+  // A ribbon is made of strips, with a line round each.
+  for shape in paper.filter(it => spine(it).is_empty() and it.form is not :line(_, _)) {
+    expect small.all(point => distance_outside(shape, screen.origin + point * screen.unit) > 0)
+  }
+}
+
+// Points round his head and eye, and as much of his neck as is out of the shell.
+fn tortoise_head(lap: Lap) -> List<Point> {
+  tortoise = Subject.thing(:tortoise)
+  (shell, neck) = (drawn.colored(tortoise, lap, "#8a5a2c"), drawn.colored(tortoise, lap, "#9db83a"))
+  head = edges(neck[2..] + drawn.colored(tortoise, lap, colors.ink))
+  head.filter(point => distance_outside(shell[0], point) > 0)
+}
+
+fn edges(shapes: [Shape]) -> List<Point> {
+  require not shapes.is_empty()
+
+  shapes.flat_map(drawn.edge_of)
 }
 
 test "a streamer still reaches into view from a lap that's behind the eye" {
@@ -143,7 +209,6 @@ fn knots_in(paper: [Shape], subject: Subject) -> List<Point> {
   })
 }
 
-// A knot is kept just off a small thing, so as not to hide it.
 fn is_touching(layer: Layer, subject: Subject, knot: Point) -> Bool {
   alone = [Layer { ..layer, figures: layer.figures.filter(figure => figure.subject == subject) }]
   for x in -8..=8 by 2 {
@@ -303,4 +368,17 @@ test "enlarged, a streamer keeps to its path, and no part of it is over twice as
 
 fn thickness(shape: Shape) -> F64 {
   if shape.form is :line(_, width) { width } else { strip_width(shape) else shape.size }
+}
+
+// The orchard and the teapot have their knots somewhere else in other years.
+test "the knots of Otto, the moon, the young orchard and the standing teapot keep their places" {
+  (subject, lap, place) = each(
+    (Subject.person(:otto), 0, Point(-42.5, 407.3)),
+    (Subject.thing(:moon), 0, Point(520, -54)),
+    (Subject.thing(:orchard), 4, Point(584.9, 596.8)),
+    (Subject.thing(:orchard), 5, Point(584.9, 596.8)),
+    (Subject.thing(:teapot), 0, Point(215.5, 359.6)),
+  )
+
+  expect (drawn.knot_of(subject, lap) - place).length() < 0.1
 }
