@@ -28,11 +28,11 @@ pub fn trestle(age: Age) -> Piece {
   Piece(:thing(:trestle), sketch, table_stance, knot: Point(0, -26))
 }
 
-fn on_table(thing: Thing, item: Sketch, x: F64) -> Piece {
+fn on_table(thing: Thing, item: Sketch, x: F64, knot: Point = Point(0, -5)) -> Piece {
   var sketch = Sketch {}
   sketch.add(item, at: Point(x, -37))
   Piece {
-    ..Piece(:thing(thing), sketch, table_stance, knot: Point(x, -42)),
+    ..Piece(:thing(thing), sketch, table_stance, knot: Point(x, -37) + knot),
     row: table_stance.at.y + 1,
   }
 }
@@ -46,7 +46,7 @@ pub fn teapot_on_table(is_pouring: Bool) -> Piece {
     sketch.polygon("#ffffff", [(x - 4.5, -6), (x + 4.5, -6), (x + 3, 1), (x - 3, 1)])
   }
 
-  on_table(:teapot, sketch, -32)
+  on_table(:teapot, sketch, -32, knot: Point(-12, -12))
 }
 
 pub fn teapot() -> Sketch {
@@ -96,7 +96,9 @@ pub fn tortoise(age: Age) -> Piece {
   }
 
   stance = Stance { ..in_street(F64(age - 40) * 10.6, 520), scale: 0.65 + F64(age) / 180 }
-  Piece(:thing(:tortoise), sketch, stance, knot: Point(-26, -12))
+
+  // The knot is on the back of his shell, so that even a star leaves his head clear.
+  Piece(:thing(:tortoise), sketch, stance, knot: Point(-16, -12))
 }
 
 pub fn pond(age: Age) -> Piece {

@@ -33,14 +33,14 @@ fn weave(row: Int, column: Int) -> Point {
 }
 
 pub fn teapot() -> Piece {
-  Piece(:thing(:teapot), furniture.teapot(), at_picnic(60, 440), knot: Point(-20, -11))
+  Piece(:thing(:teapot), furniture.teapot(), at_picnic(60, 440), knot: Point(-17, -11))
 }
 
 pub fn spyglass() -> Piece {
   var sketch = Sketch {}
   sketch.shadow(24)
   sketch.add(balcony.tube(2), at: Point(-20, -3), scale: 1.2, angle: -0.15)
-  Piece(:thing(:telescope), sketch, at_picnic(-70, 440), knot: Point(-24, -3))
+  Piece(:thing(:telescope), sketch, at_picnic(-70, 440), knot: Point(-19, -3))
 }
 
 pub fn lantern(bars: F64) -> Piece {

@@ -48,9 +48,10 @@ pub fn at_picnic(x: F64, y: F64, facing: Facing = :right) -> Stance {
   Stance { at: Point(x, y), scale: 1.5, facing }
 }
 
-// `knot` is the point of the drawing where a streamer is tied. Pieces are painted in order of
-// `row`, which is usually where their feet are. Only stars and fireflies have no subject. The last
-// `strays` of its shapes have come off it, and are somewhere else.
+// `knot` is the point of the drawing where a streamer is tied. It has to be on a solid part, since
+// a close-up enlarges any gap. Pieces are painted in order of `row`, which is usually where their
+// feet are. Only stars and fireflies have no subject. The last `strays` of its shapes have come off
+// it, and are somewhere else.
 pub data Piece {
   subject: Subject?,
   shapes: Frozen<List<Shape>>,

@@ -18,11 +18,12 @@ fn size_at(age: Age) -> F64 { F64(growth.tree_height(age)) / 100 }
 
 pub fn great_tree(age: Age) -> Piece {
   if age == 0 {
+    // The star is on the tip of the stalk, from where it doesn't reach the pip.
     return Piece(
       :thing(:tree),
       apple_core(),
       Stance { ..tree_stance, scale: 1.3 },
-      knot: Point(17, -3),
+      knot: Point(2, -27),
     )
   }
 
@@ -114,18 +115,19 @@ pub fn orchard(age: Age) -> Piece {
     for (x, y) in [(-22.0, -95.0), (18.0, -122.0)] { tree.disc(red, x, y, 6) }
   }
 
-  for i in 0..15 {
+  stances = List.filled_by(15, i => {
     degrees = 75 + F64(i) * 14.4
     scale = (0.3 + size_at(age)) * (0.7 + scatter(i) * 0.5)
-    sketch.add(
-      tree,
-      at: on_rim(degrees, 10) - world_center,
-      scale: scale,
-      angle: degrees.to_radians(),
-    )
+    Stance { at: on_rim(degrees, 10) - world_center, scale, lean: degrees.to_radians() }
+  })
+
+  for stance in stances {
+    sketch.add(tree, at: stance.at, scale: stance.scale, angle: stance.lean)
   }
 
-  knot = on_rim(73.5, -20) - world_center
+  // The knot is on the first tree's leaves, and rises with them once they've grown past it. Its
+  // trunk is too near the bottom of the window.
+  knot = if age < 20 { on_rim(73.5, -20) - world_center } else { stances[0].place(Point(-24, -64)) }
   Piece {
     ..Piece(:thing(:orchard), sketch, Stance { at: world_center }, knot: knot),
     nearness: rim_nearness,

@@ -211,8 +211,8 @@ fn knots_in(paper: [Shape], subject: Subject) -> List<Point> {
 
 fn is_touching(layer: Layer, subject: Subject, knot: Point) -> Bool {
   alone = [Layer { ..layer, figures: layer.figures.filter(figure => figure.subject == subject) }]
-  for x in -8..=8 by 2 {
-    for y in -8..=8 by 2 {
+  for x in -1..=1 {
+    for y in -1..=1 {
       if picking.pick(alone, knot + Point(F64(x), F64(y))) is not none { return true }
     }
   }
