@@ -98,20 +98,23 @@ pub const sprawling: List<Subject> = [
   :thing(:meadow), :thing(:street), :thing(:orchard), :thing(:bunting), :thing(:fireworks),
 ]
 
-// The top left and bottom right of a subject on its stage, at 19 moments of a bar. Glows, shadows
-// and the shed's first roof don't count, and only the knot does of something that sprawls.
-pub fn spans_of(subject: Subject, lap: Lap) -> List<(Point, Point)> {
-  List.filled_by(19, beat => {
-    piece = stage.piece_of(subject, lap, F64(beat) / 19)
-    edge = if sprawling.has(subject) {
-      [piece.knot]
-    } else {
-      piece.shapes.value.filter(shape => shape.is_solid).flat_map(edge_of)
-    }
+pub const colliding: List<Subject> = [:person(:otto), :person(:mabel), :thing(:cake)]
 
-    placed = edge.map(point => piece.stance.place(point))
-    corners_of(placed.filter(point => subject != :building(:workshop) or point.y > 350))
-  })
+pub fn spans_of(subject: Subject, lap: Lap) -> List<(Point, Point)> { spans_of_all([subject], lap) }
+
+// The top left and bottom right of some subjects on their stage, at 19 moments of a bar.
+pub fn spans_of_all(subjects: [Subject], lap: Lap) -> List<(Point, Point)> {
+  List.filled_by(19, beat => corners_of(subjects.flat_map(it => rim_of(it, lap, F64(beat) / 19))))
+}
+
+// Glows, shadows and the shed's first roof don't count, and only the knot does of something that
+// sprawls.
+fn rim_of(subject: Subject, lap: Lap, bars: F64) -> List<Point> {
+  if sprawling.has(subject) { return [knot_of(subject, lap, bars: bars)] }
+  piece = stage.piece_of(subject, lap, bars)
+  edge = piece.shapes.value.filter(shape => shape.is_solid).flat_map(edge_of)
+  placed = edge.map(point => piece.stance.place(point))
+  placed.filter(point => subject != :building(:workshop) or point.y > 350)
 }
 
 pub fn knot_of(subject: Subject, lap: Lap, bars: F64 = 0) -> Point {

@@ -413,6 +413,58 @@ test "looking closer late in a follow's pause gives the close-up a whole pause o
   expect 2400 <= steady_ms(tab) <= 2500
 }
 
+fn expect_close_on_collision(tab: BrowserTab) {
+  spans = drawn.spans_of_all(drawn.colliding, 6)
+  expect year(tab) == "1967"
+  expect close_up.faults(otto, spans, screen_of(tab), covered(tab)) == []
+}
+
+test "following the old couple as they dance, Otto is alone in 1977, and 1967 has the collision" {
+  set_time_limit(5m)
+  tab = open_still_party(1320, 820)
+  tab.click("the old couple")
+  tab.click("Hold still")
+  tab.click("1987")
+  wait(7s)
+  tab.click("Look closer")
+  tab.click("Follow the streamer")
+  while laps_in(tab) < 5 - 1e-5 { wait(100ms) }
+  wait_until_steady(tab)
+  expect_close_on(tab, otto, 5)
+  expect framing_of(tab).power.is_near(4.786, 0.001)
+  while laps_in(tab) < 6 - 1e-5 { wait(100ms) }
+  wait_until_steady(tab)
+  expect_close_on_collision(tab)
+  first = framing_of(tab)
+  for _ in 0..18 {
+    wait(100ms)
+    expect framing_of(tab) == first
+  }
+}
+
+test "on a phone, the collision is whole from Mabel's card or Otto's, and she's alone in 1957" {
+  set_time_limit(180s)
+  (tab, mabel) = (open_still_party(390, 800), Subject.person(:mabel))
+  tab.click("1967")
+  wait(10s)
+  choose(tab, mabel)
+  tab.click("Look closer")
+  wait(2s)
+  expect_close_on_collision(tab)
+  expect_painted(tab, 6, [mabel])
+  for button in ["Otto", "Fold the card"] {
+    tab.click(button)
+    wait(2s)
+    expect_close_on_collision(tab)
+  }
+
+  choose(tab, mabel)
+  tab.click("1957")
+  wait(5s)
+  expect_close_on(tab, mabel, 7)
+  expect framing_of(tab).power.is_near(8.576, 0.001)
+}
+
 fn color_on_stage(tab: BrowserTab, point: Point) -> TestColor {
   screen = screen_of(tab)
   at = screen.origin + point * screen.unit
