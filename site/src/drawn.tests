@@ -5,7 +5,7 @@ import ./art/looks { look_of }
 import ./art/sketch { Form, Shape }
 import ./art/stage
 import ./history/cast { Person, Subject }
-import ./history/laps { Lap }
+import ./history/laps { Lap, year_of }
 import ./history/stories
 import ./history/streamers { thread }
 import ./page/plain_painter
@@ -100,11 +100,11 @@ pub const sprawling: List<Subject> = [
 
 pub const colliding: List<Subject> = [:person(:otto), :person(:mabel), :thing(:cake)]
 
-pub fn spans_of(subject: Subject, lap: Lap) -> List<(Point, Point)> { spans_of_all([subject], lap) }
-
-// The top left and bottom right of some subjects on their stage, at 19 moments of a bar.
-pub fn spans_of_all(subjects: [Subject], lap: Lap) -> List<(Point, Point)> {
-  List.filled_by(19, beat => corners_of(subjects.flat_map(it => rim_of(it, lap, F64(beat) / 19))))
+// The top left and bottom right of what a subject's close-up has to show, on its stage, at 19
+// moments of a bar. In 1967, the three who collide count as one.
+pub fn spans_of(subject: Subject, lap: Lap) -> List<(Point, Point)> {
+  shown = if year_of(lap) == 1967 and colliding.has(subject) { colliding } else { [subject] }
+  List.filled_by(19, beat => corners_of(shown.flat_map(it => rim_of(it, lap, F64(beat) / 19))))
 }
 
 // Glows, shadows and the shed's first roof don't count, and only the knot does of something that

@@ -413,12 +413,6 @@ test "looking closer late in a follow's pause gives the close-up a whole pause o
   expect 2400 <= steady_ms(tab) <= 2500
 }
 
-fn expect_close_on_collision(tab: BrowserTab) {
-  spans = drawn.spans_of_all(drawn.colliding, 6)
-  expect year(tab) == "1967"
-  expect close_up.faults(otto, spans, screen_of(tab), covered(tab)) == []
-}
-
 test "following the old couple as they dance, Otto is alone in 1977, and 1967 has the collision" {
   set_time_limit(5m)
   tab = open_still_party(1320, 820)
@@ -434,7 +428,7 @@ test "following the old couple as they dance, Otto is alone in 1977, and 1967 ha
   expect framing_of(tab).power.is_near(4.786, 0.001)
   while laps_in(tab) < 6 - 1e-5 { wait(100ms) }
   wait_until_steady(tab)
-  expect_close_on_collision(tab)
+  expect_close_on(tab, otto, 6)
   first = framing_of(tab)
   for _ in 0..18 {
     wait(100ms)
@@ -450,12 +444,12 @@ test "on a phone, the collision is whole from Mabel's card or Otto's, and she's 
   choose(tab, mabel)
   tab.click("Look closer")
   wait(2s)
-  expect_close_on_collision(tab)
+  expect_close_on(tab, mabel, 6)
   expect_painted(tab, 6, [mabel])
   for button in ["Otto", "Fold the card"] {
     tab.click(button)
     wait(2s)
-    expect_close_on_collision(tab)
+    expect_close_on(tab, otto, 6)
   }
 
   choose(tab, mabel)
@@ -524,6 +518,10 @@ test "up close, the orchard, the teapot and the spyglass each have their knot on
 
 // What's wrong with the close-ups at a party, in any of the windows, with the card open or folded.
 fn faults_at(lap: Lap) -> List<(Subject, (Int, Int), List<Text>)> {
+  faults_of(present_at(lap), lap)
+}
+
+fn faults_of(subjects: [Subject], lap: Lap) -> List<(Subject, (Int, Int), List<Text>)> {
   tab = open_still_party(400, 400)
   tab.click("the old couple")
   tab.click(css("nav button", text: "{year_of(lap)}"))
@@ -531,7 +529,7 @@ fn faults_at(lap: Lap) -> List<(Subject, (Int, Int), List<Text>)> {
   wait(2s + 1.3s * lap)
   expect laps_in(tab).is_near(F64(lap), 1e-4)
   var found = List<(Subject, (Int, Int), List<Text>)>()
-  for subject in present_at(lap) {
+  for subject in subjects {
     choose(tab, subject)
     wait(1.3s)
     spans = drawn.spans_of(subject, lap)
@@ -564,4 +562,9 @@ fn faults_at(lap: Lap) -> List<(Subject, (Int, Int), List<Text>)> {
 test "each close-up is large and clear, in every window, whether the card is open or folded" {
   set_time_limit(15m)
   expect faults_at(7) == []
+}
+
+test "so is the collision, whichever of its three has the card" {
+  set_time_limit(5m)
+  expect faults_of(drawn.colliding, 6) == []
 }

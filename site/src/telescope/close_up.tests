@@ -92,6 +92,19 @@ test "with nothing in the way, a subject is in the middle, without its glow or i
   expect (max(last.x - first.x, last.y - first.y) * framed.unit).is_near(300, 1)
 }
 
+test "with nothing in the way, a close-up is just of its subject, or else of the whole collision" {
+  set_time_limit(120s)
+  (screen, lap) = (Screen(1000, 500), each(0..=last_lap))
+  for subject in present_at(lap).filter(it => not drawn.sprawling.has(it)) {
+    framed = screen.framed(CloseUp(subject, lap, screen, []).framing)
+    corners = drawn.spans_of(subject, lap).flat_map(((first, last)) => [first, last])
+    seen = Bounds.around(corners.map(corner => framed.origin + corner * framed.unit))
+    is_in_middle = (seen.middle() - Point(500, 250)).length() < 2
+    is_right_size = max(seen.width(), seen.height()).is_near(300, 3)
+    expect (subject, is_in_middle, is_right_size) == (subject, true, true)
+  }
+}
+
 test "a window that has no room to spare still gets a close-up, which is never a shrinking" {
   screen = Screen(200, 200)
   covered = [cover(0, 0, 200, each(150.0, 170.0, 200.0))]
