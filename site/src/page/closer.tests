@@ -430,7 +430,10 @@ test "following the old couple as they dance, Otto is alone in 1977, and 1967 ha
   wait_until_steady(tab)
   expect_close_on(tab, otto, 6)
   first = framing_of(tab)
-  for _ in 0..18 {
+
+  // In this window her card leaves the same room as his, so there's nowhere to swing to.
+  for count in 0..36 {
+    if count == 18 { tab.click("Mabel") }
     wait(100ms)
     expect framing_of(tab) == first
   }

@@ -19,7 +19,12 @@ pub fn CloseUp.new(subject: Subject, lap: Lap, screen: Screen, covered: [Bounds]
   require subject.is_at(lap)
 
   sprawls = subject is :thing(:meadow | :street | :orchard | :bunting | :fireworks)
-  staged = if sprawls { stage.knot_sway(subject, lap) } else { stage.body_sway(subject, lap) }
+  staged = if sprawls {
+    stage.knot_sway(subject, lap)
+  } else {
+    framed_together(subject, lap).flat_map(shown => stage.body_sway(shown, lap))
+  }
+
   usual = Bounds.around(staged.map(point => Eye(screen, 0).project(point, 0)))
   wanted = share_of_window * min(screen.width, screen.height) / max(usual.width(), usual.height())
   choices = rooms(screen, covered).map(room => {
@@ -33,6 +38,19 @@ pub fn CloseUp.new(subject: Subject, lap: Lap, screen: Screen, covered: [Bounds]
     else panic("there's always a room")
   aim = usual.middle() - screen.middle() - (room.middle() - screen.middle()) / power
   CloseUp { subject, lap, framing: Framing { power, aim: aim / screen.longer_side() } }
+}
+
+// The collision is one sight, so on its night each of its three is framed with the other two.
+fn framed_together(subject: Subject, lap: Lap) -> List<Subject> {
+  require subject.is_at(lap)
+
+  // Nobody is left out of their own close-up, and no room is kept for someone who isn't there.
+  claim result.has(subject)
+  claim every shown in result { shown.is_at(lap) }
+
+  cake = Subject.thing(:cake)
+  collision: List<Subject> = [:person(:otto), :person(:mabel), cake]
+  if lap == cake.beginning() and collision.has(subject) { collision } else { [subject] }
 }
 
 // The clear parts of the window, which overlap. If none of it is clear, all of it has to do.
