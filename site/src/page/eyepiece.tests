@@ -1,10 +1,11 @@
 import test_tabs { BrowserTab, TestColor, css, wait }
 import ../art/colors { dusk }
-import ../helpers { choose, laps_in, open_still_party }
+import ../drawn
+import ../helpers { choose, click_at, laps_in, open_still_party }
 import ../history/cast { Subject }
 import ../history/laps { Lap, last_lap }
 import ../telescope/zoom { Depth, one_lap }
-import ./plain_painter { expected_color, opaque }
+import ./plain_painter { distance_outside, expected_color, opaque }
 
 with test_tabs
 
@@ -15,8 +16,10 @@ const window_height = 500
 const grid =
   List.filled_by(1000, i => Point(F64(i % 40 * 20 + i / 40 % 20), F64(i / 40 * 20 + i % 20)))
 
-fn sample(tab: BrowserTab) -> List<TestColor> {
-  grid.map(point => tab.color_at(css("canvas"), point.x, point.y))
+fn sample(tab: BrowserTab) -> List<TestColor> { colors_at(tab, grid) }
+
+fn colors_at(tab: BrowserTab, points: [Point]) -> List<TestColor> {
+  points.map(point => tab.color_at(css("canvas"), point.x, point.y))
 }
 
 // Between them, these have a streamer in every year.
@@ -108,4 +111,44 @@ test "while they dance, a year is the same at the same beat, after a journey and
   // That makes four bars in all.
   wait(1.6s)
   expect sample(tab) == before
+}
+
+// Pixels across each of tonight's bursts and those of 2017, where the fireworks' streamer isn't.
+fn across_bursts() -> List<Point> {
+  (fireworks, shot) = (Subject.thing(:fireworks), Shot { screen: Screen(1320, 820), depth: 0 })
+  fresh = stage.all_scenery()
+  var layers = frame.compose(fresh, shot), points = List<Point>()
+  ribbons.tie(edit layers, fresh, shot, fireworks)
+  figures = layers.flat_map(layer => layer.figures)
+  paper = figures.filter(it => it.paper is not none).flat_map(it => it.shapes.value)
+  for figure in figures.filter(it => it.subject == fireworks)[..2] {
+    for heart in figure.shapes.value.filter(shape => shape.color == "transparent") {
+      for step in -15..=15 {
+        point = figure.stance.place(drawn.middle_of([heart]) + Point(F64(step) * 3.5, 2))
+        if paper.all(shape => distance_outside(shape, point) > 3) { points.push(point) }
+      }
+    }
+  }
+
+  points
+}
+
+test "pointed at or tied, the fireworks look as they do when left alone, but the moon is outlined" {
+  set_time_limit(180s)
+  (tab, points) = (open_still_party(1320, 820), across_bursts())
+  alone = colors_at(tab, points)
+  expect points.size > 200
+  tab.point_at(css("canvas"), 810, 45)
+  wait(200ms)
+  expect tab.texts(css(".name-tag")) == ["The fireworks, 2027"]
+  expect colors_at(tab, points) == alone
+  click_at(tab, 810, 45)
+  wait(200ms)
+  expect tab.texts(css("h3")) == ["The fireworks"] and colors_at(tab, points) == alone
+
+  // This is two pixels above the moon.
+  expect tab.color_at(css("canvas"), 1180, 78) != opaque("#ffffff")
+  choose(tab, :thing(:moon))
+  wait(200ms)
+  expect tab.color_at(css("canvas"), 1180, 78) == opaque("#ffffff")
 }
