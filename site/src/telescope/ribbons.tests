@@ -32,6 +32,28 @@ test "a streamer outlines its subject in each lap that shows, and nobody else" {
   expect outlined[2][0].subject == Subject.person(:pip)
 }
 
+test "tied or pointed at, all but the fireworks are outlined, and no outline goes round thin air" {
+  set_time_limit(120s)
+  here: Lap = each(0..=last_lap)
+  (scenery, shot) = (stage.all_scenery(), Shot { screen: Screen(1320, 820), depth: here * one_lap })
+  bare = frame.compose(scenery, shot)
+  for subject in cast.subjects {
+    var tied = copy bare, pointed = copy bare
+    tie(edit tied, scenery, shot, subject)
+    frame.outline(edit pointed, subject)
+    for i, layer in pointed {
+      expect tied[i].figures.filter(figure => figure.paper is none) == layer.figures
+      for figure in layer.figures {
+        has_clear_part = figure.shapes.value.any(it => it.is_solid and it.color == "transparent")
+        expect (subject, figure.is_outlined and has_clear_part) == (subject, false)
+        expect figure.is_outlined == (figure.subject == subject and subject != :thing(:fireworks))
+      }
+    }
+
+    expect subject != :thing(:fireworks) or pointed == bare
+  }
+}
+
 test "the ribbon that's drawn in a lap reaches the self in the next" {
   (scenery, shot) = (stage.all_scenery(), Shot { screen: Screen(1280, 800), depth: 0 })
   var layers = frame.compose(scenery, shot)
