@@ -146,9 +146,9 @@ test "pointed at or tied, the fireworks look as they do when left alone, but the
   wait(200ms)
   expect tab.texts(css("h3")) == ["The fireworks"] and colors_at(tab, points) == alone
 
-  // This is two pixels above the moon.
-  expect tab.color_at(css("canvas"), 1180, 78) != opaque("#ffffff")
+  // This is two pixels above the moon, where its own glow tints its outline.
+  expect tab.color_at(css("canvas"), 1180, 78) != opaque("#fff9e7")
   choose(tab, :thing(:moon))
   wait(200ms)
-  expect tab.color_at(css("canvas"), 1180, 78) == opaque("#ffffff")
+  expect tab.color_at(css("canvas"), 1180, 78) == opaque("#fff9e7")
 }

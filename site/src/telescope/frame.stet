@@ -111,6 +111,8 @@ pub fn is_too_small(shape: Shape, scale: F64) -> Bool { shape.size * scale < 1 }
 
 // Marks all of a subject's selves.
 pub fn outline(edit layers: List<Layer>, subject: Subject) {
+  // An outline would swamp their sparks, and show the clear discs that catch their clicks.
+  if subject == :thing(:fireworks) { return }
   for edit layer in layers {
     for edit figure in layer.figures {
       if figure.subject == subject { figure.is_outlined = true }
