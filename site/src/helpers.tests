@@ -29,6 +29,15 @@ pub fn open_still_party(width: Int, height: Int) -> BrowserTab {
   tab
 }
 
+// This returns before the first frame, and the dancers are moving.
+pub fn open_link(address: Str, width: Int = 500, height: Int = 400) -> BrowserTab {
+  tab = open_blank_tab()
+  tab.resize(width, height)
+  tab.visit(address)
+  tab.set_frame_rate(10)
+  tab
+}
+
 pub fn click_at(tab: BrowserTab, x: F64, y: F64) {
   tab.point_at(css("canvas"), x, y)
   tab.pointer_down()

@@ -1,6 +1,7 @@
 // The page's one Zoom. Only a var's own file can change it, so this one is kept apart from the
 // controls, which can steer it but can't put another in its place.
-import ../telescope/zoom { FrameTime, Steering, Zoom, is_party, widest }
+import ../telescope/zoom { FrameTime, Steering, Zoom, is_party, one_lap, widest }
+import ./address
 
 var zoom = opening()
 
@@ -11,8 +12,14 @@ pub live is_looking_closer = @zoom.is_looking_closer
 
 pub fn wants_less_motion() -> Bool { Window.matches_media("(prefers-reduced-motion: reduce)") }
 
-// The page opens on the whole world, and drifts in to tonight's party.
+// A link opens right at its party. The plain address opens on the whole world, and drifts in.
 fn opening() -> Zoom {
+  if address.linked_place() is some(place) {
+    var there = Zoom(place.lap * one_lap)
+    if place.is_looking_closer { there.steer(:look_closer) }
+    return there
+  }
+
   var drift = Zoom(if wants_less_motion() { 0 } else { widest })
   drift.steer(:aim(0, :stroll))
   drift

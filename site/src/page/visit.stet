@@ -4,6 +4,7 @@ import ../history/cast { Subject }
 import ../history/laps { Lap, last_lap }
 import ../history/streamers { Tied }
 import ../telescope/zoom { FrameTime, deepest, nearest_lap, one_lap }
+import ./address
 import ./closer
 import ./focus
 
@@ -11,7 +12,7 @@ const reading_time = 2.5s
 
 pub var beat_ms = 0
 pub var is_still = focus.wants_less_motion()
-pub var tied = Tied()
+pub var tied = address.linked_place()?.tied else Tied()
 pub var is_card_folded = false
 
 pub live lap = nearest_lap(focus.depth)
