@@ -4,3 +4,11 @@ import ../history/places { Place }
 
 // This is none for the plain address, and for any that counts as it.
 pub fn linked_place() -> Place? { Place.read(router.fragment()) }
+
+pub fn replace(place: Place) { router.replace(link_to(place)) }
+
+// An empty link leads to this same page, with no `#`.
+fn link_to(place: Place) -> Href {
+  fragment = place.fragment()
+  safe_href(if fragment.is_empty() { "" } else { "#{fragment}" }) else panic("a fragment is safe")
+}

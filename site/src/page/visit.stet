@@ -2,6 +2,7 @@
 import ../art/postures { bar_ms }
 import ../history/cast { Subject }
 import ../history/laps { Lap, last_lap }
+import ../history/places { Place }
 import ../history/streamers { Tied }
 import ../telescope/zoom { FrameTime, deepest, nearest_lap, one_lap }
 import ./address
@@ -17,12 +18,21 @@ pub var is_card_folded = false
 
 pub live lap = nearest_lap(focus.depth)
 
+live place = Place(@lap, @tied, is_looking_closer: focus.is_looking_closer)
+
 // Only a frame moves the zoom. Each test of the page checks this after every event.
 var depth_at_last_frame = focus.depth
 tested claim focus.depth == @depth_at_last_frame
 
 // There's always someone to look closer at, and so a button that goes back.
 tested claim not focus.is_looking_closer or not @tied.subjects.is_empty()
+
+// This also corrects the address that the page was opened at.
+task keep_the_address {
+  restart on @place
+
+  address.replace(@place)
+}
 
 pub fn tick(ms: FrameTime) {
   focus.advance(ms)
