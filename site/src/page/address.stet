@@ -5,6 +5,9 @@ import ../history/places { Place }
 // This is none for the plain address, and for any that counts as it.
 pub fn linked_place() -> Place? { Place.read(router.fragment()) }
 
+// Waits for Back, Forward or a pasted address, even one that's the same as the last.
+pub fn next_arrival() { await Window.wait_for(["popstate"]) }
+
 pub fn replace(place: Place) { router.replace(link_to(place)) }
 
 // An empty link leads to this same page, with no `#`.

@@ -154,3 +154,111 @@ test "for each of the 48, an address that's copied opens on the same party, card
     tab.close()
   }
 }
+
+// Watches each frame for a jump, and for a change of address.
+fn expect_journey(tab: BrowserTab, address: Str, lap: F64) {
+  var before = laps_in(tab)
+  for _ in 0..(before - lap).abs().ceil().to_int_clamped() * 13 + 25 {
+    wait(100ms)
+    expect tab.address() == address and (laps_in(tab) - before).abs() < 0.1
+    before = laps_in(tab)
+  }
+
+  expect before.is_near(lap, 1e-5)
+}
+
+test "a pasted address, Back and Forward each travel to just that place, and never by a jump" {
+  set_time_limit(180s)
+  tab = open_still_party(500, 400)
+  tab.click("the old couple")
+  tab.visit("/#2007/moon,ida/closer")
+  expect laps_in(tab) == 0
+  expect_journey(tab, "/#2007/moon,ida/closer", 2)
+  close_up = framing_of(tab)
+  expect card(tab) == "Ida aged 81" and close_up != whole_street
+
+  tab.back()
+  expect laps_in(tab).is_near(2, 1e-5) and framing_of(tab) == close_up
+  expect_journey(tab, "/#2027/mabel,otto", 0)
+  expect card(tab) == "Otto aged 82" and framing_of(tab) == whole_street
+
+  tab.forward()
+  expect_journey(tab, "/#2007/moon,ida/closer", 2)
+  expect framing_of(tab) == close_up and untie_each(tab) == ["Ida", "The moon"]
+}
+
+test "a mangled address that's pasted in is corrected, whether or not it changes anything" {
+  set_time_limit(180s)
+  tab = open_link("/#2017/otto/closer")
+  tab.visit("/#2017/nobody,otto,otto/closer/")
+  expect tab.address() == "/#2017/otto/closer"
+  for mangled in [
+    "%",
+    "%e2%82",
+    "%00",
+    "story",
+    "#",
+    "//",
+    "\\",
+    "<script>",
+    "javascript:1",
+    "🎂",
+    ":~:text=Otto",
+    "-1967",
+    "1967,otto",
+    "x".repeat(100_000),
+  ] {
+    tab.visit("/#2017/{mangled},otto")
+    expect (mangled, tab.address().starts_with("/#2017")) == (mangled, true)
+    tab.visit("/#{mangled}")
+    expect (mangled, tab.address(), tab.count(css(".thread"))) == (mangled, "/", 0)
+    wait(100ms)
+  }
+
+  expect_journey(tab, "/", 0)
+}
+
+test "an address takes over from a glide, a follow or a drag, and closes “Who's here”" {
+  set_time_limit(180s)
+  tab = open_link("/#2027/otto/closer")
+  match each("Glide", "Follow the streamer", "Who's here", "drag") {
+    "drag" => {
+      tab.finger_down(css("canvas"), 400, 300)
+      tab.finger_move(css("canvas"), 400, 150)
+      wait(1s)
+      tab.visit("/#2017/mabel")
+      tab.finger_up()
+    }
+    button => {
+      tab.click(button)
+      wait(1s)
+      tab.visit("/#2017/mabel")
+    }
+  }
+
+  expect tab.count(css("dialog")) == 0
+  expect tab.is_visible("Glide") and tab.is_visible("Follow the streamer")
+  expect_journey(tab, "/#2017/mabel", 1)
+}
+
+test "an address that's pasted between two years goes to its party, though it's the same address" {
+  set_time_limit(120s)
+  tab = open_link("/#2017")
+  tab.scroll_by(css("canvas"), 0, 270)
+  wait(2s)
+  expect laps_in(tab).is_near(1.3, 1e-4) and tab.address() == "/#2017"
+  tab.visit("/#2017")
+  expect_journey(tab, "/#2017", 1)
+}
+
+test "whatever steers it off the way to an address, the address then follows the heading" {
+  set_time_limit(180s)
+  tab = open_link("/#2017/otto", width: 900)
+  tab.visit("/#1947/otto")
+  wait(300ms)
+  tab.click(each("Glide", "Follow the streamer", "Who's here", "Zoom out"))
+  for _ in 0..10 {
+    expect tab.address() == "/#{year(tab)}/otto"
+    wait(300ms)
+  }
+}

@@ -4,6 +4,7 @@ import widgets/dialog { Dialog }
 import widgets/shortcuts
 import ../history/cast { Subject, present_at }
 import ../history/laps { Lap, last_lap, year_of }
+import ./address
 import ./card { Chip }
 import ./commands
 import ./music
@@ -19,6 +20,14 @@ pub view Toolbar() {
     "Glide home"
   } else {
     "Glide"
+  }
+
+  // An address can lead away from the party that's listed.
+  task close_the_list {
+    loop {
+      await address.next_arrival()
+      @listed_lap = none
+    }
   }
 
   <div class="tools">

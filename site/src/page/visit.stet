@@ -2,7 +2,7 @@
 import ../art/postures { bar_ms }
 import ../history/cast { Subject }
 import ../history/laps { Lap, last_lap }
-import ../history/places { Place }
+import ../history/places { Place, tonight }
 import ../history/streamers { Tied }
 import ../telescope/zoom { FrameTime, deepest, nearest_lap, one_lap }
 import ./address
@@ -18,7 +18,12 @@ pub var is_card_folded = false
 
 pub live lap = nearest_lap(focus.depth)
 
-live place = Place(@lap, @tied, is_looking_closer: focus.is_looking_closer)
+// An address keeps its year while the zoom travels there, so that Back or Forward still finds it if
+// it's left on the way. Any other steering clears this.
+var destination: Lap? = none
+tested claim if focus.has_arrived and @destination is some(destination) { destination == @lap }
+
+live place = Place(@destination else @lap, @tied, is_looking_closer: focus.is_looking_closer)
 
 // Only a frame moves the zoom. Each test of the page checks this after every event.
 var depth_at_last_frame = focus.depth
@@ -32,6 +37,21 @@ task keep_the_address {
   restart on @place
 
   address.replace(@place)
+}
+
+// The page is already open, so the zoom travels there as it would to any other year.
+task go_to_each_address {
+  loop {
+    await address.next_arrival()
+    linked = address.linked_place() else tonight
+    go_to(linked.lap)
+    @destination = linked.lap
+    @tied = linked.tied
+    focus.steer(if linked.is_looking_closer { :look_closer } else { :whole_street })
+
+    // A mistyped address has to be corrected even if it changed nothing.
+    address.replace(@place)
+  }
 }
 
 pub fn tick(ms: FrameTime) {
@@ -54,6 +74,7 @@ pub fn toggle_close_look() {
 fn take_over() {
   follow.stop()
   glide.stop()
+  @destination = none
 }
 
 pub fn push(laps: F64) {
@@ -98,6 +119,7 @@ pub action glide() {
   restart if running
 
   follow.stop()
+  @destination = none
   focus.steer(:aim(if @lap == last_lap { 0 } else { deepest }, :stroll))
   await until focus.has_arrived
 }
@@ -107,6 +129,7 @@ pub action follow() {
   restart if running
 
   glide.stop()
+  @destination = none
   while has_further_to_follow() {
     focus.steer(:aim((@lap + 1) * one_lap, :stroll))
     await until focus.has_arrived
