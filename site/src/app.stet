@@ -1,3 +1,4 @@
+import router
 import widgets/shortcuts
 import widgets/tooltips
 import ./history/laps { last_lap, year_of }
@@ -28,6 +29,11 @@ claim never uses Gaze.advance except [eyepiece.animate]
 // What's clicked is what's painted, streamers and all, since both come from one function.
 claim never uses frame.compose except [eyepiece.picture]
 claim never uses ribbons.tie except [eyepiece.picture]
+
+// Only choosing a year on the timeline adds a step to the browser's history.
+claim never uses router.push
+claim never uses router.step except [visit.choose_year]
+claim never uses visit.choose_year except [timeline.Timeline]
 
 view Page() {
   var keys = shortcuts.Listener()

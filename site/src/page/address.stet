@@ -10,6 +10,8 @@ pub fn next_arrival() { await Window.wait_for(["popstate"]) }
 
 pub fn replace(place: Place) { router.replace(link_to(place)) }
 
+pub fn add_step(place: Place) { router.step(link_to(place)) }
+
 // An empty link leads to this same page, with no `#`.
 fn link_to(place: Place) -> Href {
   fragment = place.fragment()

@@ -1,5 +1,5 @@
 // Links, in Chromium.
-import test_tabs { BrowserTab, TestColor, css, wait }
+import test_tabs { BrowserTab, TestColor, css, role, wait }
 import ../helpers { choose, framing_of, laps_in, open_link, open_still_party, year }
 import ../history/cast { Subject, subjects }
 import ../history/laps { year_of }
@@ -261,4 +261,103 @@ test "whatever steers it off the way to an address, the address then follows the
     expect tab.address() == "/#{year(tab)}/otto"
     wait(300ms)
   }
+}
+
+// The tab comes from another page, so that there's something behind the visit's first step.
+fn arrive_at(address: Str) -> BrowserTab {
+  tab = open_link("/?elsewhere", width: 900)
+  tab.visit(address)
+  tab.set_frame_rate(10)
+  tab
+}
+
+// Goes Back all the way, and returns each address that it passed, from the newest.
+fn steps_back(tab: BrowserTab) -> List<Text> {
+  var passed = List<Text>()
+  while tab.address() != "/?elsewhere" {
+    passed.push(tab.address())
+    tab.back()
+    wait(100ms)
+  }
+
+  passed
+}
+
+test "a glide and a scroll add no step to the history, and choosing another year adds one" {
+  set_time_limit(5m)
+  tab = arrive_at("/")
+  choose(tab, :thing(:moon))
+  tab.click("Glide")
+  wait(32s)
+  expect tab.address() == "/#1947/moon"
+  tab.scroll_by(css("canvas"), 0, -630)
+  wait(3s)
+  expect laps_in(tab).is_near(7.3, 1e-4) and year(tab) == "1957"
+  expect tab.address() == "/#1957/moon"
+  tab.click("1997")
+  expect_journey(tab, "/#1997/moon", 3)
+  expect steps_back(tab) == ["/#1997/moon", "/#1957/moon"]
+}
+
+test "no other button or key adds a step, and nor does the year that's showing" {
+  set_time_limit(5m)
+  tab = arrive_at("/#2017/nobody,dot")
+  for button in [
+    "2017", "Go to the beginning", "Wren", "Look closer", "Whole street", "Follow the streamer",
+    "Stop here", "Fold the card", "Open the card", "Zoom in", "Zoom out", "Untie Wren",
+  ] {
+    tab.click(role(:button, button))
+    wait(2s)
+  }
+
+  for key in ["right", "left", "end", "g", "g", "c", "escape", "home"] {
+    tab.press(key)
+    wait(1s)
+  }
+
+  wait(3s)
+  expect steps_back(tab) == ["/"]
+}
+
+test "Back undoes each choice of a year, however quickly they're made and undone" {
+  set_time_limit(180s)
+  tab = arrive_at("/#2017/otto/closer")
+  tab.double_click("1947")
+  wait(2s)
+  tab.click("Mabel")
+  tab.press_in("1967", "enter")
+  tab.press_in("2007", "enter")
+  tab.click("Whole street")
+  for _ in 0..3 {
+    tab.back()
+    wait(1s)
+  }
+
+  expect_journey(tab, "/#2017/otto/closer", 1)
+  expect card(tab) == "Otto aged 72" and framing_of(tab) != whole_street
+  for _ in 0..3 {
+    tab.forward()
+    wait(1s)
+  }
+
+  expect steps_back(tab) == [
+    "/#2007/otto,mabel",
+    "/#1967/otto,mabel/closer",
+    "/#1947/otto,mabel/closer",
+    "/#2017/otto/closer",
+  ]
+}
+
+test "a year that's chosen in a glide is undone to the one that was showing, and the keys still work" {
+  set_time_limit(120s)
+  tab = arrive_at("/#2027")
+  tab.click("Glide")
+  wait(3s)
+  tab.click("2027")
+  expect_journey(tab, "/", 0)
+  tab.back()
+  expect_journey(tab, "/#2017", 1)
+  tab.press("right")
+  wait(3s)
+  expect steps_back(tab) == ["/#2007"]
 }

@@ -27,7 +27,7 @@ pub view Timeline() {
           class="plain"
           aria-current={lap == visit.lap}
           data-tip={stories.night_title(lap)}
-          on.click={visit.go_to(lap)}
+          on.click={visit.choose_year(lap)}
         >
           "{year_of(lap)}"
         </button>

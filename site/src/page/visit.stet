@@ -44,8 +44,7 @@ task go_to_each_address {
   loop {
     await address.next_arrival()
     linked = address.linked_place() else tonight
-    go_to(linked.lap)
-    @destination = linked.lap
+    set_out_for(linked.lap)
     @tied = linked.tied
     focus.steer(if linked.is_looking_closer { :look_closer } else { :whole_street })
 
@@ -98,6 +97,18 @@ pub fn step_out() {
 pub fn go_to(chosen: Lap) {
   take_over()
   focus.steer(:aim(chosen * one_lap, :brisk))
+}
+
+fn set_out_for(chosen: Lap) {
+  go_to(chosen)
+  @destination = chosen
+}
+
+// A second click on the year that it's on its way to isn't another step.
+pub fn choose_year(chosen: Lap) {
+  is_another = chosen != @place.lap
+  set_out_for(chosen)
+  if is_another { address.add_step(@place) }
 }
 
 pub fn stop() {
