@@ -361,3 +361,10 @@ test "a year that's chosen in a glide is undone to the one that was showing, and
   wait(3s)
   expect steps_back(tab) == ["/#2007"]
 }
+
+test "the help mentions links" {
+  set_time_limit(120s)
+  tab = open_link("/")
+  tab.click("Help")
+  expect tab.has_text(css("dialog"), "a link to what you've found, copy the page's address")
+}

@@ -112,6 +112,9 @@ view Help(on.close) {
     <p>
       "“Look closer”, on the card, aims the telescope at whoever the card is about, in each year that you stop at. “Whole street” draws back."
     </p>
+    <p>
+      "To send someone a link to what you've found, copy the page's address. It keeps the year, your streamers and whether you're looking closer. The browser's Back undoes choosing a year on the timeline."
+    </p>
     <shortcuts.Sheet commands={commands.all}/>
   </Panel>
 }
