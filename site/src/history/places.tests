@@ -7,7 +7,7 @@ fn place(lap: Lap, chosen: [Subject], is_looking_closer: Bool = false) -> Place 
 fn corrected(fragment: Str) -> Text? { Place.read(fragment).map(found => found.fragment()) }
 
 // Links that have been sent depend on these, so they're written out.
-const names = """
+const spelled = """
   you ida wilf sam wren dot bruno mabel otto clementine yuki pip noor zofia doctor-abena kofi esi
   captain-ferro mr-grimsby lola mateo bea priya ravi
   your-house bakery doctors-house lighthouse mr-grimsbys-house dance-hall firework-shed
@@ -16,7 +16,7 @@ const names = """
   """
 
 test "all 48 go by the names on their cards" {
-  expect subjects.size == 48 and subjects.map(name_of).join(" ") == names.words().list().join(" ")
+  expect subjects.size == 48 and subjects.map(name_of).join(" ") == spelled.words().list().join(" ")
 }
 
 test "an address has the year, the streamers from the oldest, and the close look" {
@@ -88,7 +88,7 @@ test "of the known names, each at its last place, the last three are tied" (type
 
   var kept = List<Text>()
   for word in reverse words {
-    is_known = names.words().list().has(word)
+    is_known = spelled.words().list().has(word)
     if is_known and not kept.has(word) and kept.size < 3 { kept.insert(0, word) }
   }
 
