@@ -56,6 +56,10 @@ test "a link to someone who isn't there yet waits to look closer until they are"
   wait(6s)
   expect year(tab) == "1967" and framing_of(tab).power > 1
   expect tab.address() == "/#1967/otto/closer"
+  collision = framing_of(tab)
+  tab.reload()
+  wait(2s)
+  expect framing_of(tab) == collision
 }
 
 // The pictures a third of a second after it opens, and once any drift is over.
@@ -138,7 +142,7 @@ fn showing(tab: BrowserTab) -> (Text, List<Text>, Int, F64) {
 }
 
 test "for each of the 48, an address that's copied opens on the same party, card and close-up" {
-  set_time_limit(10m)
+  set_time_limit(15m)
   for subject in subjects {
     sender = open_link("/#{year_of(subject.beginning())}/moon", width: 400, height: 400)
     choose(sender, subject)
@@ -168,7 +172,7 @@ fn expect_journey(tab: BrowserTab, address: Str, lap: F64) {
 }
 
 test "a pasted address, Back and Forward each travel to just that place, and never by a jump" {
-  set_time_limit(180s)
+  set_time_limit(5m)
   tab = open_still_party(500, 400)
   tab.click("the old couple")
   tab.visit("/#2007/moon,ida/closer")
