@@ -8,6 +8,15 @@ pub const windows = [
   (360, 640), (390, 800), (768, 1024), (1024, 768), (1320, 820), (400, 400), (568, 320),
 ]
 
+// Stet's look gives a touch screen larger buttons and text.
+pub type Device = mouse | touch_screen
+
+fn open_device(device: Device) -> BrowserTab {
+  tab = open_blank_tab(browser: device.name)
+  if device == :touch_screen { tab.add_touch_screen() }
+  tab
+}
+
 // The window is 1320 by 820, where a stage's unit is a pixel and its origin is at (660, 205).
 pub fn open_party() -> BrowserTab {
   tab = open_blank_tab()
@@ -30,8 +39,8 @@ pub fn open_still_party(width: Int, height: Int) -> BrowserTab {
 }
 
 // This returns before the first frame, and the dancers are moving.
-pub fn open_link(address: Str, width: Int = 500, height: Int = 400) -> BrowserTab {
-  tab = open_blank_tab()
+pub fn open_link(address: Str, width: Int = 500, height: Int = 400, device: Device = :mouse) -> BrowserTab {
+  tab = open_device(device)
   tab.resize(width, height)
   tab.visit(address)
   tab.set_frame_rate(10)
@@ -42,6 +51,12 @@ pub fn click_at(tab: BrowserTab, x: F64, y: F64) {
   tab.point_at(css("canvas"), x, y)
   tab.pointer_down()
   tab.pointer_up()
+}
+
+// This taps whatever is at a point of the window.
+pub fn tap_at(tab: BrowserTab, x: F64, y: F64) {
+  tab.finger_down(css("main"), x, y)
+  tab.finger_up()
 }
 
 pub fn choose(tab: BrowserTab, subject: Subject) {
