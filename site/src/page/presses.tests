@@ -1,7 +1,7 @@
 // What one tap does, in Chromium.
-import test_tabs { css, wait }
+import test_tabs { BoundingBox, BrowserTab, css, wait }
 import ../helpers { framing_of, laps_in, open_link, tap_at }
-import ../telescope/optics { whole_street }
+import ../telescope/optics { Point, whole_street }
 
 with test_tabs
 
@@ -27,4 +27,109 @@ test "a tap on tonight's caption doesn't begin a follow, and one on its button d
   tab.tap("Follow the streamer")
   wait(1s)
   expect laps_in(tab) > 0.1
+}
+
+fn middle(box: BoundingBox) -> Point { Point(box.x + box.width / 2, box.y + box.height / 2) }
+
+// All that a press could have changed. Only a mouse has a name tag.
+fn showing(tab: BrowserTab) -> (Text, List<Text>) {
+  (tab.address(), tab.texts(css(".words, .tools, dialog, [aria-pressed=true], button:focus")))
+}
+
+fn press(tab: BrowserTab, point: Point, is_tap: Bool, meanwhile: fn()) {
+  if is_tap {
+    tab.finger_down(css("main"), point.x, point.y)
+  } else {
+    tab.point_at(css("main"), point.x, point.y)
+    tab.pointer_down()
+  }
+
+  meanwhile()
+  if is_tap { tab.finger_up() } else { tab.pointer_up() }
+}
+
+// A grid over the picture, the points of it that just miss a control, and the buttons.
+fn places_to_press(tab: BrowserTab) -> List<Point> {
+  window = tab.bounding_box(css("main"))
+  grid = List.filled_by(20, i => {
+    Point((F64(i % 5) * 0.21 + 0.08) * window.width, (F64(i) + 0.5) / 20 * window.height)
+  })
+
+  controls = tab.bounding_boxes(css("section, nav, .tools, .hint button"))
+  near_misses = controls.flat_map(box => {
+    [Point(middle(box).x, box.y - 6), Point(middle(box).x, box.y + box.height + 6)]
+  })
+
+  on_picture = (grid + near_misses).filter(point => {
+    spot = BoundingBox { x: point.x - 2, y: point.y - 2, width: 4, height: 4 }
+    0 < point.y < window.height and not controls.any(control => control.overlaps(spot))
+  })
+
+  // Folding the card has to come last, since it takes the card's other buttons away.
+  on_picture
+    + tab.bounding_boxes(css(".words button, .tools button, .years button:nth-of-type(4n)"))
+      .reversed()
+      .map(middle)
+}
+
+// What each of those presses does at an address.
+fn outcomes(address: Str, window: (Int, Int), is_tap: Bool) -> List<(Point, (Text, List<Text>))> {
+  tab = open_link(address, width: window.0, height: window.1, device: :touch_screen)
+  var found = List<(Point, (Text, List<Text>))>()
+  for point in places_to_press(tab) {
+    press(tab, point, is_tap, () => {})
+    found.push((point, showing(tab)))
+    tab.press("escape")
+    tab.visit(address)
+  }
+
+  tab.close()
+  found
+}
+
+test "all over the picture, and on the buttons, a tap does just what a click does" {
+  set_time_limit(10m)
+  (address, window) = each(("/#2017", (390, 664)), ("/#1977/sea", (667, 331)))
+  taps = outcomes(address, window, true)
+  for i, clicked in outcomes(address, window, false) { expect taps[i] == clicked }
+}
+
+// A key changes the page meanwhile. A mouse only presses what it went down on.
+test "lifting a finger presses no button that came under it after it went down" {
+  set_time_limit(5m)
+  (address, key) = each(("/#1957/moon", "right"), ("/#2017/moon", "escape"), ("/#2007", "left"))
+  tab = open_link(address, width: 375, height: 553, device: :touch_screen)
+  before = tab.bounding_boxes(css("button"))
+  tab.press(key)
+  wait(2s)
+  appeared = tab.bounding_boxes(css("button")).filter(box => not before.has(box))
+  tab.close()
+  expect not appeared.is_empty()
+  for point in appeared.map(middle) {
+    expect held_through(address, key, point, true) == held_through(address, key, point, false)
+  }
+}
+
+fn held_through(address: Str, key: Str, point: Point, is_tap: Bool) -> (Text, List<Text>) {
+  tab = open_link(address, width: 375, height: 553, device: :touch_screen)
+  press(tab, point, is_tap, () => {
+    tab.press(key)
+    wait(2s)
+  })
+
+  shown = showing(tab)
+  tab.close()
+  shown
+}
+
+test "nor does it press a button that has taken on another job since" {
+  set_time_limit(120s)
+  tab = open_link("/#1957", width: 375, height: 553, device: :touch_screen)
+  tab.tap("Glide")
+  tab.finger_down("Stop gliding", 19, 19)
+  wait(6s)
+  expect tab.is_visible("Glide home")
+  tab.finger_up()
+  wait(1s)
+  expect laps_in(tab).is_near(8, 1e-5)
 }
