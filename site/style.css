@@ -26,6 +26,7 @@ canvas {
   width: 100%;
   height: 100%;
   touch-action: none;
+  -webkit-tap-highlight-color: transparent;
 }
 
 /* The words float over the sky, and let the pointer through to it. */

@@ -8,6 +8,7 @@ import ./page/closer
 import ./page/commands
 import ./page/eyepiece { Eyepiece }
 import ./page/focus
+import ./page/presses
 import ./page/timeline { Timeline }
 import ./page/toolbar { Toolbar }
 import ./page/visit
@@ -40,6 +41,7 @@ view Page() {
 
   <main
     class="dark"
+    on.mount={presses.watch()}
     on.keydown={
       chosen = @keys.press(event, commands.with_aliases) else return
       if not event.repeat { commands.run(chosen) }

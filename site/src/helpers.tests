@@ -39,7 +39,12 @@ pub fn open_still_party(width: Int, height: Int) -> BrowserTab {
 }
 
 // This returns before the first frame, and the dancers are moving.
-pub fn open_link(address: Str, width: Int = 500, height: Int = 400, device: Device = :mouse) -> BrowserTab {
+pub fn open_link(
+  address: Str,
+  width: Int = 500,
+  height: Int = 400,
+  device: Device = :mouse,
+) -> BrowserTab {
   tab = open_device(device)
   tab.resize(width, height)
   tab.visit(address)

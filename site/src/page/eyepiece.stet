@@ -32,7 +32,11 @@ pub view Eyepiece() {
     aria-label="The party of {year_of(visit.lap)}, on top of a tiny round world"
     data-framing="{closer.framing.power} {closer.framing.aim.x} {closer.framing.aim.y}"
     class.pointing={@hovered is not none}
-    on.mount={await animate(element)}
+    on.mount={
+      // A browser moves a tap to a button that's nearby, unless what was tapped hears clicks too.
+      element.on_click(_ => {})
+      await animate(element)
+    }
     on.wheel.prevent={turn_wheel(event)}
     on.pointerdown={if event.button == 0 { @pointers.press(event) }}
     on.pointermove={move_pointer(event)}
