@@ -1,9 +1,10 @@
 // The card and the controls keep clear of the streamers' knots.
 import test_tabs { BoundingBox, BrowserTab, becomes_true, css, wait }
 import ../art/stage
-import ../helpers { choose, laps_in, open_still_party, windows }
+import ../helpers { choose, laps_in, open_link, open_still_party, windows }
 import ../history/cast { Subject, present_at }
 import ../history/laps { Lap, year_of }
+import ../history/places { Place }
 import ../history/stories
 import ../history/streamers { thread }
 import ../telescope/optics { Eye, Point, Screen }
@@ -51,6 +52,38 @@ test "on a sideways phone, the bakery's line can be read and its knot is clear, 
   }
 
   expect tab.is_visible("It begins here")
+}
+
+// Opens a link on a touch screen, and checks that its knot is clear and its line can be read.
+fn open_clear(fragment: Str, window: (Int, Int)) -> BrowserTab {
+  place = Place.read(fragment) else panic("the link has no year")
+  (subject, lap) = (place.tied.subjects[0], place.lap)
+  tab = open_link("/#{fragment}", width: window.0, height: window.1, device: :touch_screen)
+  expect is_ten_pixels_clear(sway_of(subject, lap), obstacles(tab), window)
+  expect tab.texts(css(".line")).first() == stories.line(subject, lap)
+  line = tab.bounding_box(css(".line"))
+  expect 0 < line.x < F64(window.0) - line.width and 0 < line.y < F64(window.1) - line.height
+  expect not tab.bounding_boxes(css("header, nav, .tools")).any(other => other.overlaps(line))
+  tab
+}
+
+test "on a small phone, the card leaves the beginning that it tells of clear" {
+  set_time_limit(120s)
+  link = each("1947/express-the-tortoise", "1947/meadow", "1977/sea", "1977/mr-grimsbys-house")
+  tab = open_clear(link, (375, 553))
+  expect tab.is_visible("It begins here")
+  tab.tap("Look closer")
+  expect tab.address() == "/#{link}/closer"
+}
+
+test "on a sideways phone, the tools leave the moon and the kite clear" {
+  set_time_limit(120s)
+  _ = open_clear(each("2027/moon", "2027/red-kite"), each((568, 320), (667, 331)))
+}
+
+test "on a square touch screen, the card leaves the teapot clear" {
+  set_time_limit(120s)
+  _ = open_clear("1977/teapot", (400, 400))
 }
 
 // Those at a party whose own open card, or a control, comes too near their knot.
