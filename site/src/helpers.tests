@@ -2,10 +2,11 @@ import test_tabs { BrowserTab, css, open_blank_tab, wait }
 import ./history/cast { Subject }
 import ./telescope/optics { Framing, Point }
 
-// The sizes in which nothing may hide what you're tracing.
+// The sizes in which nothing may hide what you're tracing, with either device.
 pub const windows = [
   (640, 360), (800, 360), (844, 390), (375, 553), (1280, 600), (1366, 650),
   (360, 640), (390, 800), (768, 1024), (1024, 768), (1320, 820), (400, 400), (568, 320),
+  (390, 664), (667, 331),
 ]
 
 // Stet's look gives a touch screen larger buttons and text.
@@ -28,8 +29,8 @@ pub fn open_party() -> BrowserTab {
 }
 
 // Less motion skips the opening drift, and holds the dancers at the start of a bar.
-pub fn open_still_party(width: Int, height: Int) -> BrowserTab {
-  tab = open_blank_tab()
+pub fn open_still_party(width: Int, height: Int, device: Device = :mouse) -> BrowserTab {
+  tab = open_device(device)
   tab.set_reduced_motion(true)
   tab.resize(width, height)
   tab.visit("/")

@@ -5,7 +5,7 @@ import ../art/looks { look_of }
 import ../art/sketch { Bounds }
 import ../art/stage
 import ../drawn
-import ../helpers { choose, click_at, framing_of, laps_in, open_still_party, windows, year }
+import ../helpers { Device, choose, click_at, framing_of, laps_in, open_still_party, windows, year }
 import ../history/cast { Person, Subject, Thing, present_at }
 import ../history/laps { Lap, year_of }
 import ../telescope/close_up
@@ -219,7 +219,7 @@ test "the tortoise's close-up of 1987 is the same, however it's reached" {
 test "nor does a close-up depend on a folded card, other streamers or what the buttons say" {
   set_time_limit(180s)
   (width, height) = each((568, 320), (375, 553))
-  tab = open_still_party(width, height)
+  tab = open_still_party(width, height, device: each(Device.mouse, Device.touch_screen))
   choose(tab, :person(:pip))
   tab.click("2007")
   wait(4s)
@@ -520,12 +520,12 @@ test "up close, the orchard, the teapot and the spyglass each have their knot on
 }
 
 // What's wrong with the close-ups at a party, in any of the windows, with the card open or folded.
-fn faults_at(lap: Lap) -> List<(Subject, (Int, Int), List<Text>)> {
-  faults_of(present_at(lap), lap)
+fn faults_at(lap: Lap, device: Device) -> List<(Subject, (Int, Int), List<Text>)> {
+  faults_of(present_at(lap), lap, device)
 }
 
-fn faults_of(subjects: [Subject], lap: Lap) -> List<(Subject, (Int, Int), List<Text>)> {
-  tab = open_still_party(400, 400)
+fn faults_of(subjects: [Subject], lap: Lap, device: Device) -> List<(Subject, (Int, Int), List<Text>)> {
+  tab = open_still_party(400, 400, device: device)
   tab.click("the old couple")
   tab.click(css("nav button", text: "{year_of(lap)}"))
   tab.press("c")
@@ -564,10 +564,10 @@ fn faults_of(subjects: [Subject], lap: Lap) -> List<(Subject, (Int, Int), List<T
 // slow/close_ups.sh tries every party.
 test "each close-up is large and clear, in every window, whether the card is open or folded" {
   set_time_limit(15m)
-  expect faults_at(7) == []
+  expect faults_at(7, each(Device.mouse, Device.touch_screen)) == []
 }
 
 test "so is the collision, whichever of its three has the card" {
   set_time_limit(5m)
-  expect faults_of(drawn.colliding, 6) == []
+  expect faults_of(drawn.colliding, 6, each(Device.mouse, Device.touch_screen)) == []
 }

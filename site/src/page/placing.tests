@@ -1,7 +1,7 @@
 // The card and the controls keep clear of the streamers' knots.
 import test_tabs { BoundingBox, BrowserTab, becomes_true, css, wait }
 import ../art/stage
-import ../helpers { choose, laps_in, open_link, open_still_party, windows }
+import ../helpers { Device, choose, laps_in, open_link, open_still_party, windows }
 import ../history/cast { Subject, present_at }
 import ../history/laps { Lap, year_of }
 import ../history/places { Place }
@@ -87,8 +87,8 @@ test "on a square touch screen, the card leaves the teapot clear" {
 }
 
 // Those at a party whose own open card, or a control, comes too near their knot.
-fn covered_at(lap: Lap) -> List<(Subject, (Int, Int))> {
-  tab = open_still_party(500, 400)
+fn covered_at(lap: Lap, device: Device) -> List<(Subject, (Int, Int))> {
+  tab = open_still_party(500, 400, device: device)
   tab.click(css("nav button", text: "{year_of(lap)}"))
   wait(2s + 1.3s * lap)
   expect laps_in(tab).is_near(F64(lap), 1e-4)
@@ -113,7 +113,7 @@ fn covered_at(lap: Lap) -> List<(Subject, (Int, Int))> {
 // slow/knots.sh tries every party.
 test "each open card and the controls leave its own subject's knot clear" {
   set_time_limit(10m)
-  expect covered_at(each(0, 5)) == []
+  expect covered_at(each(0, 5), each(Device.mouse, Device.touch_screen)) == []
 }
 
 test "the orchard's card is folded from the keyboard along the way, and leaves all of 1977 clear" {
@@ -140,7 +140,7 @@ test "the orchard's card is folded from the keyboard along the way, and leaves a
 test "whoever's name it has, a folded card and the controls leave every knot of every party clear" {
   set_time_limit(10m)
   sways = cast.subjects.map(it => (it, thread(it).flat_map(lap => sway_of(it, lap))))
-  tab = open_still_party(500, 400)
+  tab = open_still_party(500, 400, device: each(Device.mouse, Device.touch_screen))
   tab.click("the old couple")
   tab.click("Fold the card")
 
@@ -158,5 +158,35 @@ test "whoever's name it has, a folded card and the controls leave every knot of 
     }
 
     tab.show()
+  }
+}
+
+// Each window's buttons, with the fullest kind of card.
+fn buttons_with(device: Device, selector: Str) -> List<List<BoundingBox>> {
+  tab = open_link("/#1947/express-the-tortoise", device: device)
+  tab.hide()
+  windows.map(window => {
+    tab.resize(window.0, window.1)
+    tab.bounding_boxes(css(selector))
+  })
+}
+
+test "no button is smaller on a touch screen than with a mouse, or lies over another" {
+  set_time_limit(120s)
+  clicked = buttons_with(:mouse, "button")
+  for i, tapped in buttons_with(:touch_screen, "button") {
+    for j, box in tapped {
+      is_as_large = box.width >= clicked[i][j].width and box.height >= clicked[i][j].height
+      expect (windows[i], j, is_as_large) == (windows[i], j, true)
+      expect (windows[i], j, tapped.count(other => other.overlaps(box))) == (windows[i], j, 1)
+    }
+  }
+}
+
+test "in every window, the card's own buttons are a third taller for a finger" {
+  set_time_limit(120s)
+  clicked = buttons_with(:mouse, ".title button, .onward button")
+  for i, tapped in buttons_with(:touch_screen, ".title button, .onward button") {
+    for j, box in tapped { expect box.height >= clicked[i][j].height * 4 / 3 }
   }
 }
