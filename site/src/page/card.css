@@ -60,3 +60,18 @@ strong { display: flex; align-items: center; gap: 0.3rem; color: var(--brass); f
   .others { flex-wrap: nowrap; overflow-x: auto; scrollbar-width: none }
   .subject { flex: none }
 }
+
+/* Stet's look makes the buttons ten pixels taller for a finger. In a short window they keep that
+   size, and the card finds the room by giving up its own. */
+@media (pointer: coarse) and (max-height: 43rem) {
+  .title button, .title .fold { margin-block: -5px }
+}
+
+/* "It begins here" takes two lines before the buttons do. */
+@media (pointer: coarse) and (max-height: 43rem) and (max-aspect-ratio: 1) {
+  strong { flex: 1 1 min-content; font-size: 0.78rem; line-height: 1.1 }
+}
+
+@media (pointer: coarse) and (max-height: 32rem) {
+  section:not(.folded) { gap: 0.2rem; padding-block: 0.3rem 0.4rem }
+}

@@ -1,10 +1,12 @@
 nav {
+  --room: calc(100vw - 0.8rem);
+  --spare: 0px;
   position: absolute;
   inset: auto 0.4rem max(0.7rem, env(safe-area-inset-bottom));
   display: flex;
   align-items: center;
   gap: 0.2rem;
-  max-width: 42rem;
+  max-width: calc(clamp(19rem, var(--room), 42rem) + var(--spare));
   margin: auto;
   padding: 5px;
   border-radius: 2rem;
@@ -55,6 +57,12 @@ button { border-radius: 2rem; color: var(--cream) }
 /* In a wide one it fits between the knots of the shed and Mr Grimsby's house, which are 530 of the
    stage's units each way from the middle. A unit is as in Screen.new. */
 @media (orientation: landscape) {
-  nav { --unit: min(100vw / 1280, 100dvh / 820); max-width: clamp(19rem, 1060 * var(--unit) - 24px, 42rem) }
+  nav { --unit: min(100vw / 1280, 100dvh / 820); --room: calc(1060 * var(--unit) - 24px) }
   .years button { font-size: clamp(0.75rem, 30 * var(--unit), 0.95rem) }
+}
+
+/* The zoom buttons widen for a finger only as far as the bar can, so the years never narrow. */
+@media (pointer: coarse) {
+  nav { --spare: clamp(0px, var(--room) - 42rem, 24px) }
+  nav > button { width: calc(32px + var(--spare) / 2); min-width: 0; padding-inline: 0 }
 }

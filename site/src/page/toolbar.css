@@ -16,3 +16,8 @@ h3 { color: var(--brass); font: 600 0.75rem var(--font-sans); letter-spacing: 0.
   .tools button { width: 2.4rem; height: 2.4rem; min-height: 0; padding: 0 }
   .tools span { display: none }
 }
+
+/* They're larger for a finger, so on a sideways phone they go up to keep above the moon. */
+@media (pointer: coarse) and (max-height: 32rem) and (orientation: landscape) {
+  .tools { top: 2px }
+}
