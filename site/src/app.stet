@@ -14,6 +14,7 @@ import ./page/toolbar { Toolbar }
 import ./page/visit
 import ./telescope/frame
 import ./telescope/gaze { Gaze }
+import ./telescope/optics { Screen }
 import ./telescope/ribbons
 import ./telescope/zoom { Zoom }
 
@@ -30,6 +31,9 @@ claim never uses Gaze.advance except [eyepiece.animate]
 // What's clicked is what's painted, streamers and all, since both come from one function.
 claim never uses frame.compose except [eyepiece.picture]
 claim never uses ribbons.tie except [eyepiece.picture]
+
+// Nothing is drawn or framed for a window that has no room.
+claim never uses Screen.new except [Screen.of]
 
 // Only choosing a year on the timeline adds a step to the browser's history.
 claim never uses router.push

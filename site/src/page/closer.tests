@@ -524,7 +524,11 @@ fn faults_at(lap: Lap, device: Device) -> List<(Subject, (Int, Int), List<Text>)
   faults_of(present_at(lap), lap, device)
 }
 
-fn faults_of(subjects: [Subject], lap: Lap, device: Device) -> List<(Subject, (Int, Int), List<Text>)> {
+fn faults_of(
+  subjects: [Subject],
+  lap: Lap,
+  device: Device,
+) -> List<(Subject, (Int, Int), List<Text>)> {
   tab = open_still_party(400, 400, device: device)
   tab.click("the old couple")
   tab.click(css("nav button", text: "{year_of(lap)}"))

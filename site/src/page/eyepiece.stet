@@ -92,7 +92,8 @@ fn move_pointer(event: PointerEvent) {
 }
 
 fn click(event: PointerEvent) {
-  layers = picture(current_shot(Screen(event.width, event.height)))
+  screen = Screen.of(event.width, event.height) else return
+  layers = picture(current_shot(screen))
   if pick(layers, Point(event.x, event.y)) is some(hit) { visit.tie(hit.subject) }
 }
 
@@ -107,7 +108,7 @@ fn animate(canvas: HTMLCanvasElement) {
     now = await Window.next_frame()
     visit.tick((now.round() - last_frame.round()).to_int_clamped(low: 0, high: longest_frame_ms))
     last_frame = now
-    screen = Screen(F64(canvas.client_width), F64(canvas.client_height))
+    screen = Screen.of(F64(canvas.client_width), F64(canvas.client_height)) else continue
     fit(canvas, pen, screen)
     draw(pen, current_shot(screen))
   }

@@ -51,7 +51,7 @@ pub helper placer(subject: Subject) {
     if not @has_close_up { closer.prepare(none) }
     if visit.is_card_folded and not @has_close_up { return }
 
-    screen = Screen(F64(viewport.width), F64(viewport.height))
+    screen = await screen_with_room()
     @place = await best_place(screen)
     if not @has_close_up { return }
 
@@ -74,6 +74,16 @@ pub helper placer(subject: Subject) {
     // This party's knot matters most. Sparing the others lets the card stay put along a follow.
     trials.sort_by(trial => (trial.hidden.has(visit.lap), trial.hidden.size))
     trials[0].place
+  }
+}
+
+// A page in an iframe hears of no resize when that's hidden or shown, so this keeps looking.
+fn screen_with_room() -> Screen {
+  await next_draw()
+  loop {
+    canvas = measure("canvas")
+    if Screen.of(canvas.width, canvas.height) is some(screen) { return screen }
+    _ = await Window.next_frame()
   }
 }
 

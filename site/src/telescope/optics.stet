@@ -41,6 +41,11 @@ pub fn Screen.new(width: F64, height: F64) -> Screen {
   Screen { width, height, origin, unit }
 }
 
+// This is none for a window with no room, as in a hidden frame. Nothing can be fitted to that.
+pub fn Screen.of(width: F64, height: F64) -> Screen? {
+  if width >= 1 and height >= 1 { Screen(width, height) } else { none }
+}
+
 pub fn Screen.shows(self, center: Point, radius: F64) -> Bool {
   -radius < center.x < @width + radius and -radius < center.y < @height + radius
 }
