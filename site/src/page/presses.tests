@@ -1,4 +1,4 @@
-// What one tap does, in Chromium.
+// What a tap, a double click and a double tap do, in Chromium.
 import test_tabs { BoundingBox, BrowserTab, css, wait }
 import ../helpers { framing_of, laps_in, open_link, tap_at }
 import ../telescope/optics { Point, whole_street }
@@ -132,4 +132,19 @@ test "nor does it press a button that has taken on another job since" {
   tab.finger_up()
   wait(1s)
   expect laps_in(tab).is_near(8, 1e-5)
+}
+
+test "a double click on Otto in the list doesn't tie the house behind it, but a later click does" {
+  set_time_limit(120s)
+  tab = open_link("/#1987", width: 1320, height: 820)
+  tab.click("Who's here")
+  otto = middle(tab.bounding_box("Otto"))
+  tab.double_click("Otto")
+  expect tab.address() == "/#1987/otto" and tab.texts(css("h3")) == ["Otto"]
+  wait(1s)
+  press(tab, otto, false, () => {})
+  expect tab.address() == "/#1987/otto,your-house"
+  tab.double_click("Zoom in")
+  wait(4s)
+  expect laps_in(tab).is_near(6, 1e-5)
 }
