@@ -1,6 +1,6 @@
 // What a tap, a double click and a double tap do, in Chromium.
 import test_tabs { BoundingBox, BrowserTab, css, wait }
-import ../helpers { framing_of, laps_in, open_link, tap_at }
+import ../helpers { Device, framing_of, laps_in, open_link, tap_at }
 import ../telescope/optics { Point, whole_street }
 
 with test_tabs
@@ -31,16 +31,28 @@ test "a tap on tonight's caption doesn't begin a follow, and one on its button d
 
 fn middle(box: BoundingBox) -> Point { Point(box.x + box.width / 2, box.y + box.height / 2) }
 
+fn spot_at(point: Point) -> BoundingBox {
+  BoundingBox { x: point.x - 2, y: point.y - 2, width: 4, height: 4 }
+}
+
 // All that a press could have changed. Only a mouse has a name tag.
 fn showing(tab: BrowserTab) -> (Text, List<Text>) {
   (tab.address(), tab.texts(css(".words, .tools, dialog, [aria-pressed=true], button:focus")))
 }
 
+// A point of the window, as a step has to be given it. An open dialog's backdrop is part of it.
+fn target_at(tab: BrowserTab, point: Point) -> (Text, Point) {
+  target = css(if tab.count(css("dialog")) > 0 { "dialog" } else { "main" })
+  box = tab.bounding_box(target)
+  (target, point - Point(box.x, box.y))
+}
+
 fn press(tab: BrowserTab, point: Point, is_tap: Bool, meanwhile: fn()) {
+  (target, at) = target_at(tab, point)
   if is_tap {
-    tab.finger_down(css("main"), point.x, point.y)
+    tab.finger_down(target, at.x, at.y)
   } else {
-    tab.point_at(css("main"), point.x, point.y)
+    tab.point_at(target, at.x, at.y)
     tab.pointer_down()
   }
 
@@ -61,8 +73,7 @@ fn places_to_press(tab: BrowserTab) -> List<Point> {
   })
 
   on_picture = (grid + near_misses).filter(point => {
-    spot = BoundingBox { x: point.x - 2, y: point.y - 2, width: 4, height: 4 }
-    0 < point.y < window.height and not controls.any(control => control.overlaps(spot))
+    0 < point.y < window.height and not controls.any(control => control.overlaps(spot_at(point)))
   })
 
   // Folding the card has to come last, since it takes the card's other buttons away.
@@ -147,4 +158,86 @@ test "a double click on Otto in the list doesn't tie the house behind it, but a 
   tab.double_click("Zoom in")
   wait(4s)
   expect laps_in(tab).is_near(6, 1e-5)
+}
+
+fn press_quickly(tab: BrowserTab, device: Device, point: Point, times: Int) {
+  if device == :mouse and times == 2 {
+    (target, at) = target_at(tab, point)
+    tab.point_at(target, at.x, at.y)
+    tab.double_click(target)
+    return
+  }
+
+  press(tab, point, device == :touch_screen, () => {})
+  wait(200ms)
+
+  // A finger doesn't come down on the same spot twice.
+  if times == 2 {
+    press(tab, point + Point(3, -4), true, () => {})
+  }
+}
+
+// What closing a dialog does by each way of pressing it: on its buttons, or beside it, over the
+// picture or one of the page's own buttons.
+fn closings(device: Device, opener: Str, times: Int) -> List<(Point, (Text, List<Text>))> {
+  address = "/#1987/moon"
+  tab = open_link(address, width: 900, height: 520, device: device)
+  behind = ["Fold the card", "2027", "Music"].map(label => middle(tab.bounding_box(label)))
+  tab.click(opener)
+  inside = tab.bounding_boxes(css("dialog .heading button, dialog .subject:nth-child(9n + 1)"))
+  panel = tab.bounding_box(css("dialog"))
+  beside = (behind + [Point(850, 400)]).filter(point => not panel.overlaps(spot_at(point)))
+  var found = List<(Point, (Text, List<Text>))>()
+  for point in beside
+      + inside.filter(box => box.y + box.height < panel.y + panel.height).map(middle) {
+    wait(600ms)
+    press_quickly(tab, device, point, times)
+    expect tab.count(css("dialog")) == 0
+    found.push((point, showing(tab)))
+    tab.visit(address)
+    tab.click(opener)
+  }
+
+  tab.close()
+  expect found.size >= 4
+  found
+}
+
+test "however a double click or tap closes the list or the help, it does just what one press does" {
+  set_time_limit(5m)
+  (device, opener) = (each(Device.mouse, Device.touch_screen), each("Who's here", "Help"))
+  twice = closings(device, opener, 2)
+  for i, once in closings(device, opener, 1) { expect twice[i] == once }
+}
+
+test "nor does the second press close what the first has opened" {
+  set_time_limit(120s)
+  (device, opener) = (each(Device.mouse, Device.touch_screen), each("Who's here", "Help"))
+  tab = open_link("/#1987", width: 1024, height: 520, device: device)
+  press_quickly(tab, device, middle(tab.bounding_box(opener)), 2)
+  expect tab.count(css("dialog")) == 1
+}
+
+test "anywhere else, two quick presses count as two, even straight after the list has closed" {
+  set_time_limit(120s)
+  device = each(Device.mouse, Device.touch_screen)
+  tab = open_link("/#1987/moon,sea", width: 900, height: 520, device: device)
+  tab.click("Who's here")
+  press_quickly(tab, device, middle(tab.bounding_box("Otto")), 1)
+  press_quickly(tab, device, middle(tab.bounding_box("Untie Otto")), 2)
+  expect tab.address() == "/#1987/moon"
+  press_quickly(tab, device, middle(tab.bounding_box("Zoom in")), 2)
+  wait(4s)
+  expect laps_in(tab).is_near(6, 1e-5)
+}
+
+test "a tap on the grass counts if it comes a second after one there that closed the list" {
+  set_time_limit(120s)
+  tab = open_link("/#1987", width: 1024, height: 768, device: :touch_screen)
+  tab.tap("Who's here")
+  for address in ["/#1987", "/#1987/meadow"] {
+    press(tab, Point(215, 680), true, () => {})
+    expect tab.address() == address and tab.count(css("dialog")) == 0
+    wait(1s)
+  }
 }
