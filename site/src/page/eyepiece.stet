@@ -11,6 +11,7 @@ import ../telescope/zoom { longest_frame_ms }
 import ./closer
 import ./focus
 import ./paint
+import ./presses
 import ./visit
 
 const wheel_pixels_per_lap = 900.0
@@ -41,7 +42,7 @@ pub view Eyepiece() {
     on.pointerdown={if event.button == 0 { @pointers.press(event) }}
     on.pointermove={move_pointer(event)}
     on.pointerup={
-      if @pointers.lift(event) { click(event) }
+      if @pointers.lift(event) and not presses.is_echo { click(event) }
       let_go()
     }
     on.pointercancel={

@@ -1,34 +1,79 @@
 // Sees to it that one press does one thing. A browser sends a tap's click to whatever is under the
-// finger once it has lifted, and by then that may be a button that has only just appeared.
+// finger once it has lifted, and by then that may be a button that has only just appeared. And if
+// a double click's first half closes a dialog, its second lands on whatever was behind.
 import browser
+import ../telescope/optics { Point }
+
+// A browser counts a mouse's clicks as they begin, but a finger's too late for the canvas.
+const double_tap_time = 500ms
+const double_tap_pixels = 30.0
 
 // A button counts as another one once its name has changed, since it then has another job.
 data Button { element: Element, name: Text }
 
-data Press { button: Button? }
+// An echo is the second half of a double click or tap that closed a dialog.
+data Press { button: Button?, is_first_since_dialog: Bool, is_echo: Bool }
+
+data Click { at: Point, when: MonotonicTime }
 
 // The press whose click is still to come.
 var pending: Press? = none
 
+// The latest click, if it was in a dialog or on its backdrop.
+var dialog_click: Click? = none
+
+pub live is_echo = @pending?.is_echo else false
+
 // These hear each event before any control does, for as long as the caller's element lasts.
 pub fn watch() {
-  document.on_pointerdown(event => @pending = Press { button: button_under(event) }, capture: true)
+  document.on_pointerdown(event => begin(event), capture: true)
+  document.on_mousedown(event => count(event), capture: true)
+  document.on_click(event => finish(event), capture: true)
+}
 
-  // This would move the focus.
-  document.on_mousedown(event => if is_stray(event) { event.prevent_default() }, capture: true)
-  document.on_click(event => {
-    if is_stray(event) { event.stop_propagation() }
-    @pending = none
-  }, capture: true)
+fn begin(event: browser.PointerEvent) {
+  closing = if is_in_dialog(event) { none } else { @dialog_click }
+  @dialog_click = none
+  is_double_tap = event.pointer_type != "mouse"
+    and closing is some(click)
+    and Clock.monotonic() - click.when <= double_tap_time
+    and (place_of(event) - click.at).length() <= double_tap_pixels
+  @pending = Press {
+    button: button_under(event),
+    is_first_since_dialog: closing is not none,
+    is_echo: is_double_tap,
+  }
+}
+
+fn count(event: MouseEvent) {
+  if @pending is some(press) and press.is_first_since_dialog and event.detail > 1 {
+    @pending = Press { ..press, is_echo: true }
+  }
+
+  // It would move the focus, or select a word.
+  if is_stray(event) { event.prevent_default() }
+}
+
+fn finish(event: MouseEvent) {
+  if is_stray(event) { event.stop_propagation() }
+  if is_in_dialog(event) {
+    @dialog_click = Click { at: place_of(event), when: Clock.monotonic() }
+  }
+
+  @pending = none
 }
 
 // A key clicks a button without any press, and its click has no count.
 fn is_stray(event: MouseEvent) -> Bool {
   press = @pending else return false
-  event.detail > 0 and button_under(event) != press.button
+  event.detail > 0 and (press.is_echo or button_under(event) != press.button)
 }
 
 fn button_under(event: MouseEvent) -> Button? {
   element = try event.target_element?.closest("button")
   Button { element, name: element.aria_label else element.text_content }
 }
+
+fn is_in_dialog(event: MouseEvent) -> Bool { event.target_element?.closest("dialog") is not none }
+
+fn place_of(event: MouseEvent) -> Point { Point(event.client_x, event.client_y) }
