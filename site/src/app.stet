@@ -81,7 +81,10 @@ view Invitation() {
     if visit.lap < last_lap { "Scroll, or drag upward, to zoom past your ear. " }
     "Click anyone or anything to trace it"
     if visit.lap <= 1 {
-      ", such as " <button class="link" on.click={tie_the_old_couple()}>"the old couple"</button>
+      ", such as "
+      <button class="link" data-allow-double-press="" on.click={tie_the_old_couple()}>
+        "the old couple"
+      </button>
     }
     "."
   </p>

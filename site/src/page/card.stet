@@ -1,4 +1,5 @@
-// The card that tells one subject's story, a night at a time.
+// The card that tells one subject's story, a night at a time. Two quick clicks count as two, so its
+// buttons tell Stet not to drop the second when the first has just put them there.
 import icons { Icon }
 import ../history/cast { Subject }
 import ../history/laps { Lap, year_of }
@@ -21,6 +22,7 @@ pub view Card(subject: Subject) {
     <div class="title">
       <button
         class="ghost icon small fold"
+        data-allow-double-press=""
         aria-label={if visit.is_card_folded { "Open the card" } else { "Fold the card" }}
         aria-expanded={not visit.is_card_folded}
         on.click={visit.toggle_fold()}
@@ -32,6 +34,7 @@ pub view Card(subject: Subject) {
         <span class="age">{stories.age_in_words(subject, visit.lap)}</span>
         <button
           class="ghost icon small"
+          data-allow-double-press=""
           aria-label="Untie {subject.title()}"
           on.click={visit.untie(subject)}
         >
@@ -87,6 +90,7 @@ view Onward(subject: Subject) {
     if visit.lap > 0 or subject.beginning() > 0 {
       <button
         class="primary small"
+        data-allow-double-press=""
         on.click={match @offer {
           :stop => visit.stop()
           :follow => visit.follow()
@@ -97,14 +101,14 @@ view Onward(subject: Subject) {
         {@offer.label}
       </button>
     }
-    <button class="small closer" on.click={visit.toggle_close_look()}>
+    <button class="small closer" data-allow-double-press="" on.click={visit.toggle_close_look()}>
       if focus.is_looking_closer { "Whole street" } else { "Look closer" }
     </button>
   </div>
 }
 
 pub view Chip(subject: Subject, on.choose) {
-  <button class="plain subject" on.click={on.choose()}>
+  <button class="plain subject" data-allow-double-press="" on.click={on.choose()}>
     <span style.background-color={subject.color()}></span>
     {subject.title()}
   </button>

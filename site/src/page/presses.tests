@@ -231,6 +231,16 @@ test "anywhere else, two quick presses count as two, even straight after the lis
   expect laps_in(tab).is_near(6, 1e-5)
 }
 
+test "so they do on the grass, if the first opens the card and the second is on its button" {
+  set_time_limit(120s)
+  device = each(Device.mouse, Device.touch_screen)
+  tab = open_link("/#1987/meadow", width: 390, height: 664, device: device)
+  closer = middle(tab.bounding_box("Look closer"))
+  tab.press("escape")
+  press_quickly(tab, device, closer, 2)
+  expect tab.address() == "/#1987/meadow/closer"
+}
+
 test "a tap on the grass counts if it comes a second after one there that closed the list" {
   set_time_limit(120s)
   tab = open_link("/#1987", width: 1024, height: 768, device: :touch_screen)
