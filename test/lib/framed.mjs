@@ -1,5 +1,5 @@
 // Opens the built site in a frame of another page, in Chromium. A test's own tab can't be hidden
-// from layout, or be given no width or height.
+// from layout, be given no width or height, or turn its wheel with a key held.
 import { spawn } from "node:child_process"
 import { once } from "node:events"
 import { mkdtempSync, readFileSync, rmSync } from "node:fs"
@@ -13,7 +13,7 @@ const types = { ".html": "text/html", ".js": "text/javascript", ".css": "text/cs
 function serve(request, response) {
   const file = request.url == "/" ? "/index.html" : request.url
   try {
-    const body = file == "/host.html" ? "<body>" : readFileSync(join(process.env.SITE, file))
+    const body = file == "/host.html" ? '<body style="margin: 0">' : readFileSync(join(process.env.SITE, file))
     response.writeHead(200, { "content-type": types[extname(file)] ?? "" }).end(body)
   } catch {
     response.writeHead(404).end()
@@ -36,8 +36,8 @@ function connect(chromium) {
   })
 }
 
-// `run` evaluates JavaScript in the outer page.
-function frameIn(run) {
+// `run` evaluates JavaScript in the outer page, and `send` sends its tab a command.
+function frameIn(run, send) {
   const inner = "document.querySelector('iframe').contentWindow"
   const find = selector => `${inner}.document.querySelector(${JSON.stringify(selector)})`
   const frame = {
@@ -45,6 +45,13 @@ function frameIn(run) {
     resize: size => run(`document.querySelector("iframe").style = "${styleOf(size)}"`),
     visit: address => run(`${inner}.location.hash = "${address}"`),
     click: selector => run(`${find(selector)}.click()`),
+    async turnWheel(selector, deltaY, key) {
+      const box = await run(`${find(selector)}.getBoundingClientRect().toJSON()`)
+      const at = { x: box.x + box.width / 2, y: box.y + box.height / 2 }
+      const turn = { deltaX: 0, deltaY, modifiers: { ctrl: 2, shift: 8 }[key] }
+      await send("Input.dispatchMouseEvent", { type: "mouseWheel", ...at, ...turn })
+    },
+
     async open(address, size) {
       await run(`document.body.innerHTML = '<iframe src="/${address}" style="${styleOf(size)}">'`)
       await frame.until("it has loaded", shown => shown.year)
@@ -53,6 +60,8 @@ function frameIn(run) {
     read: () => run(`({
       year: ${find(".year")}?.textContent,
       framing: ${find("canvas")}?.dataset.framing,
+      marker: ${find(".marker")}?.style.left,
+      rowScroll: ${find(".others")}?.scrollLeft,
       isBroken: ${find("body")}?.textContent.includes("Something went wrong"),
     })`),
 
@@ -67,17 +76,20 @@ function frameIn(run) {
       }
     },
 
-    // The framing that an address comes to rest on in a window that has always had this size.
-    async usualCloseUp(address, size) {
-      const frames = `new Promise(done => requestAnimationFrame(() => requestAnimationFrame(done)))`
-      await frame.open(address, size)
-      const isSteady = async ({ framing }) => {
-        await run(frames)
-        await run(frames)
-        return framing != "1 0 0" && framing == (await frame.read()).framing
+    // Waits for one of the things that `read` gives to leave its first value, and come to rest.
+    async settled(name, first) {
+      const isSteady = async shown => {
+        for (let i = 0; i < 5; i++) await run(`new Promise(done => requestAnimationFrame(done))`)
+        return shown[name] != first && shown[name] == (await frame.read())[name]
       }
 
-      return (await frame.until("it has closed in", isSteady)).framing
+      return (await frame.until(`its ${name} has moved and come to rest`, isSteady))[name]
+    },
+
+    // The framing that an address comes to rest on in a window that has always had this size.
+    async usualCloseUp(address, size) {
+      await frame.open(address, size)
+      return frame.settled("framing", "1 0 0")
     },
   }
 
@@ -112,7 +124,7 @@ export async function withFrame(test) {
     }
 
     while (!await run(`location.href == "${url}" && document.readyState == "complete"`)) await sleep(50)
-    await test(frameIn(run))
+    await test(frameIn(run, (method, params) => send(method, params, sessionId)))
   } finally {
     send("Browser.close")
     await once(chromium, "exit")

@@ -1,4 +1,5 @@
-// What the wheel does over each part of the page, in Chromium.
+// What the wheel does over each part of the page, in Chromium. A test's wheel can't have a key
+// held, so test/held_wheel.mjs tries a trackpad's pinch, and Shift.
 import test_tabs { css, wait }
 import ../helpers { laps_in, open_link }
 
@@ -35,4 +36,56 @@ test "a row of “Tangled with” that's too long scrolls sideways, and doesn't 
   wait(2s)
   expect tab.bounding_boxes(css(".others button"))[0].x < start - 20
   expect laps_in(tab).is_near(6, 1e-5)
+}
+
+// How far in a scroll over one part of the page takes the zoom.
+fn zoomed_over(address: Str, part: Str) -> F64 {
+  tab = open_link(address, width: 800, height: 400)
+  tab.scroll_by(part, 30, -200)
+  wait(2s)
+  scrolled = laps_in(tab)
+  tab.close()
+  scrolled
+}
+
+test "over each part of the page that takes the pointer, it zooms just as over the picture" {
+  set_time_limit(5m)
+  (address, parts) = each(
+    ("/#1947/ida", [".line", ".fold", ".others", ".subject:first-of-type", ".closer"]),
+    ("/#2017", [".hint button", ".tools .primary", ".tools", "[aria-current=true]", "nav"]),
+  )
+
+  usual = zoomed_over(address, css("canvas"))
+  expect usual.floor_mod(1).is_near(7.0 / 9, 1e-4)
+  for part in parts {
+    expect (part, zoomed_over(address, css(part))) == (part, usual)
+  }
+}
+
+test "a sideways scroll stops a glide over the picture, and nowhere else" {
+  set_time_limit(120s)
+  tab = open_link("/#1967/doctor-abena", width: 390, height: 800)
+  tab.click("Glide")
+  for part in [".others", ".line", "nav", ".tools"] {
+    tab.scroll_by(css(part), 60, 0)
+    expect (part, tab.is_visible("Stop gliding")) == (part, true)
+  }
+
+  tab.scroll_by(css("canvas"), 60, 0)
+  expect not tab.is_visible("Stop gliding")
+}
+
+test "the list and the help scroll, and don't zoom" {
+  set_time_limit(120s)
+  tab = open_link("/#1987", width: 400, height: 400)
+  tab.click(each("Who's here", "Help"))
+  start = tab.bounding_box(css("dialog h2")).y
+  tab.scroll_by(css("dialog"), 0, 60)
+  wait(1s)
+  expect tab.bounding_box(css("dialog h2")).y < start - 20
+
+  // It has no further to go by the second of these.
+  for _ in 0..2 { tab.scroll_by(css("dialog"), 0, 5000) }
+  wait(1s)
+  expect laps_in(tab).is_near(4, 1e-5)
 }
