@@ -46,6 +46,7 @@ view Page() {
   <main
     class="dark"
     on.mount={presses.watch()}
+    on.wheel={eyepiece.turn_wheel(event)}
     on.keydown={
       chosen = @keys.press(event, commands.with_aliases) else return
       if not event.repeat { commands.run(chosen) }

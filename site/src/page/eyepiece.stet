@@ -38,7 +38,6 @@ pub view Eyepiece() {
       element.on_click(_ => {})
       await animate(element)
     }
-    on.wheel.prevent={turn_wheel(event)}
     on.pointerdown={if event.button == 0 { @pointers.press(event) }}
     on.pointermove={move_pointer(event)}
     on.pointerup={
@@ -58,8 +57,12 @@ pub view Eyepiece() {
   }
 }
 
-// A pinch on a trackpad arrives as the wheel, with Ctrl held.
-fn turn_wheel(event: PointerEvent) {
+// The whole page gives this its wheel, apart from the parts that scroll.
+pub fn turn_wheel(event: PointerEvent) {
+  if event.dy == 0 and not is_over_picture(event) { return }
+  event.prevent_default()
+
+  // A pinch on a trackpad arrives as the wheel, with Ctrl held.
   if event.ctrl {
     pinch(gestures.wheel(event))
   } else {
@@ -67,6 +70,10 @@ fn turn_wheel(event: PointerEvent) {
   }
 
   let_go_of_wheel()
+}
+
+fn is_over_picture(event: PointerEvent) -> Bool {
+  browser.event_of(event.handle)?.target_element?.closest("canvas") is not none
 }
 
 action let_go_of_wheel() {
