@@ -1,5 +1,5 @@
 import test_tabs { TestColor, css, wait }
-import ./helpers { click_at, open_party, open_still_party, year }
+import ./helpers { click_at, open_link, open_party, open_still_party, year }
 
 with test_tabs
 
@@ -113,4 +113,33 @@ test "the keys and the buttons step by laps, and quick presses add up" {
 test "random clicks and keys never break the page" {
   set_time_limit(180s)
   open_party().run_random_steps(30)
+}
+
+test "the hint only offers the old couple in the first two laps, and no zooming in the last" {
+  set_time_limit(120s)
+  zooming = "Scroll, or drag upward, to zoom past your ear."
+  (address, hint) = each(
+    ("/#2017", "{zooming} Click anyone or anything to trace it, such as the old couple."),
+    ("/#2007", "{zooming} Click anyone or anything to trace it."),
+    ("/#1947", "Click anyone or anything to trace it."),
+  )
+
+  tab = open_link(address, width: 900, height: 520)
+  expect tab.texts(css(".hint")) == [hint]
+  expect tab.is_visible("the old couple") == (address == "/#2017")
+}
+
+test "the tag goes when the mouse moves onto the card, and a right click ties nothing" {
+  set_time_limit(120s)
+  tab = open_link("/#2027/moon", width: 1320, height: 820)
+  tab.click("Hold still")
+  tab.point_at(css("canvas"), 572, 605)
+  wait(200ms)
+  expect tab.texts(css(".name-tag")) == ["Mabel, 2027"]
+  tab.hover(css("section"))
+  wait(200ms)
+  expect tab.count(css(".name-tag")) == 0
+  tab.point_at(css("canvas"), 572, 605)
+  tab.right_click(css("canvas"))
+  expect tab.address() == "/#2027/moon"
 }

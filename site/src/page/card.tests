@@ -1,6 +1,6 @@
 import test_tabs { BoundingBox, BrowserTab, TestColor, becomes_true, css, wait }
 import ../drawn
-import ../helpers { choose, click_at, laps_in, open_party, open_still_party, year }
+import ../helpers { choose, click_at, laps_in, open_link, open_party, open_still_party, year }
 import ../telescope/optics { Eye, Screen }
 
 with test_tabs
@@ -139,4 +139,14 @@ test "nor does it on a phone, or in any window of 640 pixels or more each way" {
   for (width, height) in windows + [(360, 640), (640, 360), (390, 800), (800, 390)] {
     expect (width, height, shows_your_head(tab, width, height)) == (width, height, true)
   }
+}
+
+test "someone who was born tonight has nowhere to be followed to, and isn't born yet in 2017" {
+  set_time_limit(120s)
+  tab = open_link("/#2027/dot", width: 900, height: 520)
+  expect tab.is_visible("It begins here") and tab.texts(css(".onward button")) == ["Look closer"]
+  tab.press("right")
+  wait(3s)
+  expect year(tab) == "2017" and tab.texts(css(".age")) == ["not born yet"]
+  expect tab.texts(css(".onward button")) == ["Go to the beginning", "Look closer"]
 }

@@ -1,7 +1,7 @@
 // What the wheel does over each part of the page, in Chromium. A test's wheel can't have a key
 // held, so test/held_wheel.mjs tries a trackpad's pinch, and Shift.
 import test_tabs { css, wait }
-import ../helpers { laps_in, open_link }
+import ../helpers { framing_of, laps_in, open_link }
 
 with test_tabs
 
@@ -88,4 +88,17 @@ test "the list and the help scroll, and don't zoom" {
   for _ in 0..2 { tab.scroll_by(css("dialog"), 0, 5000) }
   wait(1s)
   expect laps_in(tab).is_near(4, 1e-5)
+}
+
+test "a scroll over the card takes a close look to the next party, and a reload has that close-up" {
+  set_time_limit(120s)
+  tab = open_link("/#2017/mabel/closer", width: 900, height: 520)
+  wait(2s)
+  tab.scroll_by(css("section"), 0, 100)
+  wait(5s)
+  expect laps_in(tab).is_near(2, 1e-5) and tab.address() == "/#2007/mabel/closer"
+  close_up = framing_of(tab)
+  tab.reload()
+  wait(2s)
+  expect framing_of(tab) == close_up and close_up.power > 1
 }
