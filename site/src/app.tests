@@ -1,11 +1,11 @@
 import test_tabs { TestColor, css, wait }
-import ./helpers { click_at, open_link, open_party, open_still_party, year }
+import ./helpers { click_at, desktop, open_page, year }
 
 with test_tabs
 
 test "the wheel zooms to the party ten years earlier" {
   set_time_limit(120s)
-  tab = open_party()
+  tab = open_page("/", window: desktop, start: :after_drift)
   expect year(tab) == "2027"
   tab.scroll_by(css("canvas"), 0, 900)
   wait(3s)
@@ -14,7 +14,7 @@ test "the wheel zooms to the party ten years earlier" {
 
 test "pointing at someone names them, in whichever lap they are" {
   set_time_limit(120s)
-  tab = open_party()
+  tab = open_page("/", window: desktop, start: :after_drift)
   tab.point_at(css("canvas"), 572, 605)
   wait(200ms)
   expect tab.texts(css(".name-tag")) == ["Mabel, 2027"]
@@ -25,7 +25,7 @@ test "pointing at someone names them, in whichever lap they are" {
 
 test "clicking the tree ties a knot of its color in its crown" {
   set_time_limit(120s)
-  tab = open_party()
+  tab = open_page("/", window: desktop, start: :after_drift)
   lime = TestColor { r: 0x8f, g: 0xe0, b: 0x5a, a: 255 }
   expect tab.color_at(css("canvas"), 935, 191) != lime
   click_at(tab, 1000, 230)
@@ -35,7 +35,7 @@ test "clicking the tree ties a knot of its color in its crown" {
 
 test "a click on Mabel's ribbon brings up her story, and makes hers the newest streamer" {
   set_time_limit(120s)
-  tab = open_still_party(1280, 800)
+  tab = open_page("/", window: (1280, 800), start: :held_still)
   tab.click("the old couple")
   wait(200ms)
   pink = TestColor { r: 0xff, g: 0xaf, b: 0xd1, a: 255 }
@@ -59,7 +59,7 @@ test "a click on Mabel's ribbon brings up her story, and makes hers the newest s
 
 test "the street isn't named under the mouse, but its streamer is" {
   set_time_limit(120s)
-  tab = open_still_party(1320, 820)
+  tab = open_page("/", window: desktop, start: :held_still)
   tab.point_at(css("canvas"), 650, 420)
   wait(200ms)
   expect tab.count(css(".name-tag")) == 0
@@ -71,7 +71,7 @@ test "the street isn't named under the mouse, but its streamer is" {
 
 test "spreading two fingers zooms in" {
   set_time_limit(120s)
-  tab = open_party()
+  tab = open_page("/", window: desktop, start: :after_drift)
   tab.finger_down(css("canvas"), 600, 400)
   tab.finger_down(css("canvas"), 700, 400, finger: 2)
   tab.finger_move(css("canvas"), 950, 400, finger: 2)
@@ -82,7 +82,7 @@ test "spreading two fingers zooms in" {
 
 test "choosing a far year glides through each one between" {
   set_time_limit(120s)
-  tab = open_party()
+  tab = open_page("/", window: desktop, start: :after_drift)
   tab.click("1947")
   var seen: List<Text> = [year(tab)]
   for _ in 0..26 {
@@ -96,7 +96,7 @@ test "choosing a far year glides through each one between" {
 
 test "the keys and the buttons step by laps, and quick presses add up" {
   set_time_limit(120s)
-  tab = open_party()
+  tab = open_page("/", window: desktop, start: :after_drift)
   tab.press("right")
   tab.click("Zoom in")
   wait(4s)
@@ -112,7 +112,7 @@ test "the keys and the buttons step by laps, and quick presses add up" {
 
 test "random clicks and keys never break the page" {
   set_time_limit(180s)
-  open_party().run_random_steps(30)
+  open_page("/", window: desktop, start: :after_drift).run_random_steps(30)
 }
 
 test "the hint only offers the old couple in the first two laps, and no zooming in the last" {
@@ -124,14 +124,14 @@ test "the hint only offers the old couple in the first two laps, and no zooming 
     ("/#1947", "Click anyone or anything to trace it."),
   )
 
-  tab = open_link(address, width: 900, height: 520)
+  tab = open_page(address, window: (900, 520))
   expect tab.texts(css(".hint")) == [hint]
   expect tab.is_visible("the old couple") == (address == "/#2017")
 }
 
 test "the tag goes when the mouse moves onto the card, and a right click ties nothing" {
   set_time_limit(120s)
-  tab = open_link("/#2027/moon", width: 1320, height: 820)
+  tab = open_page("/#2027/moon", window: desktop)
   tab.click("Hold still")
   tab.point_at(css("canvas"), 572, 605)
   wait(200ms)

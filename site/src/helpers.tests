@@ -1,9 +1,15 @@
+// What the tests of the page share, to open it, work it and read it back.
 import test_tabs { BrowserTab, css, open_blank_tab, wait }
 import ./history/cast { Subject }
 import ./telescope/optics { Framing, Point }
 
+pub type WindowSize = (Int, Int)
+
+// Here a stage's unit is a pixel, and its origin is at (660, 205).
+pub const desktop: WindowSize = (1320, 820)
+
 // The sizes in which nothing may hide what you're tracing, with either device.
-pub const windows = [
+pub const windows: List<WindowSize> = [
   (640, 360), (800, 360), (844, 390), (375, 553), (1280, 600), (1366, 650),
   (360, 640), (390, 800), (768, 1024), (1024, 768), (1320, 820), (400, 400), (568, 320),
   (390, 664), (667, 331),
@@ -12,44 +18,28 @@ pub const windows = [
 // Stet's look gives a touch screen larger buttons and text.
 pub type Device = mouse | touch_screen
 
-fn open_device(device: Device) -> BrowserTab {
+// How far along a visit is when a test takes it over.
+// - at_once: the first frame is still to come, and the dancers will move.
+// - after_drift: the plain address has drifted in to tonight's party, and they're moving.
+// - held_still: the device asks for less motion, so there's no drift, and they're held at the start
+//   of a bar.
+pub type Start = at_once | after_drift | held_still
+
+// A small window is the quickest to paint.
+pub fn open_page(
+  address: Str,
+  window: WindowSize = (500, 400),
+  device: Device = :mouse,
+  start: Start = :at_once,
+) -> BrowserTab {
   tab = open_blank_tab(browser: device.name)
   if device == :touch_screen { tab.add_touch_screen() }
-  tab
-}
-
-// The window is 1320 by 820, where a stage's unit is a pixel and its origin is at (660, 205).
-pub fn open_party() -> BrowserTab {
-  tab = open_blank_tab()
-  tab.resize(1320, 820)
-  tab.visit("/")
-  tab.set_frame_rate(10)
-  wait(5s)
-  tab
-}
-
-// Less motion skips the opening drift, and holds the dancers at the start of a bar.
-pub fn open_still_party(width: Int, height: Int, device: Device = :mouse) -> BrowserTab {
-  tab = open_device(device)
-  tab.set_reduced_motion(true)
-  tab.resize(width, height)
-  tab.visit("/")
-  tab.set_frame_rate(10)
-  wait(300ms)
-  tab
-}
-
-// This returns before the first frame, and the dancers are moving.
-pub fn open_link(
-  address: Str,
-  width: Int = 500,
-  height: Int = 400,
-  device: Device = :mouse,
-) -> BrowserTab {
-  tab = open_device(device)
-  tab.resize(width, height)
+  if start == :held_still { tab.set_reduced_motion(true) }
+  tab.resize(window.0, window.1)
   tab.visit(address)
   tab.set_frame_rate(10)
+  if start == :after_drift { wait(5s) }
+  if start == :held_still { wait(300ms) }
   tab
 }
 

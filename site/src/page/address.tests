@@ -1,6 +1,6 @@
 // Links, in Chromium.
 import test_tabs { BrowserTab, TestColor, css, role, wait }
-import ../helpers { choose, framing_of, laps_in, open_link, open_still_party, year }
+import ../helpers { choose, desktop, framing_of, laps_in, open_page, year }
 import ../history/cast { Subject, subjects }
 import ../history/laps { year_of }
 import ../telescope/optics { whole_street }
@@ -15,7 +15,7 @@ fn sample(tab: BrowserTab) -> List<TestColor> {
 
 test "the address keeps up with a visit, and its link starts there and has the same close-up" {
   set_time_limit(5m)
-  by_hand = open_link("/", width: 1320, height: 820)
+  by_hand = open_page("/", window: desktop)
   for _ in 0..8 {
     expect by_hand.address() == "/"
     wait(500ms)
@@ -36,7 +36,7 @@ test "the address keeps up with a visit, and its link starts there and has the s
   expect by_hand.address() == "/"
   by_hand.close()
 
-  tab = open_link("/#1967/mabel,otto/closer", width: 1320, height: 820)
+  tab = open_page("/#1967/mabel,otto/closer", window: desktop)
   expect card(tab) == "Otto aged 22" and tab.count(css(".thread")) == 2
   for _ in 0..30 {
     expect year(tab) == "1967" and laps_in(tab).is_near(6, 1e-5)
@@ -48,7 +48,7 @@ test "the address keeps up with a visit, and its link starts there and has the s
 
 test "a link to someone who isn't there yet waits to look closer until they are" {
   set_time_limit(120s)
-  tab = open_link("/#1947/otto/closer")
+  tab = open_page("/#1947/otto/closer")
   wait(2s)
   expect year(tab) == "1947" and framing_of(tab) == whole_street
   expect card(tab) == "Otto not here yet" and tab.is_visible("Whole street")
@@ -64,7 +64,7 @@ test "a link to someone who isn't there yet waits to look closer until they are"
 
 // The pictures a third of a second after it opens, and once any drift is over.
 fn opening_of(address: Str) -> (List<TestColor>, List<TestColor>) {
-  tab = open_link(address)
+  tab = open_page(address)
   tab.click("Hold still")
   wait(300ms)
   early = sample(tab)
@@ -88,7 +88,7 @@ test "an address with no party's year drifts in as the plain one does, but one w
 
 test "a reload keeps the year and the streamers, but not the fold, the stillness or the music" {
   set_time_limit(120s)
-  tab = open_link("/#1987")
+  tab = open_page("/#1987")
   for subject in [Subject.thing(:tortoise), :building(:quiet_house), :thing(:tree), :thing(:pond)] {
     choose(tab, subject)
   }
@@ -115,14 +115,14 @@ fn untie_each(tab: BrowserTab) -> List<Text> {
 
 test "a mistyped link ties the last three names that it knows, and is corrected" {
   set_time_limit(120s)
-  tab = open_link("/#1957/moon,nobody,otto,ida,moon,express-the-tortoise")
+  tab = open_page("/#1957/moon,nobody,otto,ida,moon,express-the-tortoise")
   expect year(tab) == "1957" and tab.address() == "/#1957/ida,moon,express-the-tortoise"
   expect untie_each(tab) == ["Express the tortoise", "The moon", "Ida"]
 }
 
 test "a link that ties nothing doesn't look closer, even once something is tied" {
   set_time_limit(120s)
-  tab = open_link("/#1977/nobody/closer")
+  tab = open_page("/#1977/nobody/closer")
   expect year(tab) == "1977" and tab.count(css(".thread")) == 0 and tab.address() == "/#1977"
   choose(tab, :person(:otto))
   wait(1s)
@@ -131,7 +131,7 @@ test "a link that ties nothing doesn't look closer, even once something is tied"
 
 test "what comes before the # is left alone" {
   set_time_limit(120s)
-  tab = open_link("/?from=a,friend#2027/mabel%2Cotto,%ff")
+  tab = open_page("/?from=a,friend#2027/mabel%2Cotto,%ff")
   expect tab.address() == "/?from=a,friend#2027/mabel,otto"
   tab.press("escape")
   expect tab.address() == "/?from=a,friend"
@@ -144,14 +144,14 @@ fn showing(tab: BrowserTab) -> (Text, List<Text>, Int, F64) {
 test "for each of the 48, an address that's copied opens on the same party, card and close-up" {
   set_time_limit(15m)
   for subject in subjects {
-    sender = open_link("/#{year_of(subject.beginning())}/moon", width: 400, height: 400)
+    sender = open_page("/#{year_of(subject.beginning())}/moon", window: (400, 400))
     choose(sender, subject)
     sender.click("Look closer")
     wait(1.4s)
     (link, sent, close_up) = (sender.address(), showing(sender), framing_of(sender))
     sender.close()
 
-    tab = open_link(link, width: 400, height: 400)
+    tab = open_page(link, window: (400, 400))
     wait(1.4s)
     expect showing(tab) == sent and framing_of(tab) == close_up and close_up != whole_street
     expect tab.texts(css(".title h3")) == [subject.title()]
@@ -173,7 +173,7 @@ fn expect_journey(tab: BrowserTab, address: Str, lap: F64) {
 
 test "a pasted address, Back and Forward each travel to just that place, and never by a jump" {
   set_time_limit(5m)
-  tab = open_still_party(500, 400)
+  tab = open_page("/", start: :held_still)
   tab.click("the old couple")
   tab.visit("/#2007/moon,ida/closer")
   expect laps_in(tab) == 0
@@ -193,7 +193,7 @@ test "a pasted address, Back and Forward each travel to just that place, and nev
 
 test "a mangled address that's pasted in is corrected, whether or not it changes anything" {
   set_time_limit(180s)
-  tab = open_link("/#2017/otto/closer")
+  tab = open_page("/#2017/otto/closer")
   tab.visit("/#2017/nobody,otto,otto/closer/")
   expect tab.address() == "/#2017/otto/closer"
   for mangled in [
@@ -224,7 +224,7 @@ test "a mangled address that's pasted in is corrected, whether or not it changes
 
 test "an address takes over from a glide, a follow or a drag, and closes “Who's here”" {
   set_time_limit(180s)
-  tab = open_link("/#2027/otto/closer")
+  tab = open_page("/#2027/otto/closer")
   match each("Glide", "Follow the streamer", "Who's here", "drag") {
     "drag" => {
       tab.finger_down(css("canvas"), 400, 300)
@@ -247,7 +247,7 @@ test "an address takes over from a glide, a follow or a drag, and closes “Who'
 
 test "an address that's pasted between two years goes to its party, though it's the same address" {
   set_time_limit(120s)
-  tab = open_link("/#2017")
+  tab = open_page("/#2017")
   tab.scroll_by(css("canvas"), 0, 270)
   wait(2s)
   expect laps_in(tab).is_near(1.3, 1e-4) and tab.address() == "/#2017"
@@ -257,7 +257,7 @@ test "an address that's pasted between two years goes to its party, though it's 
 
 test "whatever steers it off the way to an address, the address then follows the heading" {
   set_time_limit(180s)
-  tab = open_link("/#2017/otto", width: 900)
+  tab = open_page("/#2017/otto", window: (900, 400))
   tab.visit("/#1947/otto")
   wait(300ms)
   tab.click(each("Glide", "Follow the streamer", "Who's here", "Zoom out"))
@@ -269,7 +269,7 @@ test "whatever steers it off the way to an address, the address then follows the
 
 // The tab comes from another page, so that there's something behind the visit's first step.
 fn arrive_at(address: Str) -> BrowserTab {
-  tab = open_link("/?elsewhere", width: 900)
+  tab = open_page("/?elsewhere", window: (900, 400))
   tab.visit(address)
   tab.set_frame_rate(10)
   tab
@@ -368,7 +368,7 @@ test "a year that's chosen in a glide is undone to the one that was showing, and
 
 test "the help mentions links" {
   set_time_limit(120s)
-  tab = open_link("/")
+  tab = open_page("/")
   tab.click("Help")
   expect tab.has_text(css("dialog"), "a link to what you've found, copy the page's address")
 }

@@ -1,13 +1,13 @@
 import test_tabs { BoundingBox, BrowserTab, TestColor, becomes_true, css, wait }
 import ../drawn
-import ../helpers { choose, click_at, laps_in, open_link, open_party, open_still_party, year }
+import ../helpers { choose, click_at, desktop, laps_in, open_page, year }
 import ../telescope/optics { Eye, Screen }
 
 with test_tabs
 
 test "the old couple's streamers lead to the night of the cakes" {
   set_time_limit(120s)
-  tab = open_party()
+  tab = open_page("/", window: desktop, start: :after_drift)
   tab.resize(400, 400)
   tab.click("the old couple")
   expect tab.texts(css(".title")) == ["Otto aged 82"] and tab.count(css(".thread")) == 2
@@ -22,7 +22,7 @@ test "the old couple's streamers lead to the night of the cakes" {
 
 test "following ends when it's stopped, steered or untied" {
   set_time_limit(120s)
-  tab = open_party()
+  tab = open_page("/", window: desktop, start: :after_drift)
   tab.resize(400, 400)
   tab.click("the old couple")
   tab.click("Follow the streamer")
@@ -39,7 +39,7 @@ test "following ends when it's stopped, steered or untied" {
 
 test "the bar shows just the years that a streamer runs through" {
   set_time_limit(120s)
-  tab = open_party()
+  tab = open_page("/", window: desktop, start: :after_drift)
   click_at(tab, 722, 655)
 
   // Clicking twice mustn't tie two streamers.
@@ -54,7 +54,7 @@ test "the bar shows just the years that a streamer runs through" {
 
 test "zooming past someone's beginning offers the way back to it" {
   set_time_limit(120s)
-  tab = open_party()
+  tab = open_page("/", window: desktop, start: :after_drift)
   click_at(tab, 872, 655)
   expect tab.texts(css(".title")) == ["Noor aged 22"] and tab.is_visible("It begins here")
   tab.press("right")
@@ -67,7 +67,7 @@ test "zooming past someone's beginning offers the way back to it" {
 
 test "a drag that starts on someone zooms, and ties nothing" {
   set_time_limit(120s)
-  tab = open_party()
+  tab = open_page("/", window: desktop, start: :after_drift)
   tab.point_at(css("canvas"), 572, 605)
   tab.pointer_down()
   tab.point_at(css("canvas"), 572, 205)
@@ -78,7 +78,7 @@ test "a drag that starts on someone zooms, and ties nothing" {
 
 test "someone who has died can still be found further in" {
   set_time_limit(120s)
-  tab = open_party()
+  tab = open_page("/", window: desktop, start: :after_drift)
   click_at(tab, 520, 188)
   tab.click("Ida")
   expect tab.texts(css(".title")) == ["Ida died in 2011"]
@@ -87,7 +87,7 @@ test "someone who has died can still be found further in" {
 
 test "the card folds to its name, and stays as it was left for another year or subject" {
   set_time_limit(120s)
-  tab = open_still_party(640, 360)
+  tab = open_page("/", window: (640, 360), start: :held_still)
   tab.click("the old couple")
   wait(200ms)
   picture = across_the_street(tab)
@@ -123,14 +123,14 @@ fn shows_your_head(tab: BrowserTab, width: Int, height: Int) -> Bool {
 
 test "the card doesn't hide your head in a window that's all but square" {
   set_time_limit(120s)
-  tab = open_still_party(500, 400)
+  tab = open_page("/", start: :held_still)
   tab.click("the old couple")
   expect shows_your_head(tab, 705, 700)
 }
 
 test "nor does it on a phone, or in any window of 640 pixels or more each way" {
   set_time_limit(120s)
-  tab = open_still_party(500, 400)
+  tab = open_page("/", start: :held_still)
   tab.click("the old couple")
 
   // The styles change at a square, and at 1056 pixels.
@@ -143,7 +143,7 @@ test "nor does it on a phone, or in any window of 640 pixels or more each way" {
 
 test "someone who was born tonight has nowhere to be followed to, and isn't born yet in 2017" {
   set_time_limit(120s)
-  tab = open_link("/#2027/dot", width: 900, height: 520)
+  tab = open_page("/#2027/dot", window: (900, 520))
   expect tab.is_visible("It begins here") and tab.texts(css(".onward button")) == ["Look closer"]
   tab.press("right")
   wait(3s)

@@ -5,7 +5,9 @@ import ../art/looks { look_of }
 import ../art/sketch { Bounds }
 import ../art/stage
 import ../drawn
-import ../helpers { Device, choose, click_at, framing_of, laps_in, open_still_party, windows, year }
+import ../helpers {
+  Device, WindowSize, choose, click_at, desktop, framing_of, laps_in, open_page, windows, year,
+}
 import ../history/cast { Person, Subject, Thing, present_at }
 import ../history/laps { Lap, year_of }
 import ../telescope/close_up
@@ -76,7 +78,7 @@ fn shows_face(tab: BrowserTab, person: Person, lap: Lap) -> Bool {
 
 test "on a phone, Dot is large and clear within two seconds, and the view holds while they dance" {
   set_time_limit(120s)
-  tab = open_still_party(390, 800)
+  tab = open_page("/", window: (390, 800), start: :held_still)
   choose(tab, :person(:dot))
   tab.click("Hold still")
   tab.click("Look closer")
@@ -96,7 +98,7 @@ fn pavement(tab: BrowserTab) -> List<TestColor> {
 
 test "the tag and clicks go by the close-up, which swings to each new subject and back" {
   set_time_limit(180s)
-  tab = open_still_party(1320, 820)
+  tab = open_page("/", window: desktop, start: :held_still)
   choose(tab, otto)
   tab.click("Look closer")
   wait(2s)
@@ -123,7 +125,7 @@ test "the tag and clicks go by the close-up, which swings to each new subject an
 
 test "C does nothing without a card, and untying the last streamer ends a close look" {
   set_time_limit(120s)
-  tab = open_still_party(500, 400)
+  tab = open_page("/", start: :held_still)
   tab.press("c")
   choose(tab, otto)
   wait(500ms)
@@ -142,7 +144,7 @@ test "C does nothing without a card, and untying the last streamer ends a close 
 
 test "a close look at Ida waits through parties that she's not at, or that the zoom only passes" {
   set_time_limit(180s)
-  (tab, ida) = (open_still_party(500, 400), Subject.person(:ida))
+  (tab, ida) = (open_page("/", start: :held_still), Subject.person(:ida))
   tab.click("2007")
   wait(4s)
   choose(tab, ida)
@@ -165,7 +167,8 @@ test "a close look at Ida waits through parties that she's not at, or that the z
 
 test "Mr Grimsby's house is framed from beyond the street's edge, and the orchard is doubled" {
   set_time_limit(120s)
-  (tab, house) = (open_still_party(640, 360), Subject.building(:quiet_house))
+  (tab, house) =
+    (open_page("/", window: (640, 360), start: :held_still), Subject.building(:quiet_house))
   choose(tab, house)
   tab.click("Look closer")
   wait(2s)
@@ -185,8 +188,8 @@ test "Mr Grimsby's house is framed from beyond the street's edge, and the orchar
   expect_painted(tab, 0, [house, :thing(:orchard)])
 }
 
-fn with_the_tortoise(width: Int, height: Int, year: Str) -> BrowserTab {
-  tab = open_still_party(width, height)
+fn with_the_tortoise(window: WindowSize, year: Str) -> BrowserTab {
+  tab = open_page("/", window: window, start: :held_still)
   choose(tab, :thing(:tortoise))
   tab.click(year)
   wait(12s)
@@ -197,18 +200,18 @@ fn with_the_tortoise(width: Int, height: Int, year: Str) -> BrowserTab {
 
 test "the tortoise's close-up of 1987 is the same, however it's reached" {
   set_time_limit(5m)
-  direct = with_the_tortoise(640, 360, "1987")
+  direct = with_the_tortoise((640, 360), "1987")
   expect_close_on(direct, :thing(:tortoise), 4)
   picture = (framing_of(direct), sample(direct))
   direct.close()
 
-  chosen = with_the_tortoise(640, 360, "2027")
+  chosen = with_the_tortoise((640, 360), "2027")
   chosen.click("1987")
   wait(9s)
   expect (framing_of(chosen), sample(chosen)) == picture
   chosen.close()
 
-  resized = with_the_tortoise(375, 553, "1947")
+  resized = with_the_tortoise((375, 553), "1947")
   for _ in 0..4 { resized.press("left") }
   wait(9s)
   resized.resize(640, 360)
@@ -218,8 +221,13 @@ test "the tortoise's close-up of 1987 is the same, however it's reached" {
 
 test "nor does a close-up depend on a folded card, other streamers or what the buttons say" {
   set_time_limit(180s)
-  (width, height) = each((568, 320), (375, 553))
-  tab = open_still_party(width, height, device: each(Device.mouse, Device.touch_screen))
+  window = each((568, 320), (375, 553))
+  tab = open_page(
+    "/",
+    window: window,
+    device: each(Device.mouse, Device.touch_screen),
+    start: :held_still,
+  )
   choose(tab, :person(:pip))
   tab.click("2007")
   wait(4s)
@@ -243,7 +251,7 @@ test "nor does a close-up depend on a folded card, other streamers or what the b
 
 test "the heading has a backing for just as long as the picture is enlarged" {
   set_time_limit(120s)
-  tab = open_still_party(500, 400)
+  tab = open_page("/", start: :held_still)
   choose(tab, otto)
   for _ in 0..2 {
     tab.press("c")
@@ -256,7 +264,7 @@ test "the heading has a backing for just as long as the picture is enlarged" {
 }
 
 fn close_on_mabel_in_2017() -> BrowserTab {
-  tab = open_still_party(500, 400)
+  tab = open_page("/", start: :held_still)
   choose(tab, :person(:mabel))
   tab.click("2017")
   tab.click("Look closer")
@@ -308,7 +316,7 @@ test "a drag or a pinch stays where it's held, and carries on once it's over" {
 
 test "C from between two years settles on the one that's shown, and pressing it never jumps" {
   set_time_limit(180s)
-  tab = open_still_party(500, 400)
+  tab = open_page("/", start: :held_still)
   choose(tab, otto)
   for _ in 0..2 {
     tab.scroll_by(css("canvas"), 0, 630)
@@ -337,7 +345,7 @@ test "C from between two years settles on the one that's shown, and pressing it 
 
 test "C doesn't stop a glide or a follow, and stopping one settles on the year that's shown" {
   set_time_limit(180s)
-  tab = open_still_party(500, 400)
+  tab = open_page("/", start: :held_still)
   choose(tab, otto)
   (start, stop) = each(("Glide", "Stop gliding"), ("Follow the streamer", "Stop here"))
   tab.click(start)
@@ -354,7 +362,7 @@ test "C doesn't stop a glide or a follow, and stopping one settles on the year t
 
 test "following Otto closely frames him for each pause, and passes your ear between" {
   set_time_limit(10m)
-  tab = open_still_party(1320, 820)
+  tab = open_page("/", window: desktop, start: :held_still)
   tab.click("the old couple")
   tab.click("Look closer")
   wait(2s)
@@ -402,7 +410,7 @@ fn steady_ms(tab: BrowserTab) -> Int {
 
 test "looking closer late in a follow's pause gives the close-up a whole pause of its own" {
   set_time_limit(120s)
-  tab = open_still_party(500, 400)
+  tab = open_page("/", start: :held_still)
   choose(tab, otto)
   tab.click("Follow the streamer")
   while laps_in(tab) < 1 - 1e-5 { wait(100ms) }
@@ -415,7 +423,7 @@ test "looking closer late in a follow's pause gives the close-up a whole pause o
 
 test "following the old couple as they dance, Otto is alone in 1977, and 1967 has the collision" {
   set_time_limit(5m)
-  tab = open_still_party(1320, 820)
+  tab = open_page("/", window: desktop, start: :held_still)
   tab.click("the old couple")
   tab.click("Hold still")
   tab.click("1987")
@@ -441,7 +449,7 @@ test "following the old couple as they dance, Otto is alone in 1977, and 1967 ha
 
 test "on a phone, the collision is whole from Mabel's card or Otto's, and she's alone in 1957" {
   set_time_limit(180s)
-  (tab, mabel) = (open_still_party(390, 800), Subject.person(:mabel))
+  (tab, mabel) = (open_page("/", window: (390, 800), start: :held_still), Subject.person(:mabel))
   tab.click("1967")
   wait(10s)
   choose(tab, mabel)
@@ -476,7 +484,7 @@ fn expect_tied_on(tab: BrowserTab, subject: Subject, lap: Lap) {
 
 test "the great tree's star is on the apple core, however closely you look, and the pip shows" {
   set_time_limit(180s)
-  (tab, tree) = (open_still_party(1320, 820), Subject.thing(:tree))
+  (tab, tree) = (open_page("/", window: desktop, start: :held_still), Subject.thing(:tree))
   choose(tab, tree)
   tab.click("Look closer")
   tab.click("1947")
@@ -492,7 +500,7 @@ test "the great tree's star is on the apple core, however closely you look, and 
 
 test "following the tortoise closely, his knot is on him at all nine parties" {
   set_time_limit(10m)
-  (tab, tortoise) = (open_still_party(1320, 820), Subject.thing(:tortoise))
+  (tab, tortoise) = (open_page("/", window: desktop, start: :held_still), Subject.thing(:tortoise))
   choose(tab, tortoise)
   tab.click("Look closer")
   for lap in 0..=8 {
@@ -506,7 +514,7 @@ test "following the tortoise closely, his knot is on him at all nine parties" {
 
 test "up close, the orchard, the teapot and the spyglass each have their knot on them" {
   set_time_limit(5m)
-  tab = open_still_party(1320, 820)
+  tab = open_page("/", window: desktop, start: :held_still)
   choose(tab, otto)
   tab.click("Look closer")
   for (thing, lap) in [(Thing.orchard, 0), (:teapot, 2), (:teapot, 8), (:telescope, 8)] {
@@ -520,7 +528,7 @@ test "up close, the orchard, the teapot and the spyglass each have their knot on
 }
 
 // What's wrong with the close-ups at a party, in any of the windows, with the card open or folded.
-fn faults_at(lap: Lap, device: Device) -> List<(Subject, (Int, Int), List<Text>)> {
+fn faults_at(lap: Lap, device: Device) -> List<(Subject, WindowSize, List<Text>)> {
   faults_of(present_at(lap), lap, device)
 }
 
@@ -528,14 +536,14 @@ fn faults_of(
   subjects: [Subject],
   lap: Lap,
   device: Device,
-) -> List<(Subject, (Int, Int), List<Text>)> {
-  tab = open_still_party(400, 400, device: device)
+) -> List<(Subject, WindowSize, List<Text>)> {
+  tab = open_page("/", window: (400, 400), device: device, start: :held_still)
   tab.click("the old couple")
   tab.click(css("nav button", text: "{year_of(lap)}"))
   tab.press("c")
   wait(2s + 1.3s * lap)
   expect laps_in(tab).is_near(F64(lap), 1e-4)
-  var found = List<(Subject, (Int, Int), List<Text>)>()
+  var found = List<(Subject, WindowSize, List<Text>)>()
   for subject in subjects {
     choose(tab, subject)
     wait(1.3s)

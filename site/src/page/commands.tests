@@ -1,11 +1,11 @@
 import test_tabs { css, wait }
-import ../helpers { laps_in, open_still_party }
+import ../helpers { laps_in, open_page }
 
 with test_tabs
 
 test "no key does its job again for being held down" {
   set_time_limit(120s)
-  tab = open_still_party(500, 400)
+  tab = open_page("/", start: :held_still)
   tab.click("2017")
   wait(3s)
   for command in with_aliases {

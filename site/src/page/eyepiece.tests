@@ -1,7 +1,7 @@
 import test_tabs { BrowserTab, TestColor, css, wait }
 import ../art/colors { dusk }
 import ../drawn
-import ../helpers { choose, click_at, laps_in, open_still_party }
+import ../helpers { choose, click_at, desktop, laps_in, open_page }
 import ../history/cast { Subject }
 import ../history/laps { Lap, last_lap }
 import ../telescope/zoom { Depth, one_lap }
@@ -67,7 +67,7 @@ fn go_next_door(tab: BrowserTab, lap: Lap) {
 
 test "every year is painted as it should be, streamers and all, and is the same on the way back" {
   set_time_limit(6m)
-  tab = open_still_party(window_width, window_height)
+  tab = open_page("/", window: (window_width, window_height), start: :held_still)
   tie_streamers(tab)
   wait(200ms)
   var first_sights = List<List<TestColor>>()
@@ -87,7 +87,7 @@ test "every year is painted as it should be, streamers and all, and is the same 
 
 test "on the way between two years, the canvas keeps step with the zoom" {
   set_time_limit(120s)
-  tab = open_still_party(window_width, window_height)
+  tab = open_page("/", window: (window_width, window_height), start: :held_still)
   tie_streamers(tab)
   tab.click("2007")
   for _ in 0..4 {
@@ -98,7 +98,7 @@ test "on the way between two years, the canvas keeps step with the zoom" {
 
 test "while they dance, a year is the same at the same beat, after a journey and some streamers" {
   set_time_limit(120s)
-  tab = open_still_party(window_width, window_height)
+  tab = open_page("/", window: (window_width, window_height), start: :held_still)
   tab.click("Hold still")
   wait(500ms)
   before = sample(tab)
@@ -135,7 +135,7 @@ fn across_bursts() -> List<Point> {
 
 test "pointed at or tied, the fireworks look as they do when left alone, but the moon is outlined" {
   set_time_limit(180s)
-  (tab, points) = (open_still_party(1320, 820), across_bursts())
+  (tab, points) = (open_page("/", window: desktop, start: :held_still), across_bursts())
   alone = colors_at(tab, points)
   expect points.size > 200
   tab.point_at(css("canvas"), 810, 45)

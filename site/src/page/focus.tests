@@ -1,5 +1,5 @@
 import test_tabs { BrowserTab, becomes_true, css, wait }
-import ../helpers { laps_in, open_still_party, year }
+import ../helpers { laps_in, open_page, year }
 
 with test_tabs
 
@@ -20,7 +20,7 @@ fn watch(tab: BrowserTab, frames: Int, use_control: fn()) -> F64 {
 
 test "the buttons and the keys take the zoom to the right year, and never by a jump" {
   set_time_limit(180s)
-  tab = open_still_party(900, 520)
+  tab = open_page("/", window: (900, 520), start: :held_still)
   expect watch(tab, 65, () => tab.click("1987")).is_near(4, 1e-4)
   expect watch(tab, 28, () => tab.click("Zoom out")).is_near(3, 1e-4)
   expect watch(tab, 28, () => tab.click("Zoom in")).is_near(4, 1e-4)
@@ -37,7 +37,7 @@ test "the buttons and the keys take the zoom to the right year, and never by a j
 
 test "nor does it jump for a wild spin of the wheel, a glide, a streamer or a new window size" {
   set_time_limit(180s)
-  tab = open_still_party(500, 400)
+  tab = open_page("/", start: :held_still)
   expect watch(tab, 2, () => tab.click("the old couple")) == 0
   expect watch(tab, 28, () => tab.scroll_by(css("canvas"), 0, 50_000)).is_near(1, 1e-4)
   for control in [
@@ -57,7 +57,7 @@ test "nor does it jump for a wild spin of the wheel, a glide, a streamer or a ne
 
 test "after following Otto to 1967, “Back to tonight” shows each year between, and never jumps" {
   set_time_limit(180s)
-  tab = open_still_party(500, 400)
+  tab = open_page("/", start: :held_still)
   tab.click("the old couple")
   tab.click("Follow the streamer")
   expect becomes_true(60s, () => tab.is_visible("Back to tonight"))
@@ -73,7 +73,7 @@ test "after following Otto to 1967, “Back to tonight” shows each year betwee
 // No two are pressed at the same depth, so it shows if one puts back a zoom that another has kept.
 test "none of the card's buttons makes it jump, whichever of them were pressed before" {
   set_time_limit(5m)
-  tab = open_still_party(500, 400)
+  tab = open_page("/", start: :held_still)
   tab.click("the old couple")
   for _ in 0..2 {
     for (control, frames) in [
@@ -97,7 +97,7 @@ test "none of the card's buttons makes it jump, whichever of them were pressed b
 
 test "a journey waits while the tab is hidden, and goes on from where it was" {
   set_time_limit(120s)
-  tab = open_still_party(500, 400)
+  tab = open_page("/", start: :held_still)
   left_at = watch(tab, 10, () => tab.click("1947"))
   tab.hide()
   wait(1m)
@@ -109,7 +109,7 @@ test "a journey waits while the tab is hidden, and goes on from where it was" {
 
 test "in a glide, “Ten years later” goes ten years later" {
   set_time_limit(120s)
-  tab = open_still_party(500, 400)
+  tab = open_page("/", start: :held_still)
   tab.click("Glide")
   wait(3s)
   expect year(tab) == "2017"
@@ -120,7 +120,7 @@ test "in a glide, “Ten years later” goes ten years later" {
 
 test "a nudge of the wheel stops a glide in the year that it has reached" {
   set_time_limit(120s)
-  tab = open_still_party(500, 400)
+  tab = open_page("/", start: :held_still)
   tab.click("Glide")
   wait(3s)
   tab.scroll_by(css("canvas"), 0, 5)
@@ -130,7 +130,7 @@ test "a nudge of the wheel stops a glide in the year that it has reached" {
 
 test "“Ten years earlier” changes the year, though the wheel stopped just short of this one" {
   set_time_limit(120s)
-  tab = open_still_party(500, 400)
+  tab = open_page("/", start: :held_still)
   tab.scroll_by(css("canvas"), 0, 890)
   wait(3s)
   expect year(tab) == "2017"
@@ -141,7 +141,7 @@ test "“Ten years earlier” changes the year, though the wheel stopped just sh
 
 test "a swipe goes its whole way, though the finger slips back a pixel as it lifts" {
   set_time_limit(120s)
-  tab = open_still_party(400, 700)
+  tab = open_page("/", window: (400, 700), start: :held_still)
   tab.finger_down(css("canvas"), 200, 450)
   tab.finger_move(css("canvas"), 200, 50)
   wait(200ms)
@@ -153,7 +153,7 @@ test "a swipe goes its whole way, though the finger slips back a pixel as it lif
 
 test "an arrow key that's held for a moment goes just ten years" {
   set_time_limit(120s)
-  tab = open_still_party(500, 400)
+  tab = open_page("/", start: :held_still)
   tab.key_down("right")
   for _ in 0..8 { tab.key_repeat("right") }
   tab.key_up("right")

@@ -1,7 +1,7 @@
 // The card and the controls keep clear of the streamers' knots.
 import test_tabs { BoundingBox, BrowserTab, becomes_true, css, wait }
 import ../art/stage
-import ../helpers { Device, choose, framing_of, laps_in, open_link, open_still_party, windows }
+import ../helpers { Device, WindowSize, choose, framing_of, laps_in, open_page, windows }
 import ../history/cast { Subject, present_at }
 import ../history/laps { Lap, year_of }
 import ../history/places { Place }
@@ -23,7 +23,7 @@ fn obstacles(tab: BrowserTab) -> List<BoundingBox> {
   tab.bounding_boxes(css("section, nav, .thread, .tools button"))
 }
 
-fn is_ten_pixels_clear(sway: [Point], boxes: [BoundingBox], window: (Int, Int)) -> Bool {
+fn is_ten_pixels_clear(sway: [Point], boxes: [BoundingBox], window: WindowSize) -> Bool {
   eye = Eye(Screen(F64(window.0), F64(window.1)), 0)
   sway.all(point => {
     knot = eye.project(point, 0)
@@ -34,7 +34,8 @@ fn is_ten_pixels_clear(sway: [Point], boxes: [BoundingBox], window: (Int, Int)) 
 
 test "on a sideways phone, the bakery's line can be read and its knot is clear, at every party" {
   set_time_limit(5m)
-  (tab, bakery) = (open_still_party(640, 360), Subject.building(:bakery))
+  (tab, bakery) =
+    (open_page("/", window: (640, 360), start: :held_still), Subject.building(:bakery))
   choose(tab, bakery)
   tab.click("Follow the streamer")
   for lap in 0..=7 {
@@ -55,10 +56,10 @@ test "on a sideways phone, the bakery's line can be read and its knot is clear, 
 }
 
 // Opens a link on a touch screen, and checks that its knot is clear and its line can be read.
-fn open_clear(fragment: Str, window: (Int, Int)) -> BrowserTab {
+fn open_clear(fragment: Str, window: WindowSize) -> BrowserTab {
   place = Place.read(fragment) else panic("the link has no year")
   (subject, lap) = (place.tied.subjects[0], place.lap)
-  tab = open_link("/#{fragment}", width: window.0, height: window.1, device: :touch_screen)
+  tab = open_page("/#{fragment}", window: window, device: :touch_screen)
   expect is_ten_pixels_clear(sway_of(subject, lap), obstacles(tab), window)
   expect tab.texts(css(".line")).first() == stories.line(subject, lap)
   line = tab.bounding_box(css(".line"))
@@ -87,12 +88,12 @@ test "on a square touch screen, the card leaves the teapot clear" {
 }
 
 // Those at a party whose own open card, or a control, comes too near their knot.
-fn covered_at(lap: Lap, device: Device) -> List<(Subject, (Int, Int))> {
-  tab = open_still_party(500, 400, device: device)
+fn covered_at(lap: Lap, device: Device) -> List<(Subject, WindowSize)> {
+  tab = open_page("/", device: device, start: :held_still)
   tab.click(css("nav button", text: "{year_of(lap)}"))
   wait(2s + 1.3s * lap)
   expect laps_in(tab).is_near(F64(lap), 1e-4)
-  var covered = List<(Subject, (Int, Int))>()
+  var covered = List<(Subject, WindowSize)>()
   for subject in present_at(lap) {
     choose(tab, subject)
     sway = sway_of(subject, lap)
@@ -118,7 +119,7 @@ test "each open card and the controls leave its own subject's knot clear" {
 
 test "the orchard's card is folded from the keyboard along the way, and leaves all of 1977 clear" {
   set_time_limit(5m)
-  tab = open_still_party(800, 360)
+  tab = open_page("/", window: (800, 360), start: :held_still)
   choose(tab, :thing(:orchard))
   tab.click("Follow the streamer")
   wait(1s)
@@ -140,7 +141,7 @@ test "the orchard's card is folded from the keyboard along the way, and leaves a
 test "whoever's name it has, a folded card and the controls leave every knot of every party clear" {
   set_time_limit(10m)
   sways = cast.subjects.map(it => (it, thread(it).flat_map(lap => sway_of(it, lap))))
-  tab = open_still_party(500, 400, device: each(Device.mouse, Device.touch_screen))
+  tab = open_page("/", device: each(Device.mouse, Device.touch_screen), start: :held_still)
   tab.click("the old couple")
   tab.click("Fold the card")
 
@@ -163,7 +164,7 @@ test "whoever's name it has, a folded card and the controls leave every knot of 
 
 // Each window's buttons, with the fullest kind of card.
 fn buttons_with(device: Device, selector: Str) -> List<List<BoundingBox>> {
-  tab = open_link("/#1947/express-the-tortoise", device: device)
+  tab = open_page("/#1947/express-the-tortoise", device: device)
   tab.hide()
   windows.map(window => {
     tab.resize(window.0, window.1)
@@ -193,7 +194,7 @@ test "in every window, the card's own buttons are a third taller for a finger" {
 
 test "a folded card goes back to its usual side, but for a close-up it goes where the open one was" {
   set_time_limit(120s)
-  tab = open_link("/#2027/bakery", width: 640, height: 360)
+  tab = open_page("/#2027/bakery", window: (640, 360))
   open = tab.bounding_box(css("section"))
   expect open.x > 320
   tab.click("Fold the card")

@@ -1,6 +1,6 @@
 // What a tap, a double click and a double tap do, in Chromium.
 import test_tabs { BoundingBox, BrowserTab, css, wait }
-import ../helpers { Device, framing_of, laps_in, open_link, tap_at }
+import ../helpers { Device, WindowSize, desktop, framing_of, laps_in, open_page, tap_at }
 import ../telescope/optics { Point, whole_street }
 
 with test_tabs
@@ -8,7 +8,7 @@ with test_tabs
 test "a tap on the grass or the caption just ties the meadow, though its card opens under it" {
   set_time_limit(120s)
   (x, y) = each((365.0, 430.0), (35.0, 430.0), (200.0, 550.0), (310.0, 520.0))
-  tab = open_link("/#1987", width: 390, height: 664, device: :touch_screen)
+  tab = open_page("/#1987", window: (390, 664), device: :touch_screen)
   tap_at(tab, x, y)
   wait(2s)
   expect tab.address() == "/#1987/meadow" and framing_of(tab) == whole_street
@@ -19,7 +19,7 @@ test "a tap on the grass or the caption just ties the meadow, though its card op
 
 test "a tap on tonight's caption doesn't begin a follow, and one on its button does" {
   set_time_limit(120s)
-  tab = open_link("/", width: 390, height: 664, device: :touch_screen)
+  tab = open_page("/", window: (390, 664), device: :touch_screen)
   wait(5s)
   tap_at(tab, 145, 520)
   wait(4s)
@@ -84,8 +84,8 @@ fn places_to_press(tab: BrowserTab) -> List<Point> {
 }
 
 // What each of those presses does at an address.
-fn outcomes(address: Str, window: (Int, Int), is_tap: Bool) -> List<(Point, (Text, List<Text>))> {
-  tab = open_link(address, width: window.0, height: window.1, device: :touch_screen)
+fn outcomes(address: Str, window: WindowSize, is_tap: Bool) -> List<(Point, (Text, List<Text>))> {
+  tab = open_page(address, window: window, device: :touch_screen)
   var found = List<(Point, (Text, List<Text>))>()
   for point in places_to_press(tab) {
     press(tab, point, is_tap, () => {})
@@ -109,7 +109,7 @@ test "all over the picture, and on the buttons, a tap does just what a click doe
 test "lifting a finger presses no button that came under it after it went down" {
   set_time_limit(5m)
   (address, key) = each(("/#1957/moon", "right"), ("/#2017/moon", "escape"), ("/#2007", "left"))
-  tab = open_link(address, width: 375, height: 553, device: :touch_screen)
+  tab = open_page(address, window: (375, 553), device: :touch_screen)
   before = tab.bounding_boxes(css("button"))
   tab.press(key)
   wait(2s)
@@ -122,7 +122,7 @@ test "lifting a finger presses no button that came under it after it went down" 
 }
 
 fn held_through(address: Str, key: Str, point: Point, is_tap: Bool) -> (Text, List<Text>) {
-  tab = open_link(address, width: 375, height: 553, device: :touch_screen)
+  tab = open_page(address, window: (375, 553), device: :touch_screen)
   press(tab, point, is_tap, () => {
     tab.press(key)
     wait(2s)
@@ -135,7 +135,7 @@ fn held_through(address: Str, key: Str, point: Point, is_tap: Bool) -> (Text, Li
 
 test "nor does it press a button that has taken on another job since" {
   set_time_limit(120s)
-  tab = open_link("/#1957", width: 375, height: 553, device: :touch_screen)
+  tab = open_page("/#1957", window: (375, 553), device: :touch_screen)
   tab.tap("Glide")
   tab.finger_down("Stop gliding", 19, 19)
   wait(6s)
@@ -147,7 +147,7 @@ test "nor does it press a button that has taken on another job since" {
 
 test "a double click on Otto in the list doesn't tie the house behind it, but a later click does" {
   set_time_limit(120s)
-  tab = open_link("/#1987", width: 1320, height: 820)
+  tab = open_page("/#1987", window: desktop)
   tab.click("Who's here")
   otto = middle(tab.bounding_box("Otto"))
   tab.double_click("Otto")
@@ -181,7 +181,7 @@ fn press_quickly(tab: BrowserTab, device: Device, point: Point, times: Int) {
 // picture or one of the page's own buttons.
 fn closings(device: Device, opener: Str, times: Int) -> List<(Point, (Text, List<Text>))> {
   address = "/#1987/moon"
-  tab = open_link(address, width: 900, height: 520, device: device)
+  tab = open_page(address, window: (900, 520), device: device)
   behind = ["Fold the card", "2027", "Music"].map(label => middle(tab.bounding_box(label)))
   tab.click(opener)
   inside = tab.bounding_boxes(css("dialog .heading button, dialog .subject:nth-child(9n + 1)"))
@@ -213,7 +213,7 @@ test "however a double click or tap closes the list or the help, it does just wh
 test "nor does the second press close what the first has opened" {
   set_time_limit(120s)
   (device, opener) = (each(Device.mouse, Device.touch_screen), each("Who's here", "Help"))
-  tab = open_link("/#1987", width: 1024, height: 520, device: device)
+  tab = open_page("/#1987", window: (1024, 520), device: device)
   press_quickly(tab, device, middle(tab.bounding_box(opener)), 2)
   expect tab.count(css("dialog")) == 1
 }
@@ -221,7 +221,7 @@ test "nor does the second press close what the first has opened" {
 test "anywhere else, two quick presses count as two, even straight after the list has closed" {
   set_time_limit(120s)
   device = each(Device.mouse, Device.touch_screen)
-  tab = open_link("/#1987/moon,sea", width: 900, height: 520, device: device)
+  tab = open_page("/#1987/moon,sea", window: (900, 520), device: device)
   tab.click("Who's here")
   press_quickly(tab, device, middle(tab.bounding_box("Otto")), 1)
   press_quickly(tab, device, middle(tab.bounding_box("Untie Otto")), 2)
@@ -234,7 +234,7 @@ test "anywhere else, two quick presses count as two, even straight after the lis
 test "so they do on the grass, if the first opens the card and the second is on its button" {
   set_time_limit(120s)
   device = each(Device.mouse, Device.touch_screen)
-  tab = open_link("/#1987/meadow", width: 390, height: 664, device: device)
+  tab = open_page("/#1987/meadow", window: (390, 664), device: device)
   closer = middle(tab.bounding_box("Look closer"))
   tab.press("escape")
   press_quickly(tab, device, closer, 2)
@@ -243,7 +243,7 @@ test "so they do on the grass, if the first opens the card and the second is on 
 
 test "a tap on the grass counts if it comes a second after one there that closed the list" {
   set_time_limit(120s)
-  tab = open_link("/#1987", width: 1024, height: 768, device: :touch_screen)
+  tab = open_page("/#1987", window: (1024, 768), device: :touch_screen)
   tab.tap("Who's here")
   for address in ["/#1987", "/#1987/meadow"] {
     press(tab, Point(215, 680), true, () => {})

@@ -1,6 +1,6 @@
-import test_tabs { BoundingBox, BrowserTab, TestColor, becomes_true, css, open_blank_tab, wait }
+import test_tabs { BoundingBox, BrowserTab, TestColor, becomes_true, css, wait }
 import ../art/stage
-import ../helpers { laps_in, open_party, open_still_party, year }
+import ../helpers { desktop, laps_in, open_page, year }
 import ../history/streamers { thread }
 import ../telescope/optics { Eye, Screen }
 
@@ -14,7 +14,7 @@ fn sample(tab: BrowserTab) -> List<TestColor> {
 
 test "returning to a year finds it unchanged" {
   set_time_limit(120s)
-  tab = open_party()
+  tab = open_page("/", window: desktop, start: :after_drift)
   tab.click("Hold still")
   wait(200ms)
   before = sample(tab)
@@ -28,11 +28,7 @@ test "returning to a year finds it unchanged" {
 
 test "someone who asks for less motion gets a still party, until they set it going" {
   set_time_limit(120s)
-  tab = open_blank_tab()
-  tab.set_reduced_motion(true)
-  tab.visit("/")
-  tab.set_frame_rate(10)
-  wait(300ms)
+  tab = open_page("/", window: (1280, 800), start: :held_still)
   before = sample(tab)
   wait(500ms)
   expect sample(tab) == before
@@ -43,7 +39,7 @@ test "someone who asks for less motion gets a still party, until they set it goi
 
 test "a glide can be stopped, goes on to the picnic, and then turns for home" {
   set_time_limit(180s)
-  tab = open_party()
+  tab = open_page("/", window: desktop, start: :after_drift)
   tab.resize(400, 400)
   tab.click("Glide")
   wait(3s)
@@ -63,7 +59,7 @@ test "a glide can be stopped, goes on to the picnic, and then turns for home" {
 
 test "anyone can be chosen from a list, and closing a dialog leaves their streamer tied" {
   set_time_limit(120s)
-  tab = open_party()
+  tab = open_page("/", window: desktop, start: :after_drift)
   tab.click("Who's here")
   tab.press_in("Mr Grimsby", "enter")
   expect tab.texts(css(".title")) == ["Mr Grimsby aged 92"]
@@ -75,7 +71,7 @@ test "anyone can be chosen from a list, and closing a dialog leaves their stream
 
 test "“Who's here” keeps to 2017 if it's opened there on the way to 1947" {
   set_time_limit(120s)
-  tab = open_still_party(500, 400)
+  tab = open_page("/", start: :held_still)
   tab.click("1947")
   wait(1.8s)
   tab.set_frame_rate(60)
@@ -92,7 +88,7 @@ test "“Who's here” keeps to 2017 if it's opened there on the way to 1947" {
 
 test "however the zoom is moving, “Who's here” keeps its list, and the zoom settles on that party" {
   set_time_limit(5m)
-  tab = open_still_party(500, 400)
+  tab = open_page("/", start: :held_still)
   tab.click("the old couple")
 
   // Each of these has all but reached the next year.
@@ -131,7 +127,7 @@ test "however the zoom is moving, “Who's here” keeps its list, and the zoom 
 
 test "a stop can leave the zoom between two years, and “Who's here” then leaves it at rest" {
   set_time_limit(120s)
-  tab = open_still_party(500, 400)
+  tab = open_page("/", start: :held_still)
   tab.click("the old couple")
   (start, stop) = each(("Glide", "Stop gliding"), ("Follow the streamer", "Stop here"))
   tab.click(start)
@@ -146,7 +142,7 @@ test "a stop can leave the zoom between two years, and “Who's here” then lea
 
 test "on a phone, the card, the years and the tools keep out of each other's way" {
   set_time_limit(120s)
-  tab = open_party()
+  tab = open_page("/", window: desktop, start: :after_drift)
   (width, height) = each((360, 640), (800, 360), (400, 400))
   tab.resize(width, height)
   tab.click("the old couple")
@@ -161,7 +157,7 @@ test "on a phone, the card, the years and the tools keep out of each other's way
 
 test "the music is off until it's asked for" {
   set_time_limit(120s)
-  tab = open_party()
+  tab = open_page("/", window: desktop, start: :after_drift)
   for pressed in ["false", "true", "false"] {
     expect tab.attribute(css("[aria-label=Music]"), "aria-pressed") == pressed
     tab.click(css("[aria-label=Music]"))
@@ -171,7 +167,7 @@ test "the music is off until it's asked for" {
 
 test "steering by hand ends a glide at once" {
   set_time_limit(120s)
-  tab = open_party()
+  tab = open_page("/", window: desktop, start: :after_drift)
   tab.click("Glide")
   expect tab.is_visible("Stop gliding")
   tab.click("1987")
@@ -193,7 +189,7 @@ fn covered(tab: BrowserTab, width: Int, height: Int) -> List<Subject> {
 
 test "on an upright phone, a tablet or a desktop, no control hides where a streamer is tied" {
   set_time_limit(120s)
-  tab = open_still_party(500, 400)
+  tab = open_page("/", start: :held_still)
   tab.click("the old couple")
   for (width, height) in [(360, 640), (390, 800), (768, 1024), (1024, 768), (1320, 820)] {
     expect (width, covered(tab, width, height)) == (width, [])

@@ -1,13 +1,13 @@
 // What the wheel does over each part of the page, in Chromium. A test's wheel can't have a key
 // held, so test/held_wheel.mjs tries a trackpad's pinch, and Shift.
 import test_tabs { css, wait }
-import ../helpers { framing_of, laps_in, open_link }
+import ../helpers { desktop, framing_of, laps_in, open_page }
 
 with test_tabs
 
 test "the wheel zooms over the card, the timeline and the tools, and adds no step to the history" {
   set_time_limit(180s)
-  tab = open_link("/#2007", width: 1320, height: 820)
+  tab = open_page("/#2007", window: desktop)
   tab.visit("/#1987/otto")
   wait(4s)
   for (part, pixels, lap) in [
@@ -28,7 +28,7 @@ test "the wheel zooms over the card, the timeline and the tools, and adds no ste
 
 test "a row of “Tangled with” that's too long scrolls sideways, and doesn't steer" {
   set_time_limit(120s)
-  tab = open_link("/#1967/doctor-abena", width: 390, height: 800)
+  tab = open_page("/#1967/doctor-abena", window: (390, 800))
   start = tab.bounding_boxes(css(".others button"))[0].x
 
   // A trackpad's scroll is seldom quite level.
@@ -40,7 +40,7 @@ test "a row of “Tangled with” that's too long scrolls sideways, and doesn't 
 
 // How far in a scroll over one part of the page takes the zoom.
 fn zoomed_over(address: Str, part: Str) -> F64 {
-  tab = open_link(address, width: 800, height: 400)
+  tab = open_page(address, window: (800, 400))
   tab.scroll_by(part, 30, -200)
   wait(2s)
   scrolled = laps_in(tab)
@@ -64,7 +64,7 @@ test "over each part of the page that takes the pointer, it zooms just as over t
 
 test "a sideways scroll stops a glide over the picture, and nowhere else" {
   set_time_limit(120s)
-  tab = open_link("/#1967/doctor-abena", width: 390, height: 800)
+  tab = open_page("/#1967/doctor-abena", window: (390, 800))
   tab.click("Glide")
   for part in [".others", ".line", "nav", ".tools"] {
     tab.scroll_by(css(part), 60, 0)
@@ -77,7 +77,7 @@ test "a sideways scroll stops a glide over the picture, and nowhere else" {
 
 test "the list and the help scroll, and don't zoom" {
   set_time_limit(120s)
-  tab = open_link("/#1987", width: 400, height: 400)
+  tab = open_page("/#1987", window: (400, 400))
   tab.click(each("Who's here", "Help"))
   start = tab.bounding_box(css("dialog h2")).y
   tab.scroll_by(css("dialog"), 0, 60)
@@ -92,7 +92,7 @@ test "the list and the help scroll, and don't zoom" {
 
 test "a scroll over the card takes a close look to the next party, and a reload has that close-up" {
   set_time_limit(120s)
-  tab = open_link("/#2017/mabel/closer", width: 900, height: 520)
+  tab = open_page("/#2017/mabel/closer", window: (900, 520))
   wait(2s)
   tab.scroll_by(css("section"), 0, 100)
   wait(5s)
