@@ -1,5 +1,5 @@
 import test_tabs { TestColor, css, wait }
-import ./helpers { click_at, desktop, open_page, year }
+import ./helpers { desktop, on_picture, open_page, press_at, year }
 
 with test_tabs
 
@@ -28,7 +28,7 @@ test "clicking the tree ties a knot of its color in its crown" {
   tab = open_page("/", window: desktop, start: :after_drift)
   lime = TestColor { r: 0x8f, g: 0xe0, b: 0x5a, a: 255 }
   expect tab.color_at(css("canvas"), 935, 191) != lime
-  click_at(tab, 1000, 230)
+  press_at(tab, on_picture(1000, 230))
   wait(200ms)
   expect tab.color_at(css("canvas"), 935, 191) == lime
 }
@@ -42,15 +42,15 @@ test "a click on Mabel's ribbon brings up her story, and makes hers the newest s
   blue = TestColor { r: 0x9f, g: 0xcd, b: 0xff, a: 255 }
   expect tab.color_at(css("canvas"), 500, 578) == pink
   expect tab.color_at(css("canvas"), 670, 562) == blue
-  click_at(tab, 500, 578)
+  press_at(tab, on_picture(500, 578))
   expect tab.texts(css(".title h3")) == ["Mabel"] and tab.count(css(".thread")) == 2
   tab.point_at(css("canvas"), 500, 578)
   wait(200ms)
   expect tab.texts(css(".name-tag")) == ["Mabel, 2027"]
 
   // These are the moon and the ferry.
-  click_at(tab, 1147, 112)
-  click_at(tab, 1195, 320)
+  press_at(tab, on_picture(1147, 112))
+  press_at(tab, on_picture(1195, 320))
   wait(200ms)
   expect tab.texts(css(".title h3")) == ["The ferry"] and tab.count(css(".thread")) == 3
   expect tab.color_at(css("canvas"), 500, 578) == pink
@@ -63,7 +63,7 @@ test "the street isn't named under the mouse, but its streamer is" {
   tab.point_at(css("canvas"), 650, 420)
   wait(200ms)
   expect tab.count(css(".name-tag")) == 0
-  click_at(tab, 650, 700)
+  press_at(tab, on_picture(650, 700))
   tab.point_at(css("canvas"), 650, 420)
   wait(200ms)
   expect tab.texts(css(".name-tag")) == ["The street, 2027"]

@@ -43,16 +43,39 @@ pub fn open_page(
   tab
 }
 
-pub fn click_at(tab: BrowserTab, x: F64, y: F64) {
-  tab.point_at(css("canvas"), x, y)
-  tab.pointer_down()
-  tab.pointer_up()
+// A point of an element, as a step has to be given it. The step fails if anything else is there.
+pub data Spot { target: Text, at: Point }
+
+pub fn on_picture(x: F64, y: F64) -> Spot { Spot { target: css("canvas"), at: Point(x, y) } }
+
+// Whatever is at a point of the window. An open dialog's backdrop is part of it.
+pub fn in_window(tab: BrowserTab, point: Point) -> Spot {
+  target = css(if tab.count(css("dialog")) > 0 { "dialog" } else { "main" })
+  box = tab.bounding_box(target)
+  Spot { target, at: point - Point(box.x, box.y) }
 }
 
-// This taps whatever is at a point of the window.
-pub fn tap_at(tab: BrowserTab, x: F64, y: F64) {
-  tab.finger_down(css("main"), x, y)
-  tab.finger_up()
+// This is a click or a tap. A tab that has a touch screen can take either.
+pub fn press_at(tab: BrowserTab, spot: Spot, device: Device = :mouse) {
+  hold_down(tab, spot, device)
+  lift(tab, device)
+}
+
+pub fn hold_down(tab: BrowserTab, spot: Spot, device: Device) {
+  match device {
+    :touch_screen => tab.finger_down(spot.target, spot.at.x, spot.at.y)
+    :mouse => {
+      tab.point_at(spot.target, spot.at.x, spot.at.y)
+      tab.pointer_down()
+    }
+  }
+}
+
+pub fn lift(tab: BrowserTab, device: Device) {
+  match device {
+    :touch_screen => tab.finger_up()
+    :mouse => tab.pointer_up()
+  }
 }
 
 pub fn choose(tab: BrowserTab, subject: Subject) {

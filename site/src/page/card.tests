@@ -1,6 +1,6 @@
 import test_tabs { BoundingBox, BrowserTab, TestColor, becomes_true, css, wait }
 import ../drawn
-import ../helpers { choose, click_at, desktop, laps_in, open_page, year }
+import ../helpers { choose, desktop, laps_in, on_picture, open_page, press_at, year }
 import ../telescope/optics { Eye, Screen }
 
 with test_tabs
@@ -40,10 +40,10 @@ test "following ends when it's stopped, steered or untied" {
 test "the bar shows just the years that a streamer runs through" {
   set_time_limit(120s)
   tab = open_page("/", window: desktop, start: :after_drift)
-  click_at(tab, 722, 655)
+  press_at(tab, on_picture(722, 655))
 
   // Clicking twice mustn't tie two streamers.
-  click_at(tab, 722, 655)
+  press_at(tab, on_picture(722, 655))
   expect tab.texts(css(".title")) == ["Pip aged 21"]
   (thread, next) = (tab.bounding_box(css(".thread")), tab.bounding_box("1997"))
   expect thread.x.is_near(tab.bounding_box(css("button", text: "2027")).x, 1)
@@ -55,7 +55,7 @@ test "the bar shows just the years that a streamer runs through" {
 test "zooming past someone's beginning offers the way back to it" {
   set_time_limit(120s)
   tab = open_page("/", window: desktop, start: :after_drift)
-  click_at(tab, 872, 655)
+  press_at(tab, on_picture(872, 655))
   expect tab.texts(css(".title")) == ["Noor aged 22"] and tab.is_visible("It begins here")
   tab.press("right")
   wait(2s)
@@ -79,7 +79,7 @@ test "a drag that starts on someone zooms, and ties nothing" {
 test "someone who has died can still be found further in" {
   set_time_limit(120s)
   tab = open_page("/", window: desktop, start: :after_drift)
-  click_at(tab, 520, 188)
+  press_at(tab, on_picture(520, 188))
   tab.click("Ida")
   expect tab.texts(css(".title")) == ["Ida died in 2011"]
   expect tab.has_text(css(".line"), "Look in 2007.")

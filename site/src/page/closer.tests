@@ -6,7 +6,8 @@ import ../art/sketch { Bounds }
 import ../art/stage
 import ../drawn
 import ../helpers {
-  Device, WindowSize, choose, click_at, desktop, framing_of, laps_in, open_page, windows, year,
+  Device, WindowSize, choose, desktop, framing_of, laps_in, on_picture, open_page, press_at,
+  windows, year,
 }
 import ../history/cast { Person, Subject, Thing, present_at }
 import ../history/laps { Lap, year_of }
@@ -107,7 +108,7 @@ test "the tag and clicks go by the close-up, which swings to each new subject an
   tab.point_at(css("canvas"), mabel.x, mabel.y)
   wait(200ms)
   expect tab.texts(css(".name-tag")) == ["Mabel, 2027"]
-  click_at(tab, mabel.x, mabel.y)
+  press_at(tab, on_picture(mabel.x, mabel.y))
   wait(2s)
   expect_close_on(tab, :person(:mabel), 0)
   expect sample(tab) != on_otto

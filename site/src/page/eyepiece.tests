@@ -1,7 +1,7 @@
 import test_tabs { BrowserTab, TestColor, css, wait }
 import ../art/colors { dusk }
 import ../drawn
-import ../helpers { choose, click_at, desktop, laps_in, open_page }
+import ../helpers { choose, desktop, laps_in, on_picture, open_page, press_at }
 import ../history/cast { Subject }
 import ../history/laps { Lap, last_lap }
 import ../telescope/zoom { Depth, one_lap }
@@ -142,7 +142,7 @@ test "pointed at or tied, the fireworks look as they do when left alone, but the
   wait(200ms)
   expect tab.texts(css(".name-tag")) == ["The fireworks, 2027"]
   expect colors_at(tab, points) == alone
-  click_at(tab, 810, 45)
+  press_at(tab, on_picture(810, 45))
   wait(200ms)
   expect tab.texts(css("h3")) == ["The fireworks"] and colors_at(tab, points) == alone
 

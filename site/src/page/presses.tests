@@ -1,6 +1,9 @@
 // What a tap, a double click and a double tap do, in Chromium.
 import test_tabs { BoundingBox, BrowserTab, css, wait }
-import ../helpers { Device, WindowSize, desktop, framing_of, laps_in, open_page, tap_at }
+import ../helpers {
+  Device, WindowSize, desktop, framing_of, hold_down, in_window, laps_in, lift, on_picture,
+  open_page, press_at,
+}
 import ../telescope/optics { Point, whole_street }
 
 with test_tabs
@@ -9,7 +12,7 @@ test "a tap on the grass or the caption just ties the meadow, though its card op
   set_time_limit(120s)
   (x, y) = each((365.0, 430.0), (35.0, 430.0), (200.0, 550.0), (310.0, 520.0))
   tab = open_page("/#1987", window: (390, 664), device: :touch_screen)
-  tap_at(tab, x, y)
+  press_at(tab, on_picture(x, y), device: :touch_screen)
   wait(2s)
   expect tab.address() == "/#1987/meadow" and framing_of(tab) == whole_street
   expect tab.texts(css("h3")) == ["The meadow"] and tab.is_visible("Fold the card")
@@ -21,7 +24,7 @@ test "a tap on tonight's caption doesn't begin a follow, and one on its button d
   set_time_limit(120s)
   tab = open_page("/", window: (390, 664), device: :touch_screen)
   wait(5s)
-  tap_at(tab, 145, 520)
+  press_at(tab, on_picture(145, 520), device: :touch_screen)
   wait(4s)
   expect laps_in(tab) == 0 and tab.address() == "/#2027/meadow"
   tab.tap("Follow the streamer")
@@ -31,7 +34,7 @@ test "a tap on tonight's caption doesn't begin a follow, and one on its button d
 
 fn middle(box: BoundingBox) -> Point { Point(box.x + box.width / 2, box.y + box.height / 2) }
 
-fn spot_at(point: Point) -> BoundingBox {
+fn around(point: Point) -> BoundingBox {
   BoundingBox { x: point.x - 2, y: point.y - 2, width: 4, height: 4 }
 }
 
@@ -40,28 +43,8 @@ fn showing(tab: BrowserTab) -> (Text, List<Text>) {
   (tab.address(), tab.texts(css(".words, .tools, dialog, [aria-pressed=true], button:focus")))
 }
 
-// A point of the window, as a step has to be given it. An open dialog's backdrop is part of it.
-fn target_at(tab: BrowserTab, point: Point) -> (Text, Point) {
-  target = css(if tab.count(css("dialog")) > 0 { "dialog" } else { "main" })
-  box = tab.bounding_box(target)
-  (target, point - Point(box.x, box.y))
-}
-
-fn press(tab: BrowserTab, point: Point, is_tap: Bool, meanwhile: fn()) {
-  (target, at) = target_at(tab, point)
-  if is_tap {
-    tab.finger_down(target, at.x, at.y)
-  } else {
-    tab.point_at(target, at.x, at.y)
-    tab.pointer_down()
-  }
-
-  meanwhile()
-  if is_tap { tab.finger_up() } else { tab.pointer_up() }
-}
-
 // A grid over the picture, the points of it that just miss a control, and the buttons.
-fn places_to_press(tab: BrowserTab) -> List<Point> {
+fn points_to_press(tab: BrowserTab) -> List<Point> {
   window = tab.bounding_box(css("main"))
   grid = List.filled_by(20, i => {
     Point((F64(i % 5) * 0.21 + 0.08) * window.width, (F64(i) + 0.5) / 20 * window.height)
@@ -73,7 +56,7 @@ fn places_to_press(tab: BrowserTab) -> List<Point> {
   })
 
   on_picture = (grid + near_misses).filter(point => {
-    0 < point.y < window.height and not controls.any(control => control.overlaps(spot_at(point)))
+    0 < point.y < window.height and not controls.any(control => control.overlaps(around(point)))
   })
 
   // Folding the card has to come last, since it takes the card's other buttons away.
@@ -83,12 +66,12 @@ fn places_to_press(tab: BrowserTab) -> List<Point> {
       .map(middle)
 }
 
-// What each of those presses does at an address.
-fn outcomes(address: Str, window: WindowSize, is_tap: Bool) -> List<(Point, (Text, List<Text>))> {
+// What each of those presses does at an address. The layout is a touch screen's for either device.
+fn outcomes(address: Str, window: WindowSize, device: Device) -> List<(Point, (Text, List<Text>))> {
   tab = open_page(address, window: window, device: :touch_screen)
   var found = List<(Point, (Text, List<Text>))>()
-  for point in places_to_press(tab) {
-    press(tab, point, is_tap, () => {})
+  for point in points_to_press(tab) {
+    press_at(tab, in_window(tab, point), device: device)
     found.push((point, showing(tab)))
     tab.press("escape")
     tab.visit(address)
@@ -101,8 +84,8 @@ fn outcomes(address: Str, window: WindowSize, is_tap: Bool) -> List<(Point, (Tex
 test "all over the picture, and on the buttons, a tap does just what a click does" {
   set_time_limit(10m)
   (address, window) = each(("/#2017", (390, 664)), ("/#1977/sea", (667, 331)))
-  taps = outcomes(address, window, true)
-  for i, clicked in outcomes(address, window, false) { expect taps[i] == clicked }
+  taps = outcomes(address, window, :touch_screen)
+  for i, clicked in outcomes(address, window, :mouse) { expect taps[i] == clicked }
 }
 
 // A key changes the page meanwhile. A mouse only presses what it went down on.
@@ -117,17 +100,17 @@ test "lifting a finger presses no button that came under it after it went down" 
   tab.close()
   expect not appeared.is_empty()
   for point in appeared.map(middle) {
-    expect held_through(address, key, point, true) == held_through(address, key, point, false)
+    tapped = held_through(address, key, point, :touch_screen)
+    expect tapped == held_through(address, key, point, :mouse)
   }
 }
 
-fn held_through(address: Str, key: Str, point: Point, is_tap: Bool) -> (Text, List<Text>) {
+fn held_through(address: Str, key: Str, point: Point, device: Device) -> (Text, List<Text>) {
   tab = open_page(address, window: (375, 553), device: :touch_screen)
-  press(tab, point, is_tap, () => {
-    tab.press(key)
-    wait(2s)
-  })
-
+  hold_down(tab, in_window(tab, point), device)
+  tab.press(key)
+  wait(2s)
+  lift(tab, device)
   shown = showing(tab)
   tab.close()
   shown
@@ -153,27 +136,27 @@ test "a double click on Otto in the list doesn't tie the house behind it, but a 
   tab.double_click("Otto")
   expect tab.address() == "/#1987/otto" and tab.texts(css("h3")) == ["Otto"]
   wait(1s)
-  press(tab, otto, false, () => {})
+  press_at(tab, in_window(tab, otto))
   expect tab.address() == "/#1987/otto,your-house"
   tab.double_click("Zoom in")
   wait(4s)
   expect laps_in(tab).is_near(6, 1e-5)
 }
 
-fn press_quickly(tab: BrowserTab, device: Device, point: Point, times: Int) {
-  if device == :mouse and times == 2 {
-    (target, at) = target_at(tab, point)
-    tab.point_at(target, at.x, at.y)
-    tab.double_click(target)
-    return
-  }
+fn press_twice(tab: BrowserTab, point: Point, device: Device) {
+  spot = in_window(tab, point)
+  match device {
+    :mouse => {
+      tab.point_at(spot.target, spot.at.x, spot.at.y)
+      tab.double_click(spot.target)
+    }
+    :touch_screen => {
+      press_at(tab, spot, device: device)
+      wait(200ms)
 
-  press(tab, point, device == :touch_screen, () => {})
-  wait(200ms)
-
-  // A finger doesn't come down on the same spot twice.
-  if times == 2 {
-    press(tab, point + Point(3, -4), true, () => {})
+      // A finger doesn't come down on the same spot twice.
+      press_at(tab, in_window(tab, point + Point(3, -4)), device: device)
+    }
   }
 }
 
@@ -186,12 +169,18 @@ fn closings(device: Device, opener: Str, times: Int) -> List<(Point, (Text, List
   tab.click(opener)
   inside = tab.bounding_boxes(css("dialog .heading button, dialog .subject:nth-child(9n + 1)"))
   panel = tab.bounding_box(css("dialog"))
-  beside = (behind + [Point(850, 400)]).filter(point => not panel.overlaps(spot_at(point)))
+  beside = (behind + [Point(850, 400)]).filter(point => not panel.overlaps(around(point)))
   var found = List<(Point, (Text, List<Text>))>()
   for point in beside
       + inside.filter(box => box.y + box.height < panel.y + panel.height).map(middle) {
     wait(600ms)
-    press_quickly(tab, device, point, times)
+    if times == 2 {
+      press_twice(tab, point, device)
+    } else {
+      press_at(tab, in_window(tab, point), device: device)
+      wait(200ms)
+    }
+
     expect tab.count(css("dialog")) == 0
     found.push((point, showing(tab)))
     tab.visit(address)
@@ -214,7 +203,7 @@ test "nor does the second press close what the first has opened" {
   set_time_limit(120s)
   (device, opener) = (each(Device.mouse, Device.touch_screen), each("Who's here", "Help"))
   tab = open_page("/#1987", window: (1024, 520), device: device)
-  press_quickly(tab, device, middle(tab.bounding_box(opener)), 2)
+  press_twice(tab, middle(tab.bounding_box(opener)), device)
   expect tab.count(css("dialog")) == 1
 }
 
@@ -223,10 +212,11 @@ test "anywhere else, two quick presses count as two, even straight after the lis
   device = each(Device.mouse, Device.touch_screen)
   tab = open_page("/#1987/moon,sea", window: (900, 520), device: device)
   tab.click("Who's here")
-  press_quickly(tab, device, middle(tab.bounding_box("Otto")), 1)
-  press_quickly(tab, device, middle(tab.bounding_box("Untie Otto")), 2)
+  press_at(tab, in_window(tab, middle(tab.bounding_box("Otto"))), device: device)
+  wait(200ms)
+  press_twice(tab, middle(tab.bounding_box("Untie Otto")), device)
   expect tab.address() == "/#1987/moon"
-  press_quickly(tab, device, middle(tab.bounding_box("Zoom in")), 2)
+  press_twice(tab, middle(tab.bounding_box("Zoom in")), device)
   wait(4s)
   expect laps_in(tab).is_near(6, 1e-5)
 }
@@ -237,7 +227,7 @@ test "so they do on the grass, if the first opens the card and the second is on 
   tab = open_page("/#1987/meadow", window: (390, 664), device: device)
   closer = middle(tab.bounding_box("Look closer"))
   tab.press("escape")
-  press_quickly(tab, device, closer, 2)
+  press_twice(tab, closer, device)
   expect tab.address() == "/#1987/meadow/closer"
 }
 
@@ -246,7 +236,7 @@ test "a tap on the grass counts if it comes a second after one there that closed
   tab = open_page("/#1987", window: (1024, 768), device: :touch_screen)
   tab.tap("Who's here")
   for address in ["/#1987", "/#1987/meadow"] {
-    press(tab, Point(215, 680), true, () => {})
+    press_at(tab, in_window(tab, Point(215, 680)), device: :touch_screen)
     expect tab.address() == address and tab.count(css("dialog")) == 0
     wait(1s)
   }
