@@ -1,6 +1,6 @@
 import ../drawn { roomy }
 import ./picking
-import ./ribbons
+import ./tied_frame { TiedFrame }
 import ./zoom { deepest, widest }
 
 // A lap is dropped once the eye has passed it. If any of it still showed, the picture would jump.
@@ -172,13 +172,8 @@ test "every year ends a bar of the waltz just as it began it, streamers and all"
 
 fn at_beat(lap: Lap, beat_ms: Int) -> List<Shape> {
   shot = Shot { screen: Screen(1320, 820), depth: lap * one_lap, beat_ms }
-  scenery = stage.all_scenery()
-  var layers = compose(scenery, shot)
-  for subject in [Subject.person(:otto), :person(:ida), :thing(:moon)] {
-    ribbons.tie(edit layers, scenery, shot, subject)
-  }
-
-  layers.flat_map(layer => layer.figures.flat_map(on_screen))
+  tied = TiedFrame(stage.all_scenery(), shot, [:person(:otto), :person(:ida), :thing(:moon)])
+  tied.layers.flat_map(layer => layer.figures.flat_map(on_screen))
 }
 
 // A jump between any two of these steps would make one move unlike the move before it.

@@ -7,7 +7,7 @@ import ../history/laps { last_lap }
 import ../page/plain_painter { expected_color }
 import ./frame { Shot }
 import ./optics { Screen }
-import ./ribbons
+import ./tied_frame { TiedFrame }
 import ./zoom { one_lap }
 
 // On this screen a unit is a pixel, and the stage's origin is at (660, 205).
@@ -80,16 +80,14 @@ test "on every side of every form, a click counts from four pixels off, and not 
 data Tangle { layers: List<Layer>, recolored: List<Layer>, paper: List<Shape> }
 
 fn tangle(scenery: [stage.Scenery], shot: Shot, subject: Subject) -> Tangle {
-  bare = frame.compose(scenery, shot)
-  var alone = copy bare, layers = copy bare
-  ribbons.tie(edit alone, scenery, shot, subject)
+  alone = TiedFrame(scenery, shot, [subject])
   others = [Subject.person(:mabel), :person(:otto), :thing(:bench)].filter(it => it != subject)
-  for tied in [others[0], subject, others[1]] { ribbons.tie(edit layers, scenery, shot, tied) }
-
+  layers = TiedFrame(scenery, shot, [others[0], subject, others[1]]).layers
   var recolored = copy layers, paper = List<Shape>()
-  for i in 0..bare.size {
+  for i in 0..layers.size {
+    own = alone.added_to(i)
     for edit figure in recolored[i].figures {
-      if not alone[i].figures[bare[i].figures.size..].has(figure) { continue }
+      if not own.has(figure) { continue }
       paper.extend(figure.shapes.value)
       figure.shapes = Frozen.of(figure.shapes.value.map(it => Shape { ..it, color: "#000000" }))
     }
@@ -119,18 +117,16 @@ test "wherever a ribbon, a knot or a star is painted on top, a click finds its s
 
 test "a click that's just beside a streamer finds what it would if there were none" {
   set_time_limit(120s)
-  (scenery, shot) = (stage.all_scenery(), Shot { screen: desktop, depth: 0 })
-  bare = frame.compose(scenery, shot)
-  var tied = copy bare, beside_people = 0
-  ribbons.tie(edit tied, scenery, shot, :person(:otto))
-  paper = tied[0].figures[bare[0].figures.size..].flat_map(figure => figure.shapes.value)
+  tied = TiedFrame(stage.all_scenery(), Shot { screen: desktop, depth: 0 }, [:person(:otto)])
+  paper = tied.paper_in(0)
+  var beside_people = 0
   for x in 620..780 by 3 {
     for y in 380..660 by 7 {
       point = Point(F64(x), F64(y))
       gaps = paper.map(shape => plain_painter.distance_outside(shape, point))
       if gaps.any(gap => gap < 0.1) or gaps.all(gap => gap > 5) { continue }
-      expect (point, pick(tied, point)) == (point, pick(bare, point))
-      if pick(tied, point)?.subject is some(:person(_)) { beside_people += 1 }
+      expect (point, pick(tied.layers, point)) == (point, pick(tied.bare, point))
+      if pick(tied.layers, point)?.subject is some(:person(_)) { beside_people += 1 }
     }
   }
 
@@ -140,8 +136,7 @@ test "a click that's just beside a streamer finds what it would if there were no
 test "a knot is of the year that it's tied in, and a ribbon from behind is of the year that shows" {
   (scenery, otto) = (stage.all_scenery(), Subject.person(:otto))
   shot = Shot { screen: desktop, depth: 5 * one_lap }
-  var layers = frame.compose(scenery, shot)
-  ribbons.tie(edit layers, scenery, shot, otto)
+  layers = TiedFrame(scenery, shot, [otto]).layers
   for lap in 5..=6 {
     drawing = stage.piece_of(otto, lap, 0)
     knot = shot.eye(lap).project(drawing.stance.place(drawing.knot), drawing.nearness)

@@ -6,6 +6,7 @@ import ../page/plain_painter { distance_outside }
 import ./close_up { CloseUp }
 import ./optics { Screen }
 import ./picking
+import ./tied_frame { TiedFrame }
 import ./zoom { one_lap }
 
 test "each length of streamer runs from one self exactly to the one before" {
@@ -25,8 +26,7 @@ test "each length of streamer runs from one self exactly to the one before" {
 
 test "a streamer outlines its subject in each lap that shows, and nobody else" {
   (scenery, shot) = (stage.all_scenery(), Shot { screen: Screen(1280, 800), depth: 0 })
-  var layers = frame.compose(scenery, shot)
-  tie(edit layers, scenery, shot, :person(:pip))
+  layers = TiedFrame(scenery, shot, [:person(:pip)]).layers
   outlined = layers.map(layer => layer.figures.filter(figure => figure.is_outlined))
   expect outlined.map(figures => figures.size) == [1, 1, 1, 0, 0, 0]
   expect outlined[2][0].subject == Subject.person(:pip)
@@ -36,13 +36,12 @@ test "tied or pointed at, all but the fireworks are outlined, and no outline goe
   set_time_limit(120s)
   here: Lap = each(0..=last_lap)
   (scenery, shot) = (stage.all_scenery(), Shot { screen: Screen(1320, 820), depth: here * one_lap })
-  bare = frame.compose(scenery, shot)
   for subject in cast.subjects {
-    var tied = copy bare, pointed = copy bare
-    tie(edit tied, scenery, shot, subject)
+    tied = TiedFrame(scenery, shot, [subject])
+    var pointed = copy tied.bare
     frame.outline(edit pointed, subject)
     for i, layer in pointed {
-      expect tied[i].figures.filter(figure => figure.paper is none) == layer.figures
+      expect tied.layers[i].figures.filter(figure => figure.paper is none) == layer.figures
       for figure in layer.figures {
         has_clear_part = figure.shapes.value.any(it => it.is_solid and it.color == "transparent")
         expect (subject, figure.is_outlined and has_clear_part) == (subject, false)
@@ -50,17 +49,15 @@ test "tied or pointed at, all but the fireworks are outlined, and no outline goe
       }
     }
 
-    expect subject != :thing(:fireworks) or pointed == bare
+    expect subject != :thing(:fireworks) or pointed == tied.bare
   }
 }
 
 test "the ribbon that's drawn in a lap reaches the self in the next" {
   (scenery, shot) = (stage.all_scenery(), Shot { screen: Screen(1280, 800), depth: 0 })
-  var layers = frame.compose(scenery, shot)
-  tie(edit layers, scenery, shot, :person(:pip))
   younger = knot_on(scenery[1], :person(:pip), 1, 0)
   target = shot.eye(1).project(younger.at, younger.nearness)
-  ribbon = layers[0].figures.first_where(it => it.paper is not none) else panic("there's no ribbon")
+  ribbon = TiedFrame(scenery, shot, [:person(:pip)]).added_to(0)[0]
   tip = ribbon.shapes.value.last_where(shape => shape.form is :polygon(_))
   expect tip?.form is some(:polygon(corners))
     and corners.any(corner => (corner - target).length() < 1)
@@ -85,24 +82,20 @@ test "in every close-up, the knot is within five pixels of its subject, however 
   expect adrift == Set()
 }
 
-// The rest look only at the shapes that tying a streamer adds to a frame.
-
 test "from every year, each streamer runs unbroken through each self, and has a star at the first" {
   set_time_limit(120s)
   here: Lap = each(0..=last_lap)
   shot = Shot { screen: Screen(1320, 820), depth: here * one_lap, beat_ms: here * 200 }
   scenery = stage.all_scenery()
-  bare = frame.compose(scenery, shot)
   for subject in cast.subjects {
-    var tied = copy bare
-    tie(edit tied, scenery, shot, subject)
-    paper = List.filled_by(bare.size, i => near_to_far(bare[i], tied[i]))
+    tied = TiedFrame(scenery, shot, [subject])
+    paper = List.filled_by(tied.layers.size, i => tied.paper_in(i))
     knots = paper.flat_map(shapes => knots_in(shapes, subject))
     stars = paper.flat_map(shapes => shapes.filter(is_star))
 
     // The last length reaches one lap beyond those that show.
     var selves = 0, sees_first = false, goes_on = false
-    for i, layer in bare {
+    for i, layer in tied.bare {
       lap = layer.lap
       if not subject.is_at(lap) {
         expect (subject, lap, paper[i].size) == (subject, lap, 0)
@@ -137,7 +130,7 @@ test "each knot is painted at its place on its subject, at any beat and however 
     framed = screen.framed(CloseUp(subject, lap, screen, []).framing)
     shot = Shot { screen: framed, depth: lap * one_lap, beat_ms: i * 40 }
     place = framed.origin + drawn.knot_of(subject, lap, bars: shot.bars()) * framed.unit
-    knots = knots_in(painted(scenery, shot, [subject]), subject)
+    knots = knots_in(TiedFrame(scenery, shot, [subject]).paper(), subject)
     expect (subject, is_among(place, knots)) == (subject, true)
   }
 }
@@ -151,7 +144,7 @@ test "with the whole street showing, no knot or star covers the core's pip or th
     small.extend(edges(drawn.colored(:thing(:tree), lap, colors.ink)))
   }
 
-  paper = painted(scenery, Shot { screen, depth: lap * one_lap }, cast.subjects)
+  paper = TiedFrame(scenery, Shot { screen, depth: lap * one_lap }, cast.subjects).paper()
 
   // A ribbon is made of strips, with a line round each.
   for shape in paper.filter(it => spine(it).is_empty() and it.form is not :line(_, _)) {
@@ -177,7 +170,7 @@ test "a streamer still reaches into view from a lap that's behind the eye" {
   (scenery, otto) = (stage.all_scenery(), Subject.person(:otto))
   for lap in 1..=6 {
     shot = Shot { screen: Screen(1320, 820), depth: lap * one_lap }
-    paper = nearest_paper(scenery, otto, shot)
+    paper = TiedFrame(scenery, shot, [otto]).paper_in(0)
     ends = paper.filter_map(shape => spine(shape).last())
     expect frame.compose(scenery, shot)[0].lap == lap
     expect is_among(knots_in(paper, otto)[0], ends)
@@ -187,8 +180,8 @@ test "a streamer still reaches into view from a lap that's behind the eye" {
 test "each streamer is wide enough to see, and its star stands out past the knot" {
   (scenery, subject) = (stage.all_scenery(), each(cast.subjects))
   for lap in subject.latest()..=subject.beginning() {
-    paper =
-      nearest_paper(scenery, subject, Shot { screen: Screen(1320, 820), depth: lap * one_lap })
+    shot = Shot { screen: Screen(1320, 820), depth: lap * one_lap }
+    paper = TiedFrame(scenery, shot, [subject]).paper_in(0)
     widths = paper.filter_map(strip_width)
     expect widths.count(width => width > 4) * 2 > widths.size
     if lap == subject.beginning() {
@@ -203,24 +196,6 @@ test "each streamer is wide enough to see, and its star stands out past the knot
 fn strip_width(shape: Shape) -> F64? {
   middle = try spine(shape).first()
   (drawn.points_of(shape)[0] - middle).length() * 2
-}
-
-// What tying a streamer adds to the outermost lap that shows.
-fn nearest_paper(scenery: [Scenery], subject: Subject, shot: Shot) -> List<Shape> {
-  bare = frame.compose(scenery, shot)
-  var tied = copy bare
-  tie(edit tied, scenery, shot, subject)
-  near_to_far(bare[0], tied[0])
-}
-
-fn near_to_far(bare: Layer, tied: Layer) -> List<Shape> {
-  tied.figures[bare.figures.size..]
-    .sorted_by(figure => figure.paper?.tied_in else panic("this isn't part of a streamer"))
-    .flat_map(figure => figure.shapes.value)
-}
-
-fn added(bare: Layer, tied: Layer) -> List<Shape> {
-  tied.figures[bare.figures.size..].flat_map(figure => figure.shapes.value)
 }
 
 fn is_star(shape: Shape) -> Bool { shape.color == "#ffb300" }
@@ -299,7 +274,7 @@ fn shows_when_passed(knot: Knot, screen: Screen) -> Bool {
 test "the telescope's streamer stays tied as the eye brushes past the knot" {
   (scenery, telescope) = (stage.all_scenery(), Subject.thing(:telescope))
   shot = Shot { screen: Screen(1280, 800), depth: 1_760_000 }
-  paper = nearest_paper(scenery, telescope, shot)
+  paper = TiedFrame(scenery, shot, [telescope]).paper_in(0)
   knot = knots_in(paper, telescope)[0]
   expect shot.screen.shows(knot, 0)
   expect is_among(knot, paper.filter_map(shape => spine(shape).last()))
@@ -308,7 +283,7 @@ test "the telescope's streamer stays tied as the eye brushes past the knot" {
 test "on a phone, the lighthouse's streamer leads to a star that can be seen" {
   (lighthouse, screen) = (Subject.building(:lighthouse), Screen(390, 800))
   shot = Shot { screen, depth: lighthouse.beginning() * one_lap }
-  star = painted(stage.all_scenery(), shot, [lighthouse]).filter(is_star)
+  star = TiedFrame(stage.all_scenery(), shot, [lighthouse]).paper().filter(is_star)
   expect screen.shows(drawn.middle_of(star), 0)
 }
 
@@ -331,19 +306,9 @@ test "in a window of any shape, every self has its knot in view at its own party
 
 test "Otto's star stays in front of his ribbon as the eye settles on 1967" {
   shot = Shot { screen: Screen(1280, 800), depth: each(5_900_000, 6_000_000) }
-  shapes = painted(stage.all_scenery(), shot, [:person(:otto)])
+  shapes = TiedFrame(stage.all_scenery(), shot, [:person(:otto)]).paper()
   star = shapes.find_where(is_star) else panic("he has no star")
   expect shapes[star..].all(shape => spine(shape).is_empty())
-}
-
-// The shapes of some streamers, in the order that they're painted.
-fn painted(scenery: [Scenery], shot: Shot, subjects: [Subject]) -> List<Shape> {
-  bare = frame.compose(scenery, shot)
-  var tied = copy bare
-  for subject in subjects { tie(edit tied, scenery, shot, subject) }
-  var shapes = List<Shape>()
-  for i in reverse 0..bare.size { shapes.append(added(bare[i], tied[i])) }
-  shapes
 }
 
 test "as each lap is left behind, the streamers keep their shapes and the order of them" {
@@ -351,8 +316,8 @@ test "as each lap is left behind, the streamers keep their shapes and the order 
   (scenery, screen) = (stage.all_scenery(), Screen(1280, 800))
   lap: Lap = each(0..last_lap)
   shot = Shot { screen, depth: last_depth_with(scenery, screen, lap), beat_ms: 700 }
-  before = painted(scenery, shot, cast.subjects)
-  after = painted(scenery, Shot { ..shot, depth: shot.depth + 1 }, cast.subjects)
+  before = TiedFrame(scenery, shot, cast.subjects).paper()
+  after = TiedFrame(scenery, Shot { ..shot, depth: shot.depth + 1 }, cast.subjects).paper()
   expect before.size == after.size
   for i, shape in before {
     (from, to) = (drawn.middle_of([shape]), drawn.middle_of([after[i]]))
@@ -377,8 +342,8 @@ test "enlarged, a streamer keeps to its path, and no part of it is over twice as
   enlarged = screen.framed(optics.Framing { power, aim: Point(0, 0) })
   for subject in cast.subjects {
     depth = subject.beginning() * one_lap
-    usual = painted(scenery, Shot { screen, depth }, [subject])
-    close = painted(scenery, Shot { screen: enlarged, depth }, [subject])
+    usual = TiedFrame(scenery, Shot { screen, depth }, [subject]).paper()
+    close = TiedFrame(scenery, Shot { screen: enlarged, depth }, [subject]).paper()
     expect close.size == usual.size
     for i, shape in usual {
       expect thickness(shape) * 0.999 <= thickness(close[i]) <= thickness(shape) * 2
