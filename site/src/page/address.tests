@@ -1,17 +1,14 @@
 // Links, in Chromium.
-import test_tabs { BrowserTab, TestColor, css, role, wait }
+import test_tabs { BrowserTab, css, role, wait }
 import ../helpers { choose, desktop, framing_of, laps_in, open_page, year }
 import ../history/cast { Subject, subjects }
 import ../history/laps { year_of }
 import ../telescope/optics { whole_street }
+import ./pixels { Pixel, sample }
 
 with test_tabs
 
 fn card(tab: BrowserTab) -> Text { tab.texts(css(".title")).join("") }
-
-fn sample(tab: BrowserTab) -> List<TestColor> {
-  List.filled_by(60, i => tab.color_at(css("canvas"), F64(i % 10 * 49), F64(i / 10 * 70)))
-}
 
 test "the address keeps up with a visit, and its link starts there and has the same close-up" {
   set_time_limit(5m)
@@ -63,7 +60,7 @@ test "a link to someone who isn't there yet waits to look closer until they are"
 }
 
 // The pictures a third of a second after it opens, and once any drift is over.
-fn opening_of(address: Str) -> (List<TestColor>, List<TestColor>) {
+fn opening_of(address: Str) -> (List<Pixel>, List<Pixel>) {
   tab = open_page(address)
   tab.click("Hold still")
   wait(300ms)

@@ -1,7 +1,8 @@
-import test_tabs { BoundingBox, BrowserTab, TestColor, becomes_true, css, wait }
+import test_tabs { BoundingBox, BrowserTab, becomes_true, css, wait }
 import ../drawn
 import ../helpers { choose, desktop, laps_in, on_picture, open_page, press_at, year }
-import ../telescope/optics { Eye, Screen }
+import ../telescope/optics { Eye, Point, Screen }
+import ./pixels { pixels_at }
 
 with test_tabs
 
@@ -90,12 +91,13 @@ test "the card folds to its name, and stays as it was left for another year or s
   tab = open_page("/", window: (640, 360), start: :held_still)
   tab.click("the old couple")
   wait(200ms)
-  picture = across_the_street(tab)
+  street = List.filled_by(64, i => Point(F64(i) * 10, 260))
+  picture = pixels_at(tab, street)
   expect tab.attribute("Fold the card", "aria-expanded") == "true"
   tab.click("Fold the card")
   wait(200ms)
   expect tab.texts(css("section")) == ["Otto"] and tab.count(css(".thread")) == 2
-  expect across_the_street(tab) == picture and laps_in(tab) == 0
+  expect pixels_at(tab, street) == picture and laps_in(tab) == 0
 
   tab.click("2017")
   wait(3s)
@@ -106,10 +108,6 @@ test "the card folds to its name, and stays as it was left for another year or s
   tab.click("Open the card")
   choose(tab, :thing(:bench))
   expect tab.texts(css(".line")) == ["Reserved."]
-}
-
-fn across_the_street(tab: BrowserTab) -> List<TestColor> {
-  List.filled_by(64, i => tab.color_at(css("canvas"), F64(i) * 10, 260))
 }
 
 // Whether the card is clear of the middle of your head, in a window of this size.

@@ -3,7 +3,6 @@ import test_tabs { BrowserTab, TestColor, css, wait }
 import ../art/colors { ink }
 import ../art/looks { look_of }
 import ../art/sketch { Bounds }
-import ../art/stage
 import ../drawn
 import ../helpers {
   Device, WindowSize, choose, desktop, framing_of, laps_in, on_picture, open_page, press_at,
@@ -14,9 +13,9 @@ import ../history/laps { Lap, year_of }
 import ../telescope/close_up
 import ../telescope/frame { Shot }
 import ../telescope/optics { Point, Screen, whole_street }
-import ../telescope/ribbons
 import ../telescope/zoom { one_lap }
-import ./plain_painter { expected_color, opaque }
+import ./plain_painter { opaque }
+import ./pixels { expect_painted, pixels_at, sample }
 
 with test_tabs
 
@@ -39,30 +38,10 @@ fn expect_close_on(tab: BrowserTab, subject: Subject, lap: Lap) {
   expect (subject, lap, faults) == (subject, lap, [])
 }
 
-fn grid(screen: Screen) -> List<Point> {
-  List.filled_by(200, i => {
-    Point((F64(i % 20) / 19 * (screen.width - 1)).floor(), (F64(i) / 200 * screen.height).floor())
-  })
-}
-
-fn sample(tab: BrowserTab) -> List<TestColor> {
-  grid(screen_of(tab)).map(point => tab.color_at(css("canvas"), point.x, point.y))
-}
-
-// The other tests go by the framing that the canvas reports, and this ties that to its pixels.
-fn expect_painted(tab: BrowserTab, lap: Lap, tied: [Subject]) {
-  (scenery, shot) = (stage.all_scenery(), Shot { screen: screen_of(tab), depth: lap * one_lap })
-  var layers = frame.compose(scenery, shot), compared = 0
-  for subject in tied { ribbons.tie(edit layers, scenery, shot, subject) }
-  colors = sample(tab)
-  expect colors.all(color => color.a == 255)
-  for i, point in grid(shot.screen) {
-    expected = expected_color(layers, point + Point(0.5, 0.5)) else continue
-    expect (point, colors[i]) == (point, expected)
-    compared += 1
-  }
-
-  expect compared > 40
+// The other tests go by the framing that the canvas reports, and `expect_painted` ties this to its
+// pixels.
+fn reported_shot(tab: BrowserTab, lap: Lap) -> Shot {
+  Shot { screen: screen_of(tab), depth: lap * one_lap }
 }
 
 // A point between someone's eyes and their mouth, in the window.
@@ -86,15 +65,12 @@ test "on a phone, Dot is large and clear within two seconds, and the view holds 
   wait(1.8s)
   expect_close_on(tab, :person(:dot), 0)
   expect shows_face(tab, :dot, 0) and shows_face(tab, :wren, 0)
-  (first, paving) = (framing_of(tab), pavement(tab))
+  pavement = List.filled_by(8, i => Point(260 + F64(i) * 16, 520))
+  (first, paving) = (framing_of(tab), pixels_at(tab, pavement))
   for _ in 0..18 {
     wait(100ms)
-    expect framing_of(tab) == first and pavement(tab) == paving
+    expect framing_of(tab) == first and pixels_at(tab, pavement) == paving
   }
-}
-
-fn pavement(tab: BrowserTab) -> List<TestColor> {
-  List.filled_by(8, i => tab.color_at(css("canvas"), 260 + F64(i) * 16, 520))
 }
 
 test "the tag and clicks go by the close-up, which swings to each new subject and back" {
@@ -103,7 +79,7 @@ test "the tag and clicks go by the close-up, which swings to each new subject an
   choose(tab, otto)
   tab.click("Look closer")
   wait(2s)
-  expect_painted(tab, 0, [otto])
+  expect_painted(sample(tab), reported_shot(tab, 0), [otto])
   (on_otto, mabel) = (sample(tab), face_of(tab, :mabel, 0))
   tab.point_at(css("canvas"), mabel.x, mabel.y)
   wait(200ms)
@@ -163,7 +139,7 @@ test "a close look at Ida waits through parties that she's not at, or that the z
 
   wait(3s)
   expect_close_on(tab, ida, 8)
-  expect_painted(tab, 8, [ida])
+  expect_painted(sample(tab), reported_shot(tab, 8), [ida])
 }
 
 test "Mr Grimsby's house is framed from beyond the street's edge, and the orchard is doubled" {
@@ -174,7 +150,7 @@ test "Mr Grimsby's house is framed from beyond the street's edge, and the orchar
   tab.click("Look closer")
   wait(2s)
   expect_close_on(tab, house, 0)
-  expect_painted(tab, 0, [house])
+  expect_painted(sample(tab), reported_shot(tab, 0), [house])
   picture = sample(tab)
   tab.click("Fold the card")
   for _ in 0..3 {
@@ -186,7 +162,7 @@ test "Mr Grimsby's house is framed from beyond the street's edge, and the orchar
   choose(tab, :thing(:orchard))
   wait(2s)
   expect_close_on(tab, :thing(:orchard), 0)
-  expect_painted(tab, 0, [house, :thing(:orchard)])
+  expect_painted(sample(tab), reported_shot(tab, 0), [house, :thing(:orchard)])
 }
 
 fn with_the_tortoise(window: WindowSize, year: Str) -> BrowserTab {
@@ -385,7 +361,7 @@ test "following Otto closely frames him for each pause, and passes your ear betw
   tab.click("Whole street")
   wait(1s)
   expect framing_of(tab) == whole_street and tab.is_visible("Back to tonight")
-  expect_painted(tab, 6, [:person(:mabel), otto])
+  expect_painted(sample(tab), reported_shot(tab, 6), [:person(:mabel), otto])
 }
 
 // This returns one frame after the view has closed in.
@@ -457,7 +433,7 @@ test "on a phone, the collision is whole from Mabel's card or Otto's, and she's 
   tab.click("Look closer")
   wait(2s)
   expect_close_on(tab, mabel, 6)
-  expect_painted(tab, 6, [mabel])
+  expect_painted(sample(tab), reported_shot(tab, 6), [mabel])
   for button in ["Otto", "Fold the card"] {
     tab.click(button)
     wait(2s)

@@ -4,8 +4,10 @@ import ../drawn
 import ../helpers { choose, desktop, laps_in, on_picture, open_page, press_at }
 import ../history/cast { Subject }
 import ../history/laps { Lap, last_lap }
+import ../telescope/tied_frame { TiedFrame }
 import ../telescope/zoom { Depth, one_lap }
-import ./plain_painter { distance_outside, expected_color, opaque }
+import ./plain_painter { distance_outside, opaque }
+import ./pixels { Pixel, expect_painted, pixels_at }
 
 with test_tabs
 
@@ -13,14 +15,8 @@ const window_width = 800
 const window_height = 500
 
 // A thousand pixels, from all over the canvas.
-const grid =
+const fine_grid =
   List.filled_by(1000, i => Point(F64(i % 40 * 20 + i / 40 % 20), F64(i / 40 * 20 + i % 20)))
-
-fn sample(tab: BrowserTab) -> List<TestColor> { colors_at(tab, grid) }
-
-fn colors_at(tab: BrowserTab, points: [Point]) -> List<TestColor> {
-  points.map(point => tab.color_at(css("canvas"), point.x, point.y))
-}
 
 // Between them, these have a streamer in every year.
 const followed = [Subject.person(:mabel), Subject.person(:otto), Subject.thing(:tree)]
@@ -29,20 +25,8 @@ fn tie_streamers(tab: BrowserTab) {
   for subject in followed { choose(tab, subject) }
 }
 
-// Checks the canvas against a frame that's made afresh, and so knows nothing of the visit so far.
-fn expect_frame(colors: [TestColor], depth: Depth) {
-  shot = Shot { screen: Screen(F64(window_width), F64(window_height)), depth }
-  fresh = stage.all_scenery()
-  var layers = frame.compose(fresh, shot)
-  for subject in followed { ribbons.tie(edit layers, fresh, shot, subject) }
-  var compared = 0
-  for i, point in grid {
-    expected = expected_color(layers, point + Point(0.5, 0.5)) else continue
-    expect (depth, point, colors[i]) == (depth, point, expected)
-    compared += 1
-  }
-
-  expect compared > 150
+fn shot_at(depth: Depth) -> Shot {
+  Shot { screen: Screen(F64(window_width), F64(window_height)), depth }
 }
 
 // The plain painter leaves out the sky. These points are high enough for it to be one flat color.
@@ -70,18 +54,18 @@ test "every year is painted as it should be, streamers and all, and is the same 
   tab = open_page("/", window: (window_width, window_height), start: :held_still)
   tie_streamers(tab)
   wait(200ms)
-  var first_sights = List<List<TestColor>>()
+  var first_sights = List<List<Pixel>>()
   for lap in 0..=last_lap {
     if lap > 0 { go_next_door(tab, lap) }
-    first_sights.push(sample(tab))
-    expect_frame(first_sights[lap], lap * one_lap)
+    first_sights.push(pixels_at(tab, fine_grid))
+    expect_painted(first_sights[lap], shot_at(lap * one_lap), followed)
     expect_skies(tab, lap)
   }
 
   go_next_door(tab, last_lap - 1)
   for lap in reverse 0..=last_lap {
     go_next_door(tab, lap)
-    expect (lap, sample(tab)) == (lap, first_sights[lap])
+    expect (lap, pixels_at(tab, fine_grid)) == (lap, first_sights[lap])
   }
 }
 
@@ -92,7 +76,8 @@ test "on the way between two years, the canvas keeps step with the zoom" {
   tab.click("2007")
   for _ in 0..4 {
     wait(400ms)
-    expect_frame(sample(tab), (laps_in(tab) * F64(one_lap)).round().to_int_clamped())
+    depth = (laps_in(tab) * F64(one_lap)).round().to_int_clamped()
+    expect_painted(pixels_at(tab, fine_grid), shot_at(depth), followed)
   }
 }
 
@@ -101,26 +86,24 @@ test "while they dance, a year is the same at the same beat, after a journey and
   tab = open_page("/", window: (window_width, window_height), start: :held_still)
   tab.click("Hold still")
   wait(500ms)
-  before = sample(tab)
+  before = pixels_at(tab, fine_grid)
   tie_streamers(tab)
   go_next_door(tab, 1)
   tab.press("escape")
   go_next_door(tab, 0)
-  expect sample(tab) != before
+  expect pixels_at(tab, fine_grid) != before
 
   // That makes four bars in all.
   wait(1.6s)
-  expect sample(tab) == before
+  expect pixels_at(tab, fine_grid) == before
 }
 
 // Pixels across each of tonight's bursts and those of 2017, where the fireworks' streamer isn't.
 fn across_bursts() -> List<Point> {
   (fireworks, shot) = (Subject.thing(:fireworks), Shot { screen: Screen(1320, 820), depth: 0 })
-  fresh = stage.all_scenery()
-  var layers = frame.compose(fresh, shot), points = List<Point>()
-  ribbons.tie(edit layers, fresh, shot, fireworks)
-  figures = layers.flat_map(layer => layer.figures)
-  paper = figures.filter(it => it.paper is not none).flat_map(it => it.shapes.value)
+  tied = TiedFrame(stage.all_scenery(), shot, [fireworks])
+  (figures, paper) = (tied.bare.flat_map(layer => layer.figures), tied.paper())
+  var points = List<Point>()
   for figure in figures.filter(it => it.subject == fireworks)[..2] {
     for heart in figure.shapes.value.filter(shape => shape.color == "transparent") {
       for step in -15..=15 {
@@ -136,15 +119,15 @@ fn across_bursts() -> List<Point> {
 test "pointed at or tied, the fireworks look as they do when left alone, but the moon is outlined" {
   set_time_limit(180s)
   (tab, points) = (open_page("/", window: desktop, start: :held_still), across_bursts())
-  alone = colors_at(tab, points)
+  alone = pixels_at(tab, points)
   expect points.size > 200
   tab.point_at(css("canvas"), 810, 45)
   wait(200ms)
   expect tab.texts(css(".name-tag")) == ["The fireworks, 2027"]
-  expect colors_at(tab, points) == alone
+  expect pixels_at(tab, points) == alone
   press_at(tab, on_picture(810, 45))
   wait(200ms)
-  expect tab.texts(css("h3")) == ["The fireworks"] and colors_at(tab, points) == alone
+  expect tab.texts(css("h3")) == ["The fireworks"] and pixels_at(tab, points) == alone
 
   // This is two pixels above the moon, where its own glow tints its outline.
   expect tab.color_at(css("canvas"), 1180, 78) != opaque("#fff9e7")

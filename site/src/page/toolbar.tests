@@ -1,40 +1,39 @@
-import test_tabs { BoundingBox, BrowserTab, TestColor, becomes_true, css, wait }
+import test_tabs { BoundingBox, BrowserTab, becomes_true, css, wait }
 import ../art/stage
 import ../helpers { desktop, laps_in, open_page, year }
 import ../history/streamers { thread }
-import ../telescope/optics { Eye, Screen }
+import ../telescope/optics { Eye, Point, Screen }
+import ./pixels { pixels_at }
 
 with test_tabs
 
-// The colors along a line through the front row of dancers, and up through the lens.
-fn sample(tab: BrowserTab) -> List<TestColor> {
-  across = List.filled_by(40, i => tab.color_at(css("canvas"), 330 + F64(i) * 15, 640))
-  across + List.filled_by(20, i => tab.color_at(css("canvas"), 670, 170 + F64(i) * 15))
-}
+// A line through the front row of dancers, and another up through the lens.
+const dancers_and_lens = List.filled_by(40, i => Point(330 + F64(i) * 15, 640))
+  + List.filled_by(20, i => Point(670, 170 + F64(i) * 15))
 
 test "returning to a year finds it unchanged" {
   set_time_limit(120s)
   tab = open_page("/", window: desktop, start: :after_drift)
   tab.click("Hold still")
   wait(200ms)
-  before = sample(tab)
+  before = pixels_at(tab, dancers_and_lens)
   tab.click("2007")
   wait(4s)
-  expect sample(tab) != before
+  expect pixels_at(tab, dancers_and_lens) != before
   tab.click("2027")
   wait(5s)
-  expect sample(tab) == before
+  expect pixels_at(tab, dancers_and_lens) == before
 }
 
 test "someone who asks for less motion gets a still party, until they set it going" {
   set_time_limit(120s)
   tab = open_page("/", window: (1280, 800), start: :held_still)
-  before = sample(tab)
+  before = pixels_at(tab, dancers_and_lens)
   wait(500ms)
-  expect sample(tab) == before
+  expect pixels_at(tab, dancers_and_lens) == before
   tab.click("Hold still")
   wait(500ms)
-  expect sample(tab) != before
+  expect pixels_at(tab, dancers_and_lens) != before
 }
 
 test "a glide can be stopped, goes on to the picnic, and then turns for home" {
