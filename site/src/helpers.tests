@@ -1,6 +1,7 @@
 // What the tests of the page share, to open it, work it and read it back.
 import test_tabs { BrowserTab, css, open_blank_tab, wait }
 import ./history/cast { Subject }
+import ./history/laps { Lap, year_of }
 import ./telescope/optics { Framing, Point }
 
 pub type WindowSize = (Int, Int)
@@ -90,6 +91,45 @@ pub fn laps_in(tab: BrowserTab) -> F64 {
   style = tab.attribute(css(".marker"), "style") else panic("the marker isn't placed")
   percent = style.strip_prefix("left: ")?.strip_suffix("%;")?.to_float()
   (percent else panic("the marker's place isn't a percentage")) * 9 / 100
+}
+
+// Lets time pass until the zoom has come this far in.
+pub fn wait_for_lap(tab: BrowserTab, laps: F64, step: Duration = 100ms) {
+  watch_until_lap(tab, laps, () => {}, step: step)
+}
+
+// The same, with a check before each step of the way.
+pub fn watch_until_lap(tab: BrowserTab, laps: F64, check: fn(), step: Duration = 100ms) {
+  while laps_in(tab) < laps - 1e-5 {
+    check()
+    wait(step)
+  }
+}
+
+// Goes there from tonight by the timeline, and waits until the zoom is at rest.
+pub fn travel_to(tab: BrowserTab, lap: Lap) {
+  tab.click(css("nav button", text: "{year_of(lap)}"))
+  wait(2s + 1.3s * lap)
+  expect laps_in(tab).is_near(F64(lap), 1e-4)
+}
+
+// Gives the tab each size of `windows` in turn, and returns what `look` finds in each. Unless it's
+// painted, the tab is hidden meanwhile. It's still laid out then, and is resized far sooner.
+pub fn in_each_window<T>(
+  tab: BrowserTab,
+  look: fn() -> T,
+  is_painted: Bool = false,
+) -> Map<WindowSize, T> {
+  if not is_painted { tab.hide() }
+  var found = Map<WindowSize, T>()
+  for window in windows {
+    tab.resize(window.0, window.1)
+    if is_painted { wait(100ms) }
+    found[window] = look()
+  }
+
+  if not is_painted { tab.show() }
+  found
 }
 
 // Which part of the picture the canvas says that it shows.

@@ -5,8 +5,8 @@ import ../art/looks { look_of }
 import ../art/sketch { Bounds }
 import ../drawn
 import ../helpers {
-  Device, WindowSize, choose, desktop, framing_of, laps_in, on_picture, open_page, press_at,
-  windows, year,
+  Device, WindowSize, choose, desktop, framing_of, in_each_window, laps_in, on_picture, open_page,
+  press_at, travel_to, wait_for_lap, watch_until_lap, windows, year,
 }
 import ../history/cast { Person, Subject, Thing, present_at }
 import ../history/laps { Lap, year_of }
@@ -132,11 +132,7 @@ test "a close look at Ida waits through parties that she's not at, or that the z
   wait(6s)
   expect laps_in(tab) == 0 and framing_of(tab) == whole_street and tab.is_visible("Whole street")
   tab.click("1947")
-  while laps_in(tab) < 7.99 {
-    expect framing_of(tab) == whole_street
-    wait(100ms)
-  }
-
+  watch_until_lap(tab, 7.99, () => { expect framing_of(tab) == whole_street })
   wait(3s)
   expect_close_on(tab, ida, 8)
   expect_painted(sample(tab), reported_shot(tab, 8), [ida])
@@ -347,12 +343,8 @@ test "following Otto closely frames him for each pause, and passes your ear betw
   tab.click("Follow the streamer")
   for lap in 1..=6 {
     // Your head is alongside at 0.65 of a lap.
-    while laps_in(tab) < F64(lap) - 0.5 { wait(100ms) }
-    while laps_in(tab) < F64(lap) - 1e-5 {
-      expect framing_of(tab) == whole_street
-      wait(100ms)
-    }
-
+    wait_for_lap(tab, F64(lap) - 0.5)
+    watch_until_lap(tab, F64(lap), () => { expect framing_of(tab) == whole_street })
     wait_until_steady(tab)
     expect_close_on(tab, otto, lap)
     if lap < 6 { expect (lap, 2400 <= steady_ms(tab) <= 2500) == (lap, true) }
@@ -390,7 +382,7 @@ test "looking closer late in a follow's pause gives the close-up a whole pause o
   tab = open_page("/", start: :held_still)
   choose(tab, otto)
   tab.click("Follow the streamer")
-  while laps_in(tab) < 1 - 1e-5 { wait(100ms) }
+  wait_for_lap(tab, 1)
   wait(2s)
   tab.press("c")
   wait_until_steady(tab)
@@ -407,11 +399,11 @@ test "following the old couple as they dance, Otto is alone in 1977, and 1967 ha
   wait(7s)
   tab.click("Look closer")
   tab.click("Follow the streamer")
-  while laps_in(tab) < 5 - 1e-5 { wait(100ms) }
+  wait_for_lap(tab, 5)
   wait_until_steady(tab)
   expect_close_on(tab, otto, 5)
   expect framing_of(tab).power.is_near(4.786, 0.001)
-  while laps_in(tab) < 6 - 1e-5 { wait(100ms) }
+  wait_for_lap(tab, 6)
   wait_until_steady(tab)
   expect_close_on(tab, otto, 6)
   first = framing_of(tab)
@@ -482,7 +474,7 @@ test "following the tortoise closely, his knot is on him at all nine parties" {
   tab.click("Look closer")
   for lap in 0..=8 {
     if lap == 1 { tab.click("Follow the streamer") }
-    while laps_in(tab) < F64(lap) - 1e-5 { wait(100ms) }
+    wait_for_lap(tab, F64(lap))
     wait_until_steady(tab)
     expect_close_on(tab, tortoise, lap)
     expect_tied_on(tab, tortoise, lap)
@@ -497,57 +489,47 @@ test "up close, the orchard, the teapot and the spyglass each have their knot on
   for (thing, lap) in [(Thing.orchard, 0), (:teapot, 2), (:teapot, 8), (:telescope, 8)] {
     choose(tab, :thing(thing))
     tab.click(css("nav button", text: "{year_of(lap)}"))
-    while laps_in(tab) < F64(lap) - 1e-5 { wait(100ms) }
+    wait_for_lap(tab, F64(lap))
     wait(2s)
     expect_close_on(tab, :thing(thing), lap)
     expect_tied_on(tab, :thing(thing), lap)
   }
 }
 
-// What's wrong with the close-ups at a party, in any of the windows, with the card open or folded.
-fn faults_at(lap: Lap, device: Device) -> List<(Subject, WindowSize, List<Text>)> {
-  faults_of(present_at(lap), lap, device)
-}
+data Fault { subject: Subject, window: WindowSize, what: Text }
 
-fn faults_of(
-  subjects: [Subject],
-  lap: Lap,
-  device: Device,
-) -> List<(Subject, WindowSize, List<Text>)> {
+// What's wrong with the close-ups at a party, in any of the windows, with the card open or folded.
+fn faults_at(lap: Lap, device: Device) -> List<Fault> { faults_of(present_at(lap), lap, device) }
+
+fn faults_of(subjects: [Subject], lap: Lap, device: Device) -> List<Fault> {
   tab = open_page("/", window: (400, 400), device: device, start: :held_still)
   tab.click("the old couple")
-  tab.click(css("nav button", text: "{year_of(lap)}"))
   tab.press("c")
-  wait(2s + 1.3s * lap)
-  expect laps_in(tab).is_near(F64(lap), 1e-4)
-  var found = List<(Subject, WindowSize, List<Text>)>()
+  travel_to(tab, lap)
+  var found = List<Fault>()
   for subject in subjects {
     choose(tab, subject)
     wait(1.3s)
     spans = drawn.spans_of(subject, lap)
-    var screens = List<Screen>()
-    for window in windows {
-      tab.resize(window.0, window.1)
-      wait(100ms)
-      screens.push(screen_of(tab))
-      found.push((subject, window, close_up.faults(subject, spans, screen_of(tab), covered(tab))))
-    }
+    open = in_each_window(tab, () => (screen_of(tab), covered(tab)), is_painted: true)
 
-    // A hidden tab is still laid out, and is resized far sooner for not being painted.
+    // Folding the card mustn't change a close-up, so these go by the open card's framings.
     tab.click("Fold the card")
-    tab.hide()
-    for i, window in windows {
-      tab.resize(window.0, window.1)
-      found.push((subject, window, close_up.faults(subject, spans, screens[i], covered(tab))))
+    folded = in_each_window(tab, () => covered(tab))
+    for window, (screen, covers) in open {
+      for boxes in [covers, folded[window]] {
+        for what in close_up.faults(subject, spans, screen, boxes) {
+          found.push(Fault { subject, window, what })
+        }
+      }
     }
 
-    tab.show()
     wait(100ms)
-    expect screens.last() == screen_of(tab)
+    expect open[windows[windows.size - 1]].0 == screen_of(tab)
     tab.click("Open the card")
   }
 
-  found.filter(((_, _, faults)) => not faults.is_empty())
+  found
 }
 
 // slow/close_ups.sh tries every party.

@@ -1,7 +1,9 @@
 // The card and the controls keep clear of the streamers' knots.
 import test_tabs { BoundingBox, BrowserTab, becomes_true, css, wait }
 import ../art/stage
-import ../helpers { Device, WindowSize, choose, framing_of, laps_in, open_page, windows }
+import ../helpers {
+  Device, WindowSize, choose, framing_of, in_each_window, laps_in, open_page, travel_to,
+}
 import ../history/cast { Subject, present_at }
 import ../history/laps { Lap, year_of }
 import ../history/places { Place }
@@ -90,22 +92,14 @@ test "on a square touch screen, the card leaves the teapot clear" {
 // Those at a party whose own open card, or a control, comes too near their knot.
 fn covered_at(lap: Lap, device: Device) -> List<(Subject, WindowSize)> {
   tab = open_page("/", device: device, start: :held_still)
-  tab.click(css("nav button", text: "{year_of(lap)}"))
-  wait(2s + 1.3s * lap)
-  expect laps_in(tab).is_near(F64(lap), 1e-4)
+  travel_to(tab, lap)
   var covered = List<(Subject, WindowSize)>()
   for subject in present_at(lap) {
     choose(tab, subject)
     sway = sway_of(subject, lap)
-
-    // A hidden tab is still laid out, and is resized far sooner for not being painted.
-    tab.hide()
-    for window in windows {
-      tab.resize(window.0, window.1)
-      if not is_ten_pixels_clear(sway, obstacles(tab), window) { covered.push((subject, window)) }
+    for window, boxes in in_each_window(tab, () => obstacles(tab)) {
+      if not is_ten_pixels_clear(sway, boxes, window) { covered.push((subject, window)) }
     }
-
-    tab.show()
   }
 
   covered
@@ -150,36 +144,28 @@ test "whoever's name it has, a folded card and the controls leave every knot of 
   wait(4s)
   for subject in present_at(2) {
     choose(tab, subject)
-    tab.hide()
-    for window in windows {
-      tab.resize(window.0, window.1)
-      boxes = obstacles(tab)
+    for window, boxes in in_each_window(tab, () => obstacles(tab)) {
       covered = sways.filter(((_, sway)) => not is_ten_pixels_clear(sway, boxes, window))
       expect (subject, window, covered.map(((whose, _)) => whose)) == (subject, window, [])
     }
-
-    tab.show()
   }
 }
 
 // Each window's buttons, with the fullest kind of card.
-fn buttons_with(device: Device, selector: Str) -> List<List<BoundingBox>> {
+fn buttons_with(device: Device, selector: Str) -> Map<WindowSize, List<BoundingBox>> {
   tab = open_page("/#1947/express-the-tortoise", device: device)
-  tab.hide()
-  windows.map(window => {
-    tab.resize(window.0, window.1)
-    tab.bounding_boxes(css(selector))
-  })
+  in_each_window(tab, () => tab.bounding_boxes(css(selector)))
 }
 
 test "no button is smaller on a touch screen than with a mouse, or lies over another" {
   set_time_limit(120s)
   clicked = buttons_with(:mouse, "button")
-  for i, tapped in buttons_with(:touch_screen, "button") {
+  for window, tapped in buttons_with(:touch_screen, "button") {
     for j, box in tapped {
-      is_as_large = box.width >= clicked[i][j].width and box.height >= clicked[i][j].height
-      expect (windows[i], j, is_as_large) == (windows[i], j, true)
-      expect (windows[i], j, tapped.count(other => other.overlaps(box))) == (windows[i], j, 1)
+      is_as_large =
+        box.width >= clicked[window][j].width and box.height >= clicked[window][j].height
+      expect (window, j, is_as_large) == (window, j, true)
+      expect (window, j, tapped.count(other => other.overlaps(box))) == (window, j, 1)
     }
   }
 }
@@ -187,8 +173,8 @@ test "no button is smaller on a touch screen than with a mouse, or lies over ano
 test "in every window, the card's own buttons are a third taller for a finger" {
   set_time_limit(120s)
   clicked = buttons_with(:mouse, ".title button, .onward button")
-  for i, tapped in buttons_with(:touch_screen, ".title button, .onward button") {
-    for j, box in tapped { expect box.height >= clicked[i][j].height * 4 / 3 }
+  for window, tapped in buttons_with(:touch_screen, ".title button, .onward button") {
+    for j, box in tapped { expect box.height >= clicked[window][j].height * 4 / 3 }
   }
 }
 

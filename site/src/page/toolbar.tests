@@ -1,6 +1,6 @@
 import test_tabs { BoundingBox, BrowserTab, becomes_true, css, wait }
 import ../art/stage
-import ../helpers { desktop, laps_in, open_page, year }
+import ../helpers { desktop, laps_in, open_page, wait_for_lap, year }
 import ../history/streamers { thread }
 import ../telescope/optics { Eye, Point, Screen }
 import ./pixels { pixels_at }
@@ -74,7 +74,7 @@ test "“Who's here” keeps to 2017 if it's opened there on the way to 1947" {
   tab.click("1947")
   wait(1.8s)
   tab.set_frame_rate(60)
-  while laps_in(tab) < 1.4 { wait(10ms) }
+  wait_for_lap(tab, 1.4, step: 10ms)
   tab.click("Who's here")
   for _ in 0..12 {
     expect tab.texts(css("dialog h2")) == ["Who's here in 2017"]
