@@ -7,11 +7,11 @@ import ./page/card { Card }
 import ./page/closer
 import ./page/commands
 import ./page/eyepiece { Eyepiece }
-import ./page/focus
 import ./page/presses
 import ./page/timeline { Timeline }
 import ./page/toolbar { Toolbar }
 import ./page/visit
+import ./page/zooming
 import ./telescope/frame
 import ./telescope/gaze { Gaze }
 import ./telescope/optics { Screen }
@@ -20,8 +20,8 @@ import ./telescope/zoom { Zoom }
 
 // The zoom is one unbroken movement. There's one Zoom, which is made as the page opens, and only
 // the loop that draws the frames moves it.
-claim never uses Zoom.new except [focus.opening]
-claim never uses focus.opening except [focus.zoom]
+claim never uses Zoom.new except [zooming.opening]
+claim never uses zooming.opening except [zooming.zoom]
 claim never uses Zoom.advance except [eyepiece.animate]
 
 // The same goes for the view, so no control can make the picture jump.

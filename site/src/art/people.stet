@@ -17,14 +17,15 @@ pub fn person(who: Person, lap: Lap, bars: F64) -> Piece {
   if who == :you { return balcony.you(age) }
   match part_of(who, lap) else panic("they aren't at this party") {
     :on_balcony => balcony.lifter(who, age)
-    :in_arms_of(parent) => baby(who, place_of(parent, lap, bars))
-    :at(_, _, _, _) => reveler(who, lap, place_of(who, lap, bars))
+    :in_arms_of(parent) => baby(who, bearing_of(parent, lap, bars))
+    :at(_, _, _, _) => reveler(who, lap, bearing_of(who, lap, bars))
   }
 }
 
-pub data Place { stance: Stance, pose: Pose, posture: Posture }
+// Where someone is, and how they hold themselves at one moment.
+pub data Bearing { stance: Stance, pose: Pose, posture: Posture }
 
-pub fn place_of(who: Person, lap: Lap, bars: F64) -> Place {
+pub fn bearing_of(who: Person, lap: Lap, bars: F64) -> Bearing {
   some(:at(x, y, facing, pose)) = part_of(who, lap) else panic("they aren't in the street")
   stance = if lap == last_lap {
     at_picnic(x, y, facing: facing)
@@ -33,26 +34,31 @@ pub fn place_of(who: Person, lap: Lap, bars: F64) -> Place {
   }
 
   // Only those who stand side by side are in step with each other.
-  Place { stance, pose, posture: postures.posture(pose, bars + y * 0.137) }
+  Bearing { stance, pose, posture: postures.posture(pose, bars + y * 0.137) }
 }
 
-fn reveler(who: Person, lap: Lap, place: Place) -> Piece {
-  (age, posture) = (Subject.person(who).age(lap), place.posture)
+fn reveler(who: Person, lap: Lap, bearing: Bearing) -> Piece {
+  (age, posture) = (Subject.person(who).age(lap), bearing.posture)
   size = F64(growth.height(age)) / 100
   var figure = Sketch {}, sketch = Sketch {}
   figure.add(body(who, age, posture), scale: size)
   face = Point(1, neck(posture).y * size - 11)
   figure.add(looks.head(look_of(who), age, posture.mood), at: face, scale: 0.7 + size * 0.3)
-  add_prop(edit figure, place.pose, size)
+  add_prop(edit figure, bearing.pose, size)
 
   // Ravi buys a longer ladder each time.
-  ladder = if place.pose == :climb { F64(age) * 3.5 - 20 } else { 0.0 }
+  ladder = if bearing.pose == :climb { F64(age) * 3.5 - 20 } else { 0.0 }
   if not posture.is_seated { sketch.shadow(24 * size) }
   if ladder > 0 { add_ladder(edit sketch, ladder + 36) }
   if has_luggage(who, lap) { sketch.add(suitcase(), at: Point(-36, 0)) }
-  feet = Point(posture.shift * place.stance.facing.sign, -posture.hop - ladder)
+  feet = Point(posture.shift * bearing.stance.facing.sign, -posture.hop - ladder)
   sketch.add(figure, at: feet, angle: posture.tilt)
-  Piece(:person(who), sketch, place.stance, knot: feet + Point(0, -34 * size).turned(posture.tilt))
+  Piece(
+    :person(who),
+    sketch,
+    bearing.stance,
+    knot: feet + Point(0, -34 * size).turned(posture.tilt),
+  )
 }
 
 fn neck(posture: Posture) -> Point {
@@ -150,7 +156,7 @@ fn add_ladder(edit sketch: Sketch, height: F64) {
   }
 }
 
-fn baby(who: Person, parent: Place) -> Piece {
+fn baby(who: Person, parent: Bearing) -> Piece {
   var bundle = Sketch {}, sketch = Sketch {}
   bundle.line(cream, 19, [(3, -45), (19, -50)])
   bundle.line(who.color, 14, [(3, -45), (17, -49)])
@@ -165,15 +171,15 @@ fn baby(who: Person, parent: Place) -> Piece {
 // The fiddle is a piece of its own, since it outlives its first player.
 pub fn fiddle(lap: Lap, bars: F64) -> Piece {
   player = Person.all.first_where(who => part_of(who, lap) is some(:at(_, _, _, :fiddle)))
-  place = place_of(player else panic("nobody is playing the fiddle"), lap, bars)
+  bearing = bearing_of(player else panic("nobody is playing the fiddle"), lap, bars)
   var sketch = Sketch {}
   sketch.oval("#c2621f", 12, -59, 9, 8)
   sketch.oval("#c2621f", 24, -62, 7, 6.5)
   sketch.line(ink, 3, [(11, -59), (44, -68)])
-  hand = neck(place.posture) + place.posture.back_hand
+  hand = neck(bearing.posture) + bearing.posture.back_hand
   sketch.line_through(cream, 1.8, [hand, hand + Point(23, -33)])
   Piece {
-    ..Piece(:thing(:fiddle), sketch, place.stance, knot: Point(38, -66)),
-    row: place.stance.at.y + 0.5,
+    ..Piece(:thing(:fiddle), sketch, bearing.stance, knot: Point(38, -66)),
+    row: bearing.stance.at.y + 0.5,
   }
 }

@@ -10,7 +10,7 @@ section {
   pointer-events: auto;
 }
 
-/* placing.stet moves the card to one of these if its usual place would hide its subject. */
+/* placing.stet moves the card to one of these if its usual position would hide its subject. */
 section.across { align-self: end }
 
 /* A folded card stops short of the knot on your house. */

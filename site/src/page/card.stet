@@ -4,9 +4,9 @@ import icons { Icon }
 import ../history/cast { Subject }
 import ../history/laps { Lap, year_of }
 import ../history/stories
-import ./focus
 import ./placing { placer }
 import ./visit
+import ./zooming
 
 pub view Card(subject: Subject) {
   live placed = placer(subject)
@@ -14,7 +14,7 @@ pub view Card(subject: Subject) {
 
   <section
     id="story"
-    class={@placed.place.name}
+    class={@placed.position.name}
     class.folded={not @is_open}
     aria-label="Story"
     style.border-color={subject.color()}
@@ -107,7 +107,7 @@ view Onward(subject: Subject) {
       </button>
     }
     <button class="small closer" data-allow-double-press="" on.click={visit.toggle_close_look()}>
-      if focus.is_looking_closer { "Whole street" } else { "Look closer" }
+      if zooming.is_looking_closer { "Whole street" } else { "Look closer" }
     </button>
   </div>
 }

@@ -2,7 +2,7 @@
 import ../telescope/close_up { CloseUp }
 import ../telescope/gaze { Gaze }
 import ../telescope/zoom { FrameTime }
-import ./focus
+import ./zooming
 
 var gaze = Gaze()
 
@@ -12,7 +12,7 @@ var prepared: CloseUp? = none
 pub live framing = @gaze.framing()
 pub live is_whole_street = @gaze.is_steady() and @gaze.goal() is none
 
-live wanted = if focus.is_looking_closer and focus.is_at_party { @prepared } else { none }
+live wanted = if zooming.is_looking_closer and zooming.is_at_party { @prepared } else { none }
 
 pub live is_closing_in = @wanted is not none and (@gaze.goal() != @wanted or not @gaze.is_steady())
 

@@ -9,10 +9,10 @@ import ../telescope/picking { Hit, pick }
 import ../telescope/ribbons
 import ../telescope/zoom { longest_frame_ms }
 import ./closer
-import ./focus
 import ./paint
 import ./presses
 import ./visit
+import ./zooming
 
 const wheel_pixels_per_lap = 900.0
 const dragged_pixels_per_lap = 400.0
@@ -106,7 +106,7 @@ fn click(event: PointerEvent) {
 }
 
 fn current_shot(screen: Screen) -> Shot {
-  Shot { screen: screen.framed(closer.framing), depth: focus.depth, beat_ms: visit.beat_ms }
+  Shot { screen: screen.framed(closer.framing), depth: zooming.depth, beat_ms: visit.beat_ms }
 }
 
 fn animate(canvas: HTMLCanvasElement) {

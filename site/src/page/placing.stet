@@ -11,30 +11,30 @@ import ../telescope/close_up { CloseUp }
 import ../telescope/optics { Eye, Point, Screen }
 import ../telescope/ribbons { knot_radius }
 import ./closer
-import ./focus
 import ./visit
+import ./zooming
 
 // These are in order of preference, and card.css says where each is.
-pub type Place = usual | across | above
+pub type Position = usual | across | above
 
 // `hidden` has the parties at which the card would hide the knot from there.
-data Trial { place: Place, hidden: List<Lap> }
+data Trial { position: Position, hidden: List<Lap> }
 
 const clear_pixels = 10.0
 
 // The threads of three streamers stand up to this far above the bar of years.
 const thread_pixels = 12.0
 
-// The card's size depends on its words and the reader's fonts, so this measures it in each place.
-// That's over before the browser shows anything.
+// The card's size depends on its words and the reader's fonts, so this measures it in each
+// position. That's over before the browser shows anything.
 pub helper placer(subject: Subject) {
-  pub var place = Place.usual
+  pub var position = Position.usual
 
   // A folded card is opened to be measured, so that folding it makes no difference to a close-up.
   pub var is_measuring = false
 
   live sways = thread(subject).map(lap => (lap, stage.knot_sway(subject, lap)))
-  live has_close_up = focus.is_looking_closer and subject.is_at(visit.lap)
+  live has_close_up = zooming.is_looking_closer and subject.is_at(visit.lap)
 
   task keep_clear {
     restart on subject,
@@ -44,15 +44,15 @@ pub helper placer(subject: Subject) {
       viewport.width,
       viewport.height
 
-    // A folded card has to leave every knot clear, and it does in its usual place. For a close-up,
-    // it stays within the room that's left for the open one.
-    @place = :usual
+    // A folded card has to leave every knot clear, and it does in its usual position. For a
+    // close-up, it stays within the room that's left for the open one.
+    @position = :usual
     @is_measuring = @has_close_up
     if not @has_close_up { closer.prepare(none) }
     if visit.is_card_folded and not @has_close_up { return }
 
     screen = await screen_with_room()
-    @place = await best_place(screen)
+    @position = await best_position(screen)
     if not @has_close_up { return }
 
     await next_draw()
@@ -60,20 +60,20 @@ pub helper placer(subject: Subject) {
     @is_measuring = false
   }
 
-  fn best_place(screen: Screen) -> Place {
+  fn best_position(screen: Screen) -> Position {
     var trials = List<Trial>()
-    for tried in Place.all {
-      @place = tried
+    for tried in Position.all {
+      @position = tried
       await next_draw()
       card = measure("#story")
       hidden = @sways.filter(((_, sway)) => hides(card, sway, screen)).map(((lap, _)) => lap)
       if hidden.is_empty() { return tried }
-      trials.push(Trial { place: tried, hidden })
+      trials.push(Trial { position: tried, hidden })
     }
 
     // This party's knot matters most. Sparing the others lets the card stay put along a follow.
     trials.sort_by(trial => (trial.hidden.has(visit.lap), trial.hidden.size))
-    trials[0].place
+    trials[0].position
   }
 }
 

@@ -37,7 +37,7 @@ fn begin(event: browser.PointerEvent) {
   is_double_tap = event.pointer_type != "mouse"
     and closing is some(click)
     and Clock.monotonic() - click.when <= double_tap_time
-    and (place_of(event) - click.at).length() <= double_tap_pixels
+    and (point_of(event) - click.at).length() <= double_tap_pixels
   @pending = Press {
     button: button_under(event),
     is_first_since_dialog: closing is not none,
@@ -57,7 +57,7 @@ fn count(event: MouseEvent) {
 fn finish(event: MouseEvent) {
   if is_stray(event) { event.stop_propagation() }
   if is_in_dialog(event) {
-    @dialog_click = Click { at: place_of(event), when: Clock.monotonic() }
+    @dialog_click = Click { at: point_of(event), when: Clock.monotonic() }
   }
 
   @pending = none
@@ -76,4 +76,4 @@ fn button_under(event: MouseEvent) -> Button? {
 
 fn is_in_dialog(event: MouseEvent) -> Bool { event.target_element?.closest("dialog") is not none }
 
-fn place_of(event: MouseEvent) -> Point { Point(event.client_x, event.client_y) }
+fn point_of(event: MouseEvent) -> Point { Point(event.client_x, event.client_y) }

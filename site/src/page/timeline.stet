@@ -3,8 +3,8 @@ import icons { Icon }
 import ../history/laps { last_lap, year_of }
 import ../history/stories
 import ../telescope/zoom { deepest, one_lap, widest }
-import ./focus
 import ./visit
+import ./zooming
 
 // How far along the bar a number of laps is, as a percentage.
 fn along(laps: F64) -> F64 { laps * 100 / F64(last_lap + 1) }
@@ -15,13 +15,13 @@ pub view Timeline() {
       class="ghost icon wide-only"
       aria-label="Zoom out"
       data-tip="Ten years later"
-      disabled={focus.depth == widest}
+      disabled={zooming.depth == widest}
       on.click={visit.step_out()}
     >
       <Icon name={icons.zoom_out}/>
     </button>
     <div class="years">
-      <div class="marker" style.left="{along(F64(max(focus.depth, 0)) / F64(one_lap))}%"></div>
+      <div class="marker" style.left="{along(F64(max(zooming.depth, 0)) / F64(one_lap))}%"></div>
       for lap in 0..=last_lap {
         <button
           class="plain"
@@ -46,7 +46,7 @@ pub view Timeline() {
       class="ghost icon wide-only"
       aria-label="Zoom in"
       data-tip="Ten years earlier"
-      disabled={focus.depth == deepest}
+      disabled={zooming.depth == deepest}
       on.click={visit.step_in()}
     >
       <Icon name={icons.zoom_in}/>

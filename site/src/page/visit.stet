@@ -7,30 +7,30 @@ import ../history/streamers { Tied }
 import ../telescope/zoom { FrameTime, deepest, nearest_lap, one_lap }
 import ./address
 import ./closer
-import ./focus
+import ./zooming
 
 const reading_time = 2.5s
 
 pub var beat_ms = 0
-pub var is_still = focus.wants_less_motion()
+pub var is_still = zooming.wants_less_motion()
 pub var tied = address.linked_place()?.tied else Tied()
 pub var is_card_folded = false
 
-pub live lap = nearest_lap(focus.depth)
+pub live lap = nearest_lap(zooming.depth)
 
 // An address keeps its year while the zoom travels there, so that Back or Forward still finds it if
 // it's left on the way. Any other steering clears this.
 var destination: Lap? = none
-tested claim if focus.has_arrived and @destination is some(destination) { destination == @lap }
+tested claim if zooming.has_arrived and @destination is some(destination) { destination == @lap }
 
-live place = Place(@destination else @lap, @tied, is_looking_closer: focus.is_looking_closer)
+live place = Place(@destination else @lap, @tied, is_looking_closer: zooming.is_looking_closer)
 
 // Only a frame moves the zoom. Each test of the page checks this after every event.
-var depth_at_last_frame = focus.depth
-tested claim focus.depth == @depth_at_last_frame
+var depth_at_last_frame = zooming.depth
+tested claim zooming.depth == @depth_at_last_frame
 
 // There's always someone to look closer at, and so a button that goes back.
-tested claim not focus.is_looking_closer or not @tied.subjects.is_empty()
+tested claim not zooming.is_looking_closer or not @tied.subjects.is_empty()
 
 // This also corrects the address that the page was opened at.
 task keep_the_address {
@@ -46,7 +46,7 @@ task go_to_each_address {
     linked = address.linked_place() else tonight
     set_out_for(linked.lap)
     @tied = linked.tied
-    focus.steer(if linked.is_looking_closer { :look_closer } else { :whole_street })
+    zooming.steer(if linked.is_looking_closer { :look_closer } else { :whole_street })
 
     // A mistyped address has to be corrected even if it changed nothing.
     address.replace(@place)
@@ -54,8 +54,8 @@ task go_to_each_address {
 }
 
 pub fn tick(ms: FrameTime) {
-  focus.advance(ms)
-  @depth_at_last_frame = focus.depth
+  zooming.advance(ms)
+  @depth_at_last_frame = zooming.depth
   closer.advance(ms)
   if not @is_still { @beat_ms = (@beat_ms + ms) % bar_ms }
 }
@@ -66,7 +66,7 @@ pub fn toggle_fold() { @is_card_folded = not @is_card_folded }
 
 pub fn toggle_close_look() {
   if @tied.subjects.is_empty() { return }
-  focus.steer(if focus.is_looking_closer { :whole_street } else { :look_closer })
+  zooming.steer(if zooming.is_looking_closer { :whole_street } else { :look_closer })
 }
 
 // Steering by hand takes over from any journey that the page is making by itself.
@@ -79,24 +79,24 @@ fn take_over() {
 pub fn push(laps: F64) {
   take_over()
   distance = (laps * F64(one_lap)).to_int_clamped(low: -one_lap, high: one_lap)
-  focus.steer(:push(i32(distance)))
+  zooming.steer(:push(i32(distance)))
 }
 
-pub fn let_go() { focus.steer(:let_go) }
+pub fn let_go() { zooming.steer(:let_go) }
 
 pub fn step_in() {
   take_over()
-  focus.steer(:step_in)
+  zooming.steer(:step_in)
 }
 
 pub fn step_out() {
   take_over()
-  focus.steer(:step_out)
+  zooming.steer(:step_out)
 }
 
 pub fn go_to(chosen: Lap) {
   take_over()
-  focus.steer(:aim(chosen * one_lap, :brisk))
+  zooming.steer(:aim(chosen * one_lap, :brisk))
 }
 
 fn set_out_for(chosen: Lap) {
@@ -113,12 +113,12 @@ pub fn choose_year(chosen: Lap) {
 
 pub fn stop() {
   take_over()
-  focus.steer(:coast)
+  zooming.steer(:coast)
 }
 
 pub fn settle() {
   take_over()
-  focus.steer(:settle)
+  zooming.steer(:settle)
 }
 
 pub fn toggle_glide() {
@@ -131,8 +131,8 @@ pub action glide() {
 
   follow.stop()
   @destination = none
-  focus.steer(:aim(if @lap == last_lap { 0 } else { deepest }, :stroll))
-  await until focus.has_arrived
+  zooming.steer(:aim(if @lap == last_lap { 0 } else { deepest }, :stroll))
+  await until zooming.has_arrived
 }
 
 // Follows the newest streamer to its beginning, and waits at each self for its line to be read.
@@ -142,8 +142,8 @@ pub action follow() {
   glide.stop()
   @destination = none
   while has_further_to_follow() {
-    focus.steer(:aim((@lap + 1) * one_lap, :stroll))
-    await until focus.has_arrived
+    zooming.steer(:aim((@lap + 1) * one_lap, :stroll))
+    await until zooming.has_arrived
     if has_further_to_follow() { await pause_for_reading() }
   }
 }
@@ -173,11 +173,11 @@ pub fn tie(subject: Subject) { @tied.tie(subject) }
 pub fn untie(subject: Subject) {
   follow.stop()
   @tied.untie(subject)
-  if @tied.subjects.is_empty() { focus.steer(:whole_street) }
+  if @tied.subjects.is_empty() { zooming.steer(:whole_street) }
 }
 
 pub fn untie_all() {
   follow.stop()
   @tied = Tied()
-  focus.steer(:whole_street)
+  zooming.steer(:whole_street)
 }

@@ -297,15 +297,15 @@ pub fn Zoom.advance(edit self, ms: FrameTime) {
   }
 }
 
-type Move = steer(Steering) | frame(FrameTime)
+type Input = steer(Steering) | frame(FrameTime)
 
-fn Move.ms(self) -> Int {
+fn Input.ms(self) -> Int {
   if self is :frame(ms) { ms } else { 0 }
 }
 
-spec fn played(start: Zoom, moves: [Move]) -> Zoom {
-  last = moves.last() else return start
-  var zoom = played(start, moves[..moves.size - 1])
+spec fn played(start: Zoom, inputs: [Input]) -> Zoom {
+  last = inputs.last() else return start
+  var zoom = played(start, inputs[..inputs.size - 1])
   match last {
     :steer(steering) => zoom.steer(steering)
     :frame(ms) => zoom.advance(ms)
@@ -316,12 +316,14 @@ spec fn played(start: Zoom, moves: [Move]) -> Zoom {
 
 // A fifth of a second after full speed, it's still going the same way, whatever has been pressed
 // and however the frames were timed.
-pub proof fn never_stops_or_turns_sharply(start: Zoom, moves: [Move]) {
-  require start.speed.abs() == top_speed and moves.sum(move => move.ms()) <= 200
+pub proof fn never_stops_or_turns_sharply(start: Zoom, inputs: [Input]) {
+  require start.speed.abs() == top_speed and inputs.sum(input => input.ms()) <= 200
 
-  spec speed = played(start, moves).speed
-  claim (speed - start.speed).abs() * 250 <= top_speed * moves.sum(move => move.ms())
+  spec speed = played(start, inputs).speed
+  claim (speed - start.speed).abs() * 250 <= top_speed * inputs.sum(input => input.ms())
   claim if start.speed > 0 { speed > 0 } else { speed < 0 }
 
-  if moves.size > 0 { never_stops_or_turns_sharply(start, moves[..moves.size - 1]) }
+  if inputs.size > 0 {
+    never_stops_or_turns_sharply(start, inputs[..inputs.size - 1])
+  }
 }

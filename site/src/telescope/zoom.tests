@@ -1,7 +1,7 @@
-fn after(start: Depth, moves: [Move]) -> Zoom {
+fn after(start: Depth, inputs: [Input]) -> Zoom {
   var zoom = Zoom(start)
-  for move in moves {
-    match move {
+  for input in inputs {
+    match input {
       :steer(steering) => zoom.steer(steering)
       :frame(ms) => zoom.advance(ms)
     }
@@ -10,22 +10,22 @@ fn after(start: Depth, moves: [Move]) -> Zoom {
   zoom
 }
 
-test "whatever is done to it, the zoom comes to rest exactly at its goal" (moves: List<Move>) {
-  var zoom = after(0, moves)
+test "whatever is done to it, the zoom comes to rest exactly at its goal" (inputs: List<Input>) {
+  var zoom = after(0, inputs)
   for _ in 0..2000 { zoom.advance(16) }
   expect zoom.has_arrived()
 }
 
 test "whatever else it interrupts, a step goes ten years from the year that's shown" (
   start: Depth,
-  moves: List<Move>,
+  inputs: List<Input>,
   interrupted: Steering,
   frames: List<FrameTime>,
 ) {
   // The last three don't take over the steering.
   if interrupted is :step_in | :step_out | :let_go | :look_closer | :whole_street { return }
   for (step, laps) in [(Steering.step_in, 1), (Steering.step_out, -1)] {
-    var zoom = after(start, moves)
+    var zoom = after(start, inputs)
     is_next_door =
       interrupted is :aim(goal, :brisk) and (nearest_lap(goal) - nearest_lap(zoom.depth)).abs() <= 1
     if is_next_door { return }
@@ -111,7 +111,7 @@ test "a lap starts and ends gently" {
   expect steps.all(step => step > 0)
 }
 
-// How far each frame of 16 ms moves it, until it has arrived.
+// How far each frame of 16 ms inputs it, until it has arrived.
 fn strides(edit zoom: Zoom) -> List<Int> {
   var moved = List<Int>()
   while not zoom.has_arrived() {
@@ -152,28 +152,28 @@ test "choosing 2027 on the way to 1947 goes on inward while it slows, and then r
   expect zoom.depth == 0
 }
 
-const closer = Move.steer(:look_closer)
-const let_go = Move.steer(:let_go)
+const closer = Input.steer(:look_closer)
+const let_go = Input.steer(:let_go)
 
-fn pushed(thousandths: i32) -> Move { :steer(:push(thousandths * 1000)) }
+fn pushed(thousandths: i32) -> Input { :steer(:push(thousandths * 1000)) }
 
-fn waiting(tenths: Int) -> List<Move> { List.filled(tenths, Move.frame(100)) }
+fn waiting(tenths: Int) -> List<Input> { List.filled(tenths, Input.frame(100)) }
 
 test "during a close look, the zoom comes to rest on a party once it's let go" (
   start: Depth,
-  moves: List<Move>,
+  inputs: List<Input>,
 ) {
-  zoom = after(start, [closer] + moves + [let_go] + waiting(400))
+  zoom = after(start, [closer] + inputs + [let_go] + waiting(400))
   expect zoom.has_arrived()
   expect not zoom.is_looking_closer or (zoom.depth >= 0 and zoom.depth % one_lap == 0)
 }
 
 test "until a close look, letting go changes nothing that the zoom does" (
   start: Depth,
-  moves: List<Move>,
+  inputs: List<Input>,
 ) {
-  plain = moves.filter(move => move != closer and move != let_go)
-  (one, other) = (after(start, plain), after(start, plain.flat_map(move => [move, let_go])))
+  plain = inputs.filter(input => input != closer and input != let_go)
+  (one, other) = (after(start, plain), after(start, plain.flat_map(input => [input, let_go])))
   expect (one.depth, one.goal, one.speed) == (other.depth, other.goal, other.speed)
 }
 
@@ -200,7 +200,7 @@ test "a gesture settles on a party within a twentieth of a lap, or else carries 
 
 test "a drag goes on the way that it was last going, which a slip of the finger doesn't change" {
   (pixels_back, party) = each((1, 5), (15, 5), (25, 4), (100, 4))
-  back = List.filled(pixels_back, Move.steer(:push(-2500)))
+  back = List.filled(pixels_back, Input.steer(:push(-2500)))
   zoom = after(4 * one_lap, [closer, pushed(600)] + waiting(50) + back + [let_go])
   expect zoom.goal == party * one_lap
 }
@@ -216,8 +216,8 @@ test "a push against the way that it's carrying on takes it back" {
 }
 
 test "zooming out more than a twentieth of a lap beyond tonight ends the close look" {
-  for (move, goal) in [(pushed(-51), -51_000), (Move.steer(:step_out), widest)] {
-    zoom = after(0, [closer, move, let_go])
+  for (input, goal) in [(pushed(-51), -51_000), (Input.steer(:step_out), widest)] {
+    zoom = after(0, [closer, input, let_go])
     expect zoom.goal == goal and not zoom.is_looking_closer
   }
 
@@ -233,7 +233,7 @@ test "looking closer from rest settles on the year that's shown" {
 
 test "during a close look, a stop settles on the year that's shown" {
   (waited, party) = each((15, 0), (20, 1))
-  glide = [Move.steer(:aim(deepest, :stroll))] + waiting(waited)
+  glide = [Input.steer(:aim(deepest, :stroll))] + waiting(waited)
   expect after(0, glide + [closer]).goal == deepest
-  expect after(0, glide + [closer, Move.steer(:coast)]).goal == party * one_lap
+  expect after(0, glide + [closer, Input.steer(:coast)]).goal == party * one_lap
 }
