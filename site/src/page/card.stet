@@ -78,7 +78,7 @@ table Offer      | label: Str {
 
 // This is one button whose job changes, so that it keeps the keyboard's focus along the way.
 view Onward(subject: Subject) {
-  live offer: Offer = if visit.follow.running {
+  live offer: Offer = if visit.is_following {
     :stop
   } else if visit.lap < subject.beginning() {
     :follow
@@ -98,7 +98,7 @@ view Onward(subject: Subject) {
         data-allow-double-press=""
         on.click={match @offer {
           :stop => visit.stop()
-          :follow => visit.follow()
+          :follow => visit.begin_following()
           :return_home => visit.go_to(0)
           :find_beginning => visit.go_to(subject.beginning())
         }}

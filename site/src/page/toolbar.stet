@@ -14,7 +14,7 @@ pub view Toolbar() {
   // The list keeps the year that it was opened in, though the zoom may run past that as it settles.
   var listed_lap: Lap? = none
   var shows_help = false
-  live glide_label = if visit.glide.running {
+  live glide_label = if visit.is_gliding {
     "Stop gliding"
   } else if visit.lap == last_lap {
     "Glide home"
@@ -32,7 +32,7 @@ pub view Toolbar() {
 
   <div class="tools">
     <button class="primary" aria-label={@glide_label} on.click={visit.toggle_glide()}>
-      <Icon name={if visit.glide.running { icons.pause } else { icons.play }}/>
+      <Icon name={if visit.is_gliding { icons.pause } else { icons.play }}/>
       <span>{@glide_label}</span>
     </button>
     <button

@@ -17,6 +17,8 @@ pub var tied = address.linked_place()?.tied else Tied()
 pub var is_card_folded = false
 
 pub live lap = nearest_lap(zooming.depth)
+pub live is_gliding = glide.running
+pub live is_following = follow.running
 
 // An address keeps its year while the zoom travels there, so that Back or Forward still finds it if
 // it's left on the way. Any other steering clears this.
@@ -69,7 +71,8 @@ pub fn toggle_close_look() {
   zooming.steer(if zooming.is_looking_closer { :whole_street } else { :look_closer })
 }
 
-// Steering by hand takes over from any journey that the page is making by itself.
+// Whatever steers next takes over from the journey that's under way, and from its address. A glide
+// or a follow would stop itself with this, so it's called before either begins.
 fn take_over() {
   follow.stop()
   glide.stop()
@@ -122,25 +125,28 @@ pub fn settle() {
 }
 
 pub fn toggle_glide() {
-  if glide.running { stop() } else { glide() }
+  if @is_gliding { return stop() }
+  take_over()
+  glide()
+}
+
+pub fn begin_following() {
+  take_over()
+  follow()
 }
 
 // Drifts all the way to the picnic, or from there all the way home.
-pub action glide() {
+action glide() {
   restart if running
 
-  follow.stop()
-  @destination = none
   zooming.steer(:aim(if @lap == last_lap { 0 } else { deepest }, :stroll))
   await until zooming.has_arrived
 }
 
 // Follows the newest streamer to its beginning, and waits at each self for its line to be read.
-pub action follow() {
+action follow() {
   restart if running
 
-  glide.stop()
-  @destination = none
   while has_further_to_follow() {
     zooming.steer(:aim((@lap + 1) * one_lap, :stroll))
     await until zooming.has_arrived

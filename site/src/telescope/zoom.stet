@@ -81,36 +81,70 @@ pub fn nearest_lap(depth: Depth) -> Lap {
 
 pub fn is_party(depth: Depth) -> Bool { depth == nearest_lap(depth) * one_lap }
 
-// A goal that's past either end stands for that end.
-fn Zoom.aim(edit self, goal: Int, pace: Pace = :brisk, helm: Helm = :journey) {
-  claim if widest <= goal <= deepest { @goal == goal }
-
-  @goal = goal.clamp(widest, deepest)
-  @pace = pace
-  @helm = helm
-  @is_held = helm == :pushes
-
-  // This is how a step out beyond tonight ends a close look.
-  if not @is_held and not is_party(@goal) { @is_looking_closer = false }
+// Sets the goal for a hand, which may hold the zoom between two parties even in a close look.
+fn Zoom.hold_toward(edit self, goal: Depth) {
+  @goal = goal
+  @pace = :brisk
+  @helm = :pushes
+  @is_held = true
 }
 
-// Moves the goal, as a wheel or a finger does. A push against the movement turns it round at once,
-// unless it's only a tremor, and a wild spin can't send it more than a lap ahead.
-fn Zoom.push(edit self, distance: Int) {
-  is_tremor = @helm == :pushes and distance.abs() < tremor
-  if not is_tremor { @drift = (@goal - @depth).sign() }
+// Sets the goal for any other steering, which takes the zoom out of a hand that's holding it.
+fn Zoom.release_toward(edit self, goal: Depth, pace: Pace = :brisk, helm: Helm = :journey) {
+  proved require is_party(goal) or not @is_looking_closer
+  claim @goal == goal
 
-  // Slow notches of a wheel add up to one scroll, and not to a lap each.
-  var heading: Int = @goal
-  if @helm is :carried(end) { heading = end.clamp(min(@depth, @goal), max(@depth, @goal)) }
-  if @helm != :pushes and (heading - @depth).abs() > one_lap { heading = @coasting_end() }
-  is_reversal = (distance > 0 and heading < @depth) or (distance < 0 and heading > @depth)
-  start = if is_reversal and not is_tremor { @depth } else { heading }
-  @aim((start + distance).clamp(@depth - one_lap, @depth + one_lap), helm: :pushes)
-  @drift = (@drift + distance).clamp(-tremor, tremor)
+  @goal = goal
+  @pace = pace
+  @helm = helm
+  @is_held = false
+}
+
+fn Zoom.travel_to(edit self, goal: Depth, pace: Pace) {
+  if not is_party(goal) { @is_looking_closer = false }
+
+  // Choosing the year next door is a step like any other.
+  is_step = pace == :brisk and (nearest_lap(goal) - nearest_lap(@depth)).abs() <= 1
+  @release_toward(goal, pace: pace, helm: if is_step { :steps } else { :journey })
+}
+
+// Moves the goal, as a wheel or a finger does.
+fn Zoom.push(edit self, distance: Int) {
+  // A tremor just adds to the gesture that's under way, and never turns it round.
+  is_tremor = @helm == :pushes and distance.abs() < tremor
+  start = if is_tremor { @goal } else { @start_of_push(distance) }
+  drift = if is_tremor { @drift } else { (@goal - @depth).sign() }
+  @drift = (drift + distance).clamp(-tremor, tremor)
+
+  // A wild spin can't send it more than a lap ahead.
+  goal = (start + distance).clamp(@depth - one_lap, @depth + one_lap)
+  @hold_toward(goal.clamp(widest, deepest))
+
+  // Zooming out beyond tonight ends a close look, unless it's near enough to settle back.
   if distance < 0 and @goal < -near_enough { @is_looking_closer = false }
 }
 
+// A push adds to where the zoom is heading, but one against the movement turns it round at once.
+fn Zoom.start_of_push(self, distance: Int) -> Depth {
+  heading = @heading_for_push()
+  is_reversal = (distance > 0 and heading < @depth) or (distance < 0 and heading > @depth)
+  if is_reversal { @depth } else { heading }
+}
+
+fn Zoom.heading_for_push(self) -> Depth {
+  heading = match @helm {
+    :pushes => return @goal
+
+    // Slow notches of a wheel add up to one scroll, and not to a lap each.
+    :carried(end) => end.clamp(min(@depth, @goal), max(@depth, @goal))
+    :journey | :steps => @goal
+  }
+
+  // A push ends a long journey about where it has got to.
+  if (heading - @depth).abs() > one_lap { @coasting_end() } else { heading }
+}
+
+// In a close look, a gesture that's over settles on a party that's near, or carries on to the next.
 fn Zoom.let_go(edit self) {
   if not @is_held or not @is_looking_closer {
     @is_held = false
@@ -120,12 +154,15 @@ fn Zoom.let_go(edit self) {
   (end, nearest) = (@goal, nearest_lap(@goal) * one_lap)
   onward = if @drift > 0 { end.ceil_div(one_lap) } else { end.floor_div(one_lap) }
   party = if (end - nearest).abs() <= near_enough { nearest } else { max(onward, 0) * one_lap }
-  @aim(party, helm: :carried(end))
+  @release_toward(party, helm: :carried(end))
 }
 
 // A journey to a party goes on as it was, and a gesture is left until it's over.
 fn Zoom.look_closer(edit self) {
-  if not @is_held and not is_party(@goal) { @aim(nearest_lap(@goal) * one_lap, pace: @pace) }
+  if not @is_held and not is_party(@goal) {
+    @release_toward(nearest_lap(@goal) * one_lap, pace: @pace)
+  }
+
   @is_looking_closer = true
 }
 
@@ -133,12 +170,20 @@ fn Zoom.look_closer(edit self) {
 // two laps.
 fn Zoom.step(edit self, laps: Int) {
   start = if @helm == :steps { @goal } else { @depth }
-  @aim(((start + one_lap / 2).floor_div(one_lap) + laps) * one_lap, helm: :steps)
+  lap = (start + one_lap / 2).floor_div(one_lap) + laps
+
+  // A step out beyond tonight ends a close look.
+  if lap < 0 { @is_looking_closer = false }
+  @release_toward((lap * one_lap).clamp(widest, deepest), helm: :steps)
 }
 
 fn Zoom.coasting_end(self) -> Depth { (@depth + @speed * braking_ms).clamp(widest, deepest) }
 
-fn Zoom.settle(edit self) { @aim(nearest_lap(@depth) * one_lap, pace: @pace) }
+fn Zoom.coast(edit self) {
+  if @is_looking_closer { @settle() } else { @release_toward(@coasting_end(), pace: @pace) }
+}
+
+fn Zoom.settle(edit self) { @release_toward(nearest_lap(@depth) * one_lap, pace: @pace) }
 
 // All that a control can do to the zoom.
 pub type Steering =
@@ -214,14 +259,11 @@ pub fn Zoom.steer(edit self, steering: Steering) {
   }
 
   match steering {
-    // Choosing the year next door is a step like any other.
-    :aim(goal, :brisk) if (nearest_lap(goal) - nearest_lap(@depth)).abs() <= 1 =>
-      @aim(goal, helm: :steps)
-    :aim(goal, pace) => @aim(goal, pace: pace)
+    :aim(goal, pace) => @travel_to(goal, pace)
     :push(distance) => @push(distance)
     :step_in => @step(1)
     :step_out => @step(-1)
-    :coast => if @is_looking_closer { @settle() } else { @aim(@coasting_end(), pace: @pace) }
+    :coast => @coast()
     :settle => if not @has_arrived() { @settle() }
     :let_go => @let_go()
     :look_closer => @look_closer()

@@ -98,7 +98,7 @@ test "a step adds to a choice of the year next door" {
 
 test "a push against a long journey takes over from where the zoom is" {
   var zoom = Zoom(2_000_000)
-  zoom.aim(deepest)
+  zoom.travel_to(deepest, :brisk)
   zoom.push(-100)
   expect zoom.goal == 1_999_900
 }
