@@ -24,7 +24,8 @@ claim never uses Zoom.new except [zooming.opening]
 claim never uses zooming.opening except [zooming.zoom]
 claim never uses Zoom.advance except [eyepiece.animate]
 
-// The same goes for the view, so no control can make the picture jump.
+// There's one Gaze too, and only that loop advances it. That says nothing of the close-up that
+// `closer.prepare` gives it, which can reframe the view at once.
 claim never uses Gaze.new except [closer.gaze]
 claim never uses Gaze.advance except [eyepiece.animate]
 

@@ -114,34 +114,6 @@ pub fn Shape.extremes(self) -> List<Point> {
 
 fn either_side(point: Point, offset: Point) -> List<Point> { [point - offset, point + offset] }
 
-// An upright box.
-pub data Bounds { left: F64, top: F64, right: F64, bottom: F64 }
-
-pub fn Bounds.around(points: [Point]) -> Bounds {
-  require not points.is_empty()
-
-  var (least, most) = (points[0], points[0])
-  for point in points {
-    least = Point(min(least.x, point.x), min(least.y, point.y))
-    most = Point(max(most.x, point.x), max(most.y, point.y))
-  }
-
-  Bounds { left: least.x, top: least.y, right: most.x, bottom: most.y }
-}
-
-pub fn Bounds.width(self) -> F64 { @right - @left }
-pub fn Bounds.height(self) -> F64 { @bottom - @top }
-pub fn Bounds.middle(self) -> Point { Point(@left + @right, @top + @bottom) / 2.0 }
-
-pub fn Bounds.grown(self, margin: F64) -> Bounds {
-  Bounds {
-    left: @left - margin,
-    top: @top - margin,
-    right: @right + margin,
-    bottom: @bottom + margin,
-  }
-}
-
 fn span(points: [Point]) -> F64 { farthest(points, points[0]) }
 
 fn farthest(points: [Point], from: Point) -> F64 {

@@ -4,17 +4,17 @@ import icons { Icon }
 import ../history/cast { Subject }
 import ../history/laps { Lap, year_of }
 import ../history/stories
-import ./placing { placer }
+import ./layout { card_and_close_up }
 import ./visit
 import ./zooming
 
 pub view Card(subject: Subject) {
-  live placed = placer(subject)
-  live is_open = not visit.is_card_folded or @placed.is_measuring
+  live laid_out = card_and_close_up(subject)
+  live is_open = @laid_out.is_card_open
 
   <section
     id="story"
-    class={@placed.position.name}
+    class={@laid_out.card_position.name}
     class.folded={not @is_open}
     aria-label="Story"
     style.border-color={subject.color()}

@@ -1,4 +1,4 @@
-// The page's one Gaze. No control touches it: each frame turns it toward whatever is wanted then.
+// The page's one Gaze. Each frame turns it toward whatever is wanted then.
 import ../telescope/close_up { CloseUp }
 import ../telescope/gaze { Gaze }
 import ../telescope/zoom { FrameTime }
@@ -6,7 +6,8 @@ import ./zooming
 
 var gaze = Gaze()
 
-// The card works this out for its own subject and party, since it depends on where the card is.
+// layout.stet works this out for the card's subject and party, since it depends on where the card
+// is. A new framing of the same self, as when the window is resized, shows at the next frame.
 var prepared: CloseUp? = none
 
 pub live framing = @gaze.framing()

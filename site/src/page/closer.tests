@@ -2,7 +2,6 @@
 import test_tabs { BrowserTab, TestColor, css, wait }
 import ../art/colors { ink }
 import ../art/looks { look_of }
-import ../art/sketch { Bounds }
 import ../drawn
 import ../helpers {
   Device, WindowSize, choose, desktop, framing_of, in_each_window, laps_in, on_picture, open_page,
@@ -10,6 +9,7 @@ import ../helpers {
 }
 import ../history/cast { Person, Subject, Thing, present_at }
 import ../history/laps { Lap, year_of }
+import ../telescope/bounds { Bounds }
 import ../telescope/close_up
 import ../telescope/frame { Shot }
 import ../telescope/optics { Point, Screen, whole_street }

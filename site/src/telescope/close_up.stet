@@ -1,9 +1,9 @@
 // Chooses how to frame one subject at one party. That depends on nothing but the window and what
 // covers it, and allows for a whole bar of the waltz, so that the view holds steady.
-import ../art/sketch { Bounds }
 import ../art/stage
 import ../history/cast { Subject }
 import ../history/laps { Lap }
+import ./bounds { Bounds }
 import ./optics { Eye, Framing, Point, Screen }
 
 pub data CloseUp { subject: Subject, lap: Lap, framing: Framing }
