@@ -3,6 +3,7 @@ import widgets/shortcuts
 import widgets/tooltips
 import ./history/laps { last_lap, year_of }
 import ./history/stories
+import ./page/animation
 import ./page/card { Card }
 import ./page/closer
 import ./page/commands
@@ -11,6 +12,7 @@ import ./page/presses
 import ./page/timeline { Timeline }
 import ./page/toolbar { Toolbar }
 import ./page/visit
+import ./page/wheel
 import ./page/zooming
 import ./telescope/frame
 import ./telescope/gaze { Gaze }
@@ -22,16 +24,16 @@ import ./telescope/zoom { Zoom }
 // the loop that draws the frames moves it.
 claim never uses Zoom.new except [zooming.opening]
 claim never uses zooming.opening except [zooming.zoom]
-claim never uses Zoom.advance except [eyepiece.animate]
+claim never uses Zoom.advance except [animation.run]
 
 // There's one Gaze too, and only that loop advances it. That says nothing of the close-up that
 // `closer.prepare` gives it, which can reframe the view at once.
 claim never uses Gaze.new except [closer.gaze]
-claim never uses Gaze.advance except [eyepiece.animate]
+claim never uses Gaze.advance except [animation.run]
 
 // What's clicked is what's painted, streamers and all, since both come from one function.
-claim never uses frame.compose except [eyepiece.picture]
-claim never uses ribbons.tie except [eyepiece.picture]
+claim never uses frame.compose except [animation.picture]
+claim never uses ribbons.tie except [animation.picture]
 
 // Nothing is drawn or framed for a window that has no room.
 claim never uses Screen.new except [Screen.of]
@@ -47,7 +49,7 @@ view Page() {
   <main
     class="dark"
     on.mount={presses.watch()}
-    on.wheel={eyepiece.turn_wheel(event)}
+    on.wheel={wheel.turn(event)}
     on.keydown={
       chosen = @keys.press(event, commands.with_aliases) else return
       if not event.repeat { commands.run(chosen) }

@@ -45,7 +45,7 @@ pub view Card(subject: Subject) {
     if @is_open {
       <p class="line" aria-live="polite">{told(subject, visit.lap)}</p>
       <Onward subject={subject}/>
-      <div class="others" on.wheel={if is_sideways(event) { event.stop_propagation() }}>
+      <div class="others">
         "Tangled with"
         for i, other in stories.tangled_with(subject) key i {
           <Chip subject={other} on.choose={visit.tie(other)}/>
@@ -53,11 +53,6 @@ pub view Card(subject: Subject) {
       </div>
     }
   </section>
-}
-
-// Such a scroll moves a row that's too long, and doesn't steer. Shift makes one of a mouse's wheel.
-fn is_sideways(wheel: PointerEvent) -> Bool {
-  not wheel.ctrl and (wheel.shift or wheel.dx.abs() > wheel.dy.abs())
 }
 
 fn told(subject: Subject, lap: Lap) -> Text {

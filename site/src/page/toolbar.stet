@@ -120,12 +120,7 @@ view Help(on.close) {
 }
 
 view Panel(title: Str, on.close, children: view()) {
-  <Dialog
-    class="panel"
-    aria-label={title}
-    on.close={on.close()}
-    on.wheel={event.stop_propagation()}
-  >
+  <Dialog class="panel" aria-label={title} on.close={on.close()}>
     <div class="heading">
       <h2>{title}</h2>
       <button class="ghost icon" aria-label="Close" on.click={on.close()}>

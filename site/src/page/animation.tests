@@ -1,9 +1,10 @@
+// What's painted on the canvas, in each year and on the way between them.
 import test_tabs { BrowserTab, TestColor, css, wait }
 import ../art/colors { dusk }
 import ../drawn
 import ../helpers { choose, desktop, laps_in, on_picture, open_page, press_at }
 import ../history/cast { Subject }
-import ../history/laps { Lap, last_lap }
+import ../history/laps { Lap, last_lap, year_of }
 import ../telescope/tied_frame { TiedFrame }
 import ../telescope/zoom { Depth, one_lap }
 import ./plain_painter { distance_outside, opaque }
