@@ -8,7 +8,7 @@ import ./page/card { Card }
 import ./page/closer
 import ./page/commands
 import ./page/eyepiece { Eyepiece }
-import ./page/presses
+import ./page/presses { QuickButton }
 import ./page/timeline { Timeline }
 import ./page/toolbar { Toolbar }
 import ./page/visit
@@ -86,9 +86,7 @@ view Invitation() {
     "Click anyone or anything to trace it"
     if visit.lap <= 1 {
       ", such as "
-      <button class="link" data-allow-double-press="" on.click={tie_the_old_couple()}>
-        "the old couple"
-      </button>
+      <QuickButton class="link" on.click={tie_the_old_couple()}>"the old couple"</QuickButton>
     }
     "."
   </p>

@@ -1,10 +1,10 @@
-// The card that tells one subject's story, a night at a time. Two quick clicks count as two, so its
-// buttons tell Stet not to drop the second when the first has just put them there.
+// The card that tells one subject's story, a night at a time.
 import icons { Icon }
 import ../history/cast { Subject }
 import ../history/laps { Lap, year_of }
 import ../history/stories
 import ./layout { card_and_close_up }
+import ./presses { QuickButton }
 import ./visit
 import ./zooming
 
@@ -20,26 +20,24 @@ pub view Card(subject: Subject) {
     style.border-color={subject.color()}
   >
     <div class="title">
-      <button
+      <QuickButton
         class="ghost icon small fold"
-        data-allow-double-press=""
         aria-label={if visit.is_card_folded { "Open the card" } else { "Fold the card" }}
         aria-expanded={not visit.is_card_folded}
         on.click={visit.toggle_fold()}
       >
         <Icon name={if visit.is_card_folded { icons.chevron_right } else { icons.chevron_down }}/>
-      </button>
+      </QuickButton>
       <h3>{subject.title()}</h3>
       if @is_open {
         <span class="age">{stories.age_in_words(subject, visit.lap)}</span>
-        <button
+        <QuickButton
           class="ghost icon small"
-          data-allow-double-press=""
           aria-label="Untie {subject.title()}"
           on.click={visit.untie(subject)}
         >
           <Icon name={icons.x}/>
-        </button>
+        </QuickButton>
       }
     </div>
     if @is_open {
@@ -88,9 +86,8 @@ view Onward(subject: Subject) {
       <strong><Icon name={icons.sparkles}/>"It begins here"</strong>
     }
     if visit.lap > 0 or subject.beginning() > 0 {
-      <button
+      <QuickButton
         class="primary small"
-        data-allow-double-press=""
         on.click={match @offer {
           :stop => visit.stop()
           :follow => visit.begin_following()
@@ -99,17 +96,17 @@ view Onward(subject: Subject) {
         }}
       >
         {@offer.label}
-      </button>
+      </QuickButton>
     }
-    <button class="small closer" data-allow-double-press="" on.click={visit.toggle_close_look()}>
+    <QuickButton class="small closer" on.click={visit.toggle_close_look()}>
       if zooming.is_looking_closer { "Whole street" } else { "Look closer" }
-    </button>
+    </QuickButton>
   </div>
 }
 
 pub view Chip(subject: Subject, on.choose) {
-  <button class="plain subject" data-allow-double-press="" on.click={on.choose()}>
+  <QuickButton class="plain subject" on.click={on.choose()}>
     <span style.background-color={subject.color()}></span>
     {subject.title()}
-  </button>
+  </QuickButton>
 }

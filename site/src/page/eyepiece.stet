@@ -21,8 +21,7 @@ pub view Eyepiece() {
     data-framing="{closer.framing.power} {closer.framing.aim.x} {closer.framing.aim.y}"
     class.pointing={animation.hovered is not none}
     on.mount={
-      // A browser moves a tap to a button that's nearby, unless what was tapped hears clicks too.
-      element.on_click(_ => {})
+      presses.keep_taps_on(element)
       await animation.run(element, () => @mouse)
     }
     on.pointerdown={if event.button == 0 { @pointers.press(event) }}

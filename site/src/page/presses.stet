@@ -24,14 +24,26 @@ var dialog_click: Click? = none
 
 pub live is_echo = @pending?.is_echo else false
 
-// These hear each event before any control does, for as long as the caller's element lasts.
-pub fn watch() {
-  document.on_pointerdown(event => begin(event), capture: true)
-  document.on_mousedown(event => count(event), capture: true)
-  document.on_click(event => finish(event), capture: true)
+// Two quick presses count as two, even if the first put this button under the second. Stet would
+// drop that one for a mouse, and not for a finger. Use this for a button that a press can bring up.
+pub view QuickButton(children: view(), ...button) {
+  <button data-allow-double-press="" ...>children()</button>
 }
 
-fn begin(event: browser.PointerEvent) {
+// A browser moves a tap to a button that's nearby, unless what was tapped hears clicks too.
+pub fn keep_taps_on(element: HTMLCanvasElement) {
+  element.on_click(_ => {})
+}
+
+// These hear each event before any control does, for as long as the caller's element lasts.
+pub fn watch() {
+  document.on_pointerdown(event => remember_press(event), capture: true)
+  document.on_mousedown(event => keep_stray_from_focusing(event), capture: true)
+  document.on_click(event => keep_stray_from_clicking(event), capture: true)
+}
+
+// Notes what a press went down on, and whether it's the echo of a tap that closed a dialog.
+fn remember_press(event: browser.PointerEvent) {
   closing = if is_in_dialog(event) { none } else { @dialog_click }
   @dialog_click = none
   is_double_tap = event.pointer_type != "mouse"
@@ -45,24 +57,27 @@ fn begin(event: browser.PointerEvent) {
   }
 }
 
-fn count(event: MouseEvent) {
+// A stray press would move the focus, or select a word.
+fn keep_stray_from_focusing(event: MouseEvent) {
+  // This is the first event that says whether a mouse's press is half of a double click.
   if @pending is some(press) and press.is_first_since_dialog and event.detail > 1 {
     @pending = Press { ..press, is_echo: true }
   }
 
-  // It would move the focus, or select a word.
   if is_stray(event) { event.prevent_default() }
 }
 
-fn finish(event: MouseEvent) {
+fn keep_stray_from_clicking(event: MouseEvent) {
   if is_stray(event) { event.stop_propagation() }
+
+  // The press is over. If it closed a dialog, the next one may be its echo.
+  @pending = none
   if is_in_dialog(event) {
     @dialog_click = Click { at: point_of(event), when: Clock.monotonic() }
   }
-
-  @pending = none
 }
 
+// A press is stray if it's an echo, or if it ends on a button that it didn't go down on.
 // A key clicks a button without any press, and its click has no count.
 fn is_stray(event: MouseEvent) -> Bool {
   press = @pending else return false
