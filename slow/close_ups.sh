@@ -4,7 +4,7 @@
 try() {
   for lap in 0 1 2 3 4 5 6 7 8; do
     call="faults_at($lap, :$1)"
-    answer=$(stet eval --for 20m site/src/page/closer.tests "$call" | head -n 1)
+    answer=$(stet eval --for 20m site/src/page/layout.tests "$call" | head -n 1)
     echo "$answer"
     [ "$answer" = "$call => []" ] || return 1
   done

@@ -7,8 +7,8 @@ import ../history/cast { Subject }
 import ../history/laps { Lap, last_lap, year_of }
 import ../telescope/tied_frame { TiedFrame }
 import ../telescope/zoom { Depth, one_lap }
-import ./plain_painter { distance_outside, opaque }
 import ./pixels { Pixel, expect_painted, pixels_at }
+import ./plain_painter { distance_outside, opaque }
 
 with test_tabs
 

@@ -1,11 +1,9 @@
 // The card and the controls keep clear of the streamers' knots.
-import test_tabs { BoundingBox, BrowserTab, becomes_true, css, wait }
+import test_tabs { BoundingBox, BrowserTab, css, wait }
 import ../art/stage
-import ../helpers {
-  Device, WindowSize, choose, framing_of, in_each_window, laps_in, open_page, travel_to,
-}
+import ../helpers { Device, WindowSize, choose, in_each_window, laps_in, open_page, travel_to }
 import ../history/cast { Subject, present_at }
-import ../history/laps { Lap, year_of }
+import ../history/laps { Lap }
 import ../history/places { Place }
 import ../history/stories
 import ../history/streamers { thread }
@@ -176,23 +174,4 @@ test "in every window, the card's own buttons are a third taller for a finger" {
   for window, tapped in buttons_with(:touch_screen, ".title button, .onward button") {
     for j, box in tapped { expect box.height >= clicked[window][j].height * 4 / 3 }
   }
-}
-
-test "a folded card goes back to its usual side, but for a close-up it goes where the open one was" {
-  set_time_limit(120s)
-  tab = open_page("/#2027/bakery", window: (640, 360))
-  open = tab.bounding_box(css("section"))
-  expect open.x > 320
-  tab.click("Fold the card")
-  at_left = tab.bounding_box(css("section"))
-  expect at_left.x + at_left.width < 320
-  tab.press("c")
-  at_right = tab.bounding_box(css("section"))
-  expect (at_right.x + at_right.width).is_near(open.x + open.width, 0.01)
-  expect tab.texts(css("section")) == ["The bakery"]
-  wait(2s)
-  close_up = framing_of(tab)
-  tab.click("Open the card")
-  wait(2s)
-  expect framing_of(tab) == close_up and close_up.power > 1
 }

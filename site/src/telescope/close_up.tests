@@ -46,7 +46,7 @@ fn cover(left: F64, top: F64, right: F64, bottom: F64) -> Bounds {
   Bounds { left, top, right, bottom }
 }
 
-// The heading, the card, the tools and the years. page/closer.tests tries the real ones.
+// The heading, the card, the tools and the years. page/layout.tests tries the real ones.
 const layouts: List<(Screen, List<Bounds>)> = [
   (
     Screen(1320, 820),
