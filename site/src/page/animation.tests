@@ -136,3 +136,32 @@ test "pointed at or tied, the fireworks look as they do when left alone, but the
   wait(200ms)
   expect tab.color_at(css("canvas"), 1180, 78) == opaque("#fff9e7")
 }
+
+// A line through the front row of dancers, and another up through the lens.
+const dancers_and_lens = List.filled_by(40, i => Point(330 + F64(i) * 15, 640))
+  + List.filled_by(20, i => Point(670, 170 + F64(i) * 15))
+
+test "returning to a year finds it unchanged" {
+  set_time_limit(120s)
+  tab = open_page("/", window: desktop, start: :after_drift)
+  tab.click("Hold still")
+  wait(200ms)
+  before = pixels_at(tab, dancers_and_lens)
+  tab.click("2007")
+  wait(4s)
+  expect pixels_at(tab, dancers_and_lens) != before
+  tab.click("2027")
+  wait(5s)
+  expect pixels_at(tab, dancers_and_lens) == before
+}
+
+test "someone who asks for less motion gets a still party, until they set it going" {
+  set_time_limit(120s)
+  tab = open_page("/", window: (1280, 800), start: :held_still)
+  before = pixels_at(tab, dancers_and_lens)
+  wait(500ms)
+  expect pixels_at(tab, dancers_and_lens) == before
+  tab.click("Hold still")
+  wait(500ms)
+  expect pixels_at(tab, dancers_and_lens) != before
+}

@@ -1,7 +1,10 @@
-// The card and the controls keep clear of the streamers' knots.
+// The card and the controls keep clear of the streamers' knots, and of each other.
 import test_tabs { BoundingBox, BrowserTab, css, wait }
 import ../art/stage
-import ../helpers { Device, WindowSize, choose, in_each_window, laps_in, open_page, travel_to }
+import ../drawn
+import ../helpers {
+  Device, WindowSize, choose, desktop, in_each_window, laps_in, open_page, travel_to,
+}
 import ../history/cast { Subject, present_at }
 import ../history/laps { Lap }
 import ../history/places { Place }
@@ -130,9 +133,22 @@ test "the orchard's card is folded from the keyboard along the way, and leaves a
   expect tab.texts(css(".line")).first() == stories.line(:person(:mabel), 5)
 }
 
+// Everywhere that each subject's knot goes, at all of its parties.
+fn all_sways() -> Map<Subject, List<Point>> {
+  Map.of(cast.subjects, it => (it, thread(it).flat_map(lap => sway_of(it, lap))))
+}
+
+fn covered_among(
+  sways: Map<Subject, List<Point>>,
+  boxes: [BoundingBox],
+  window: WindowSize,
+) -> List<Subject> {
+  sways.filter((_, sway) => not is_ten_pixels_clear(sway, boxes, window)).keys()
+}
+
 test "whoever's name it has, a folded card and the controls leave every knot of every party clear" {
   set_time_limit(10m)
-  sways = cast.subjects.map(it => (it, thread(it).flat_map(lap => sway_of(it, lap))))
+  sways = all_sways()
   tab = open_page("/", device: each(Device.mouse, Device.touch_screen), start: :held_still)
   tab.click("the old couple")
   tab.click("Fold the card")
@@ -143,9 +159,18 @@ test "whoever's name it has, a folded card and the controls leave every knot of 
   for subject in present_at(2) {
     choose(tab, subject)
     for window, boxes in in_each_window(tab, () => obstacles(tab)) {
-      covered = sways.filter(((_, sway)) => not is_ten_pixels_clear(sway, boxes, window))
-      expect (subject, window, covered.map(((whose, _)) => whose)) == (subject, window, [])
+      expect (subject, window, covered_among(sways, boxes, window)) == (subject, window, [])
     }
+  }
+}
+
+test "on an upright phone, a tablet or a desktop, no control hides where a streamer is tied" {
+  set_time_limit(120s)
+  (tab, sways) = (open_page("/", start: :held_still), all_sways())
+  tab.click("the old couple")
+  for window in [(360, 640), (390, 800), (768, 1024), (1024, 768), desktop] {
+    tab.resize(window.0, window.1)
+    expect (window, covered_among(sways, obstacles(tab), window)) == (window, [])
   }
 }
 
@@ -173,5 +198,49 @@ test "in every window, the card's own buttons are a third taller for a finger" {
   clicked = buttons_with(:mouse, ".title button, .onward button")
   for window, tapped in buttons_with(:touch_screen, ".title button, .onward button") {
     for j, box in tapped { expect box.height >= clicked[window][j].height * 4 / 3 }
+  }
+}
+
+test "on a phone, the card, the years and the tools keep out of each other's way" {
+  set_time_limit(120s)
+  tab = open_page("/", window: desktop, start: :after_drift)
+  (width, height) = each((360, 640), (800, 360), (400, 400))
+  tab.resize(width, height)
+  tab.click("the old couple")
+  (story, years, tools) = (
+    tab.bounding_box(css("section")),
+    tab.bounding_box(css("nav")),
+    tab.bounding_box(css(".tools")),
+  )
+  expect not story.overlaps(years) and not story.overlaps(tools)
+  expect not tab.overflows_horizontally(css("nav"))
+}
+
+// Whether the card is clear of the middle of your head, in a window of this size.
+fn shows_your_head(tab: BrowserTab, width: Int, height: Int) -> Bool {
+  tab.resize(width, height)
+  ears = drawn.colored(:person(:you), drawn.when(:person(:you), "gone pink"), "#ff5f8a")
+  head = Eye(Screen(F64(width), F64(height)), 0).project(drawn.middle_of(ears), 0)
+  spot = BoundingBox { x: head.x, y: head.y, width: 1, height: 1 }
+  not tab.bounding_box(css("section")).overlaps(spot)
+}
+
+test "the card doesn't hide your head in a window that's all but square" {
+  set_time_limit(120s)
+  tab = open_page("/", start: :held_still)
+  tab.click("the old couple")
+  expect shows_your_head(tab, 705, 700)
+}
+
+test "the card doesn't hide your head on a phone, or in any window of 640 pixels or more each way" {
+  set_time_limit(120s)
+  tab = open_page("/", start: :held_still)
+  tab.click("the old couple")
+
+  // The styles change at a square, and at 1056 pixels.
+  sides = [640, 641, 800, 801, 1056, 1057]
+  large = sides.flat_map(width => sides.map(height => (width, height)))
+  for (width, height) in large + [(360, 640), (640, 360), (390, 800), (800, 390)] {
+    expect (width, height, shows_your_head(tab, width, height)) == (width, height, true)
   }
 }

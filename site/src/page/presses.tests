@@ -116,7 +116,7 @@ fn held_through(address: Str, key: Str, point: Point, device: Device) -> (Text, 
   shown
 }
 
-test "nor does it press a button that has taken on another job since" {
+test "lifting a finger doesn't press a button that has taken on another job since it went down" {
   set_time_limit(120s)
   tab = open_page("/#1957", window: (375, 553), device: :touch_screen)
   tab.tap("Glide")
@@ -199,7 +199,7 @@ test "however a double click or tap closes the list or the help, it does just wh
   for i, once in closings(device, opener, 1) { expect twice[i] == once }
 }
 
-test "nor does the second press close what the first has opened" {
+test "the second half of a double click or tap doesn't close the dialog that the first opened" {
   set_time_limit(120s)
   (device, opener) = (each(Device.mouse, Device.touch_screen), each("Who's here", "Help"))
   tab = open_page("/#1987", window: (1024, 520), device: device)
@@ -207,7 +207,7 @@ test "nor does the second press close what the first has opened" {
   expect tab.count(css("dialog")) == 1
 }
 
-test "anywhere else, two quick presses count as two, even straight after the list has closed" {
+test "outside a dialog, two quick presses count as two, even straight after the list has closed" {
   set_time_limit(120s)
   device = each(Device.mouse, Device.touch_screen)
   tab = open_page("/#1987/moon,sea", window: (900, 520), device: device)
@@ -221,7 +221,7 @@ test "anywhere else, two quick presses count as two, even straight after the lis
   expect laps_in(tab).is_near(6, 1e-5)
 }
 
-test "so they do on the grass, if the first opens the card and the second is on its button" {
+test "two quick presses count as two if the first opens the card and the second is on its button" {
   set_time_limit(120s)
   device = each(Device.mouse, Device.touch_screen)
   tab = open_page("/#1987/meadow", window: (390, 664), device: device)

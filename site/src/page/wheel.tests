@@ -1,9 +1,18 @@
 // What the wheel does over each part of the page, in Chromium. A test's wheel can't have a key
 // held, so test/held_wheel.mjs tries a trackpad's pinch, and Shift.
 import test_tabs { css, wait }
-import ../helpers { desktop, framing_of, laps_in, open_page }
+import ../helpers { desktop, framing_of, laps_in, open_page, year }
 
 with test_tabs
+
+test "the wheel zooms to the party ten years earlier" {
+  set_time_limit(120s)
+  tab = open_page("/", window: desktop, start: :after_drift)
+  expect year(tab) == "2027"
+  tab.scroll_by(css("canvas"), 0, 900)
+  wait(3s)
+  expect year(tab) == "2017"
+}
 
 test "the wheel zooms over the card, the timeline and the tools, and adds no step to the history" {
   set_time_limit(180s)
@@ -48,7 +57,7 @@ fn zoomed_over(address: Str, part: Str) -> F64 {
   scrolled
 }
 
-test "over each part of the page that takes the pointer, it zooms just as over the picture" {
+test "over each part of the page that takes the pointer, the wheel zooms as over the picture" {
   set_time_limit(5m)
   (address, parts) = each(
     ("/#1947/ida", [".line", ".fold", ".others", ".subject:first-of-type", ".closer"]),

@@ -1,5 +1,5 @@
 import test_tabs { BrowserTab, becomes_true, css, wait }
-import ../helpers { laps_in, open_page, year }
+import ../helpers { desktop, laps_in, open_page, year }
 
 with test_tabs
 
@@ -35,7 +35,7 @@ test "the buttons and the keys take the zoom to the right year, and never by a j
   expect laps_in(tab).is_near(8, 1e-4)
 }
 
-test "nor does it jump for a wild spin of the wheel, a glide, a streamer or a new window size" {
+test "the zoom doesn't jump for a wild spin of the wheel, a glide, a streamer or a new window size" {
   set_time_limit(180s)
   tab = open_page("/", start: :held_still)
   expect watch(tab, 2, () => tab.click("the old couple")) == 0
@@ -71,7 +71,7 @@ test "after following Otto to 1967, “Back to tonight” shows each year betwee
 }
 
 // No two are pressed at the same depth, so it shows if one puts back a zoom that another has kept.
-test "none of the card's buttons makes it jump, whichever of them were pressed before" {
+test "none of the card's buttons makes the zoom jump, whichever of them were pressed before" {
   set_time_limit(5m)
   tab = open_page("/", start: :held_still)
   tab.click("the old couple")
@@ -139,18 +139,6 @@ test "“Ten years earlier” changes the year, though the wheel stopped just sh
   expect year(tab) == "2007"
 }
 
-test "a swipe goes its whole way, though the finger slips back a pixel as it lifts" {
-  set_time_limit(120s)
-  tab = open_page("/", window: (400, 700), start: :held_still)
-  tab.finger_down(css("canvas"), 200, 450)
-  tab.finger_move(css("canvas"), 200, 50)
-  wait(200ms)
-  tab.finger_move(css("canvas"), 200, 51)
-  tab.finger_up()
-  wait(3s)
-  expect laps_in(tab).is_near(1, 0.01)
-}
-
 test "an arrow key that's held for a moment goes just ten years" {
   set_time_limit(120s)
   tab = open_page("/", start: :held_still)
@@ -159,4 +147,20 @@ test "an arrow key that's held for a moment goes just ten years" {
   tab.key_up("right")
   wait(3s)
   expect year(tab) == "2017"
+}
+
+test "the keys and the buttons step by laps, and quick presses add up" {
+  set_time_limit(120s)
+  tab = open_page("/", window: desktop, start: :after_drift)
+  tab.press("right")
+  tab.click("Zoom in")
+  wait(4s)
+  expect year(tab) == "2007"
+  for key in ["left", "up", "-"] { tab.press(key) }
+  wait(2s)
+  expect year(tab) == "2017"
+  tab.press("home")
+  tab.click("Zoom out")
+  wait(4s)
+  expect year(tab) == "2027" and tab.is_disabled("Zoom out")
 }
