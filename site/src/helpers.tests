@@ -107,7 +107,7 @@ pub fn watch_until_lap(tab: BrowserTab, laps: F64, check: fn(), step: Duration =
 }
 
 // Goes there from tonight by the timeline, and waits until the zoom is at rest.
-pub fn travel_to(tab: BrowserTab, lap: Lap) {
+pub fn go_to_party(tab: BrowserTab, lap: Lap) {
   tab.click(css("nav button", text: "{year_of(lap)}"))
   wait(2s + 1.3s * lap)
   expect laps_in(tab).is_near(F64(lap), 1e-4)

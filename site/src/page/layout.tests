@@ -2,7 +2,7 @@
 import test_tabs { css, wait }
 import ../drawn
 import ../helpers {
-  Device, WindowSize, choose, framing_of, in_each_window, open_page, travel_to, windows,
+  Device, WindowSize, choose, framing_of, go_to_party, in_each_window, open_page, windows,
 }
 import ../history/cast { Subject, present_at }
 import ../history/laps { Lap }
@@ -52,7 +52,7 @@ fn faults_of(subjects: [Subject], lap: Lap, device: Device) -> List<Fault> {
   tab = open_page("/", window: (400, 400), device: device, start: :held_still)
   tab.click("the old couple")
   tab.press("c")
-  travel_to(tab, lap)
+  go_to_party(tab, lap)
   var found = List<Fault>()
   for subject in subjects {
     choose(tab, subject)

@@ -3,7 +3,7 @@ import test_tabs { BoundingBox, BrowserTab, css, wait }
 import ../art/stage
 import ../drawn
 import ../helpers {
-  Device, WindowSize, choose, desktop, in_each_window, laps_in, open_page, travel_to,
+  Device, WindowSize, choose, desktop, go_to_party, in_each_window, laps_in, open_page,
 }
 import ../history/cast { Subject, present_at }
 import ../history/laps { Lap }
@@ -93,7 +93,7 @@ test "on a square touch screen, the card leaves the teapot clear" {
 // Those at a party whose own open card, or a control, comes too near their knot.
 fn covered_at(lap: Lap, device: Device) -> List<(Subject, WindowSize)> {
   tab = open_page("/", device: device, start: :held_still)
-  travel_to(tab, lap)
+  go_to_party(tab, lap)
   var covered = List<(Subject, WindowSize)>()
   for subject in present_at(lap) {
     choose(tab, subject)

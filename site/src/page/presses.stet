@@ -25,7 +25,8 @@ var dialog_click: Click? = none
 pub live is_echo = @pending?.is_echo else false
 
 // Two quick presses count as two, even if the first put this button under the second. Stet would
-// drop that one for a mouse, and not for a finger. Use this for a button that a press can bring up.
+// drop that one for a mouse, and not for a finger. The card and the hint come and go at a press, so
+// all their buttons are of this kind.
 pub view QuickButton(children: view(), ...button) {
   <button data-allow-double-press="" ...>children()</button>
 }
@@ -77,7 +78,7 @@ fn keep_stray_from_clicking(event: MouseEvent) {
   }
 }
 
-// A press is stray if it's an echo, or if it ends on a button that it didn't go down on.
+// A press is stray if it's an echo, or if it didn't begin and end on the same button or on none.
 // A key clicks a button without any press, and its click has no count.
 fn is_stray(event: MouseEvent) -> Bool {
   press = @pending else return false

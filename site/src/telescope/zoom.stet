@@ -101,6 +101,7 @@ fn Zoom.release_toward(edit self, goal: Depth, pace: Pace = :brisk, helm: Helm =
 }
 
 fn Zoom.travel_to(edit self, goal: Depth, pace: Pace) {
+  // A journey to anywhere but a party ends a close look.
   if not is_party(goal) { @is_looking_closer = false }
 
   // Choosing the year next door is a step like any other.
