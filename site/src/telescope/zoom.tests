@@ -237,3 +237,11 @@ test "during a close look, a stop settles on the year that's shown" {
   expect after(0, glide + [closer]).goal == deepest
   expect after(0, glide + [closer, Input.steer(:coast)]).goal == party * one_lap
 }
+
+test "looking closer while it drifts to a stop settles on the party that's nearest that stop" {
+  drifting = after(0, [Input.steer(:aim(deepest, :stroll))] + waiting(16) + [Input.steer(:coast)])
+  expect drifting.depth < one_lap / 2 < drifting.goal < one_lap
+  var zoom = copy drifting
+  zoom.steer(:look_closer)
+  expect zoom.goal == one_lap
+}
